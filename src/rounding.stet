@@ -1,0 +1,122 @@
+// Decides when a boat has rounded a buoy, or finished.
+//
+// Each buoy has a gate: a line from the buoy, away from the inside of the turn, and off the chart.
+// The buoy is rounded once the boat has crossed that line the right way more often than the wrong
+// way. So it's no use to poke past the buoy and come back, or to circle it backward.
+import json { Json }
+import ./geometry { Point, Segment, bearing_of, toward }
+
+// A gate has to reach from any buoy to beyond the corner of the largest chart.
+const gate_length = 200_000_000.0
+
+// The side of the boat that a buoy has to be on. Port is the left.
+pub type Side is Json = port | starboard
+
+pub data Buoy { name: Text, at: Point, side: Side }
+
+// The right way across a gate is from the line's right to its left.
+pub data Gate { line: Segment }
+
+pub type Crossing = missed | right_way | wrong_way
+
+// A boat that's exactly on the line has crossed it.
+pub fn Gate.crossing(self, path: Segment) -> Crossing {
+  starts_over = @line.side_of(path.from) >= 0
+  ends_over = @line.side_of(path.to) >= 0
+  if starts_over == ends_over or not @line.touches(path) { return :missed }
+  if ends_over { :right_way } else { :wrong_way }
+}
+
+// Returns the gate of a buoy that the course reaches from `previous`, and leaves for `next`.
+pub fn Buoy.gate(self, previous: Point, next: Point) -> Gate {
+  // Whoever crosses it the right way has the buoy on the required side.
+  claim every path: Segment {
+    if result.crossing(path) is :right_way {
+      match @side {
+        :port => path.side_of(@at) >= 0
+        :starboard => path.side_of(@at) <= 0
+      }
+    }
+  }
+
+  approach = bearing_of(previous.vector_to(@at))
+  half_turn = @turn(previous, next) / 2.0
+  outward = match @side {
+    :port => approach + 90.0 - half_turn
+    :starboard => approach - 90.0 + half_turn
+  }
+
+  far = @at.moved(toward(outward).scale(gate_length))
+  match @side {
+    :port => Gate { line: Segment { from: @at, to: far } }
+    :starboard => Gate { line: Segment { from: far, to: @at } }
+  }
+}
+
+// Returns how far a boat turns toward the buoy as it rounds, from 0 to 360 degrees. Whole numbers
+// decide the direction, since a rounding error on a straight course would add a full loop.
+fn Buoy.turn(self, previous: Point, next: Point) -> F64 {
+  leftward = Segment { from: previous, to: @at }.side_of(next)
+  onward = previous.vector_to(@at).dot(@at.vector_to(next))
+  bend = F64(leftward.abs()).atan2(onward).to_degrees()
+  bends_away = if @side is :port { leftward < 0 } else { leftward > 0 }
+  if bends_away { 360.0 - bend } else { bend }
+}
+
+// Returns each buoy's gate, and then the finish, which is crossed coming from the last buoy.
+pub fn gates(start: Point, buoys: [Buoy], finish: Segment) -> List<Gate> {
+  var all = List<Gate>(), previous = start
+  for i, buoy in buoys {
+    all.push(buoy.gate(previous, buoys.get(i + 1)?.at else finish.middle()))
+    previous = buoy.at
+  }
+
+  reversed = Segment { from: finish.to, to: finish.from }
+  all.push(Gate { line: if finish.side_of(previous) < 0 { finish } else { reversed } })
+  all
+}
+
+// `passed` counts the gates behind the boat. `to_unwind` counts the times that it went the wrong
+// way around the next buoy, which it has to undo first.
+pub data Progress { passed: Size = 0, to_unwind: Size = 0 }
+
+// Returns a boat's progress after a straight move. It's none if the move mixes up two gates, since
+// the answer would depend on which came first. Shorter moves can take them one at a time.
+pub fn Progress.after(self, path: Segment, gates: [Gate]) -> Progress? {
+  require @passed < gates.size
+
+  // Gates are passed one at a time, and only by crossing the next one the right way.
+  claim if result is some(next) and next.passed > @passed {
+    next.passed == @passed + 1 and gates[@passed].crossing(path) is :right_way and @to_unwind == 0
+  }
+
+  // Going back across the last gate takes that rounding away.
+  claim if result is some(next)
+      and @passed > 0
+      and gates[@passed - 1].crossing(path) is :wrong_way {
+    next.passed == @passed - 1
+  }
+
+  ahead = gates[@passed].crossing(path)
+  if @passed > 0 and gates[@passed - 1].crossing(path) is :wrong_way {
+    if ahead is not :missed or @to_unwind > 0 or is_crossed(gates, @passed - 2, path) {
+      return none
+    }
+
+    return Progress { passed: @passed - 1 }
+  }
+
+  is_finish = @passed == gates.size - 1
+  match ahead {
+    :missed => self
+    :wrong_way if is_finish => self
+    :wrong_way => Progress { ..self, to_unwind: @to_unwind + 1 }
+    :right_way if @to_unwind > 0 => Progress { ..self, to_unwind: @to_unwind - 1 }
+    :right_way if is_crossed(gates, @passed + 1, path) => none
+    :right_way => Progress { passed: @passed + 1 }
+  }
+}
+
+fn is_crossed(gates: [Gate], index: Int, path: Segment) -> Bool {
+  gates.get(index) is some(gate) and gate.crossing(path) is not :missed
+}
