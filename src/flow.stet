@@ -5,9 +5,16 @@ import ./geometry { Point, Vector }
 // The velocity is in knots, and points the way that the air or the water is going.
 pub data Reading { second: Int, velocity: Vector }
 
-pub data Station { at: Point, readings: List<Reading> }
-  where readings.size > 0,
-    every i in 1..readings.size { readings[i - 1].second < readings[i].second }
+pub data Station { at: Point, readings: List<Reading> } where are_in_order(readings)
+
+// Whether there's at least one reading, and each is later than the one before.
+pub fn are_in_order(readings: [Reading]) -> Bool {
+  for i in 1..readings.size {
+    if readings[i - 1].second >= readings[i].second { return false }
+  }
+
+  not readings.is_empty()
+}
 
 // With no stations, nothing flows.
 pub data Flow { stations: List<Station> }

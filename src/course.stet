@@ -1,0 +1,171 @@
+// Reads the coach's course file, and refuses a course that makes no sense.
+import json { Json }
+import ./flow { Flow, Reading, Station }
+import ./geometry { Bounds, Point, Segment, encloses, outline, toward }
+import ./polar { Knots, Polar }
+import ./rounding { Buoy, Gate, Side }
+import ./shore { Shore }
+
+// A thousand kilometers leaves room in a coordinate for the gates, which reach past the chart.
+type Meters = F64 where -1e6 <= it <= 1e6, "must be within a million meters of 0"
+type Length = F64 where 1.0 <= it <= 1e6, "must be 1 to a million meters"
+type Place = (Meters, Meters)
+type Corners = List<Place> where it.size >= 3, "must have at least 3 corners"
+type Bearing = F64 where 0.0 <= it <= 360.0, "must be 0 to 360"
+type Minute = Int where 0 <= it <= 1_000_000
+pub type Penalty = Int where 0 <= it <= 3600
+
+data CourseFile is Json {
+  title: Text = "Racing the Wind Shifts",
+  width: Length,
+  height: Length,
+  land: List<Corners> = [],
+  start: Place,
+  buoys: List<BuoyEntry> = [],
+  finish: (Place, Place),
+  wind: List<StationEntry<WindEntry>>,
+  current: List<StationEntry<CurrentEntry>> = [],
+  boat: BoatEntry,
+  buoy_room: Length = 15.0,
+  time_limit_minutes: Minute = 180,
+}
+
+data BuoyEntry is Json { name: Text, at: Place, side: Side }
+data StationEntry<T> { at: Place?, readings: List<T> }
+StationEntry<T: Json> is Json
+
+// As sailors say them, a wind is named for where it's from, and a current for where it's going.
+data WindEntry is Json { minute: Minute, from: Bearing, knots: Knots }
+data CurrentEntry is Json { minute: Minute, toward: Bearing, knots: Knots }
+data BoatEntry is Json { turn_seconds: Penalty, wind_knots: List<Knots>, speeds: List<polar.Row> }
+
+pub data Invalid { message: Text }
+
+pub type Course {
+  pub readonly title: Text,
+  pub readonly chart: Bounds,
+  pub readonly land: List<List<Point>>,
+  pub readonly shore: Shore,
+  pub readonly start: Point,
+  pub readonly buoys: List<Buoy>,
+  pub readonly finish: Segment,
+  pub readonly gates: List<Gate>,
+  // Boats keep this many centimeters from a buoy, because each has a ring that blocks them.
+  pub readonly buoy_room: F64,
+  buoy_rings: Shore,
+  pub readonly wind: Flow,
+  pub readonly current: Flow,
+  pub readonly polar: Polar,
+  pub readonly turn_seconds: Penalty,
+  pub readonly time_limit_seconds: Size,
+}
+  claim @shore.edges == @land.flat_map(corners => outline(corners))
+
+// Whether a boat can go straight along this path, without touching anything or leaving the chart.
+pub fn Course.is_clear(self, path: Segment) -> Bool {
+  @chart.has(path.to) and not @shore.blocks(path) and not @buoy_rings.blocks(path)
+}
+
+pub fn Course.is_land(self, point: Point) -> Bool {
+  @land.any(corners => encloses(outline(corners), point))
+}
+
+pub fn parse(source: [u8]) -> Course {
+  file = json.decode_strict<CourseFile>(source) catch e { fail Invalid { message: "{e}" } }
+  if file.wind.is_empty() {
+    fail Invalid { message: "wind: there must be at least one station" }
+  }
+
+  land = file.land.map(corners => corners.map(point_at))
+  start = point_at(file.start)
+  buoys = file.buoys.map(buoy => Buoy { name: buoy.name, at: point_at(buoy.at), side: buoy.side })
+  finish = Segment { from: point_at(file.finish.0), to: point_at(file.finish.1) }
+  buoy_room = file.buoy_room * 100.0
+  course = Course {
+    title: file.title,
+    chart: Bounds { low: Point { x: 0, y: 0 }, high: point_at((file.width, file.height)) },
+    land,
+    shore: Shore(land.flat_map(corners => outline(corners))),
+    start,
+    buoys,
+    finish,
+    gates: rounding.gates(start, buoys, finish),
+    buoy_room,
+    buoy_rings: Shore(buoys.flat_map(buoy => ring(buoy.at, buoy_room))),
+    wind: read_flow("wind", file.wind, it => reading(it.minute, it.from + 180.0, it.knots)),
+    current: read_flow("current", file.current, it => reading(it.minute, it.toward, it.knots)),
+    polar: Polar(file.boat.wind_knots, file.boat.speeds) catch problem {
+      fail Invalid { message: "boat: {problem.message}" }
+    },
+    turn_seconds: file.boat.turn_seconds,
+    time_limit_seconds: file.time_limit_minutes * 60,
+  }
+
+  course.check_marks()
+  course
+}
+
+fn point_at(place: Place) -> Point {
+  Point { x: 0, y: 0 }.moved(geometry.Vector { x: place.0 * 100.0, y: place.1 * 100.0 })
+}
+
+// Returns an octagon whose sides are `room` from its center.
+fn ring(center: Point, room: F64) -> List<Segment> {
+  radius = room / (22.5).to_radians().cos()
+  outline(List.filled_by(8, i => center.moved(toward(22.5 + 45.0 * F64(i)).scale(radius))))
+}
+
+fn reading(minute: Minute, bearing: F64, knots: Knots) -> Reading {
+  Reading { second: minute * 60, velocity: toward(bearing).scale(knots) }
+}
+
+fn read_flow<T>(name: Str, entries: [StationEntry<T>], read: fn(T) -> Reading) -> Flow {
+  var stations = List<Station>()
+  for index, entry in entries {
+    if entry.at is none and entries.size > 1 {
+      fail Invalid { message: "{name}[{index}]: with several stations, each needs an \"at\"" }
+    }
+
+    readings = entry.readings.map(read)
+    if not flow.are_in_order(readings) {
+      fail Invalid {
+        message: "{name}[{index}]: there must be readings, and their minutes must rise",
+      }
+    }
+
+    stations.push(Station { at: point_at(entry.at else (0.0, 0.0)), readings })
+  }
+
+  Flow { stations }
+}
+
+fn Course.check_marks(self) {
+  @check_afloat("the start", @start)
+  var previous = @start
+  for buoy in @buoys {
+    @check_afloat("buoy {buoy.name}", buoy.at)
+    if encloses(ring(buoy.at, @buoy_room), @start) {
+      fail Invalid { message: "the start is within buoy_room of buoy {buoy.name}" }
+    }
+
+    if buoy.at == previous {
+      fail Invalid { message: "buoy {buoy.name} is in the same place as the one before it" }
+    }
+
+    previous = buoy.at
+  }
+
+  // The ends may be ashore, as with a line across the harbor's mouth.
+  if not @chart.has(@finish.from) or not @chart.has(@finish.to) {
+    fail Invalid { message: "the finish is off the chart" }
+  }
+
+  if @finish.side_of(previous) == 0 {
+    fail Invalid { message: "the finish must be a line that lies across the last leg" }
+  }
+}
+
+fn Course.check_afloat(self, name: Str, point: Point) {
+  if not @chart.has(point) { fail Invalid { message: "{name} is off the chart" } }
+  if @is_land(point) { fail Invalid { message: "{name} is on land" } }
+}

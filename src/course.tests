@@ -1,0 +1,76 @@
+import tasks
+import ./samples { Sample, steady_current }
+
+const island = "[[[400, 400], [600, 400], [600, 600], [400, 600]]]"
+
+fn buoys_at(places: [Str]) -> Text {
+  "[{places.map(at => "\{\"name\": \"A\", \"at\": {at}, \"side\": \"port\"}").join(", ")}]"
+}
+
+fn refusal(source: Str) -> Text {
+  _ = parse(source) catch e { return e.message }
+  "accepted"
+}
+
+test "meters become centimeters, a wind blows from its bearing and a current flows toward it" {
+  course = Sample { start: "[1000.25, 200]", current: steady_current(90, 2) }.course()
+  expect course.start == Point { x: 100_025, y: 20_000 }
+  expect course.wind.velocity(course.start, 0).y.is_near(-10.0, 1e-9)
+  expect course.current.velocity(course.start, 0).x.is_near(2.0, 1e-9)
+}
+
+test "land, buoys and the chart's edge are in a boat's way" {
+  course = Sample { land: island, buoys: buoys_at(["[1000, 1000]"]) }.course()
+  for (x, y, is_clear) in [
+    (500.0, 500.0, false),
+    (100.0, 700.0, false),
+    (1014.0, 1000.0, false),
+    (1016.0, 1000.0, true),
+    (2000.0, 0.0, true),
+    (2001.0, 0.0, false),
+  ] {
+    expect course.is_clear(Segment { from: course.start, to: point_at((x, y)) }) == is_clear
+  }
+}
+
+test "marks have to be afloat and apart" {
+  expect refusal(Sample { land: island, start: "[500, 500]" }.json()) == "the start is on land"
+  expect refusal(Sample { land: island, start: "[400, 500]" }.json()) == "the start is on land"
+  expect refusal(Sample { start: "[-1, 500]" }.json()) == "the start is off the chart"
+  expect refusal(Sample { land: island, buoys: buoys_at(["[500, 500]"]) }.json())
+    == "buoy A is on land"
+  expect refusal(Sample { buoys: buoys_at(["[1005, 200]"]) }.json())
+    == "the start is within buoy_room of buoy A"
+  expect refusal(Sample { buoys: buoys_at(["[50, 50]", "[50, 50]"]) }.json())
+    == "buoy A is in the same place as the one before it"
+  expect refusal(Sample { finish: "[[0, 900], [2001, 900]]" }.json())
+    == "the finish is off the chart"
+  expect refusal(Sample { finish: each("[[1000, 900], [1000, 950]]", "[[9, 9], [9, 9]]") }.json())
+    == "the finish must be a line that lies across the last leg"
+}
+
+test "stations need places and readings in order" {
+  one = `{"minute": 5, "from": 0, "knots": 9}`
+  expect refusal(Sample { wind: "[]" }.json()) == "wind: there must be at least one station"
+  expect refusal(Sample { wind: "[\{\"readings\": [{each("", "{one}, {one}")}]}]" }.json())
+    == "wind[0]: there must be readings, and their minutes must rise"
+  expect refusal(Sample { current: `[{"readings": []}, {"readings": []}]` }.json())
+    == `current[0]: with several stations, each needs an "at"`
+}
+
+test "a misspelled name or a number out of range is refused by name" {
+  expect refusal(Sample {}.json().replace("current", "curent")).contains("curent")
+  expect refusal(Sample { start: "[1e300, 0]" }.json()).contains("start[0]")
+  expect refusal(Sample { turn_seconds: -1 }.json()).contains("boat.turn_seconds")
+  expect refusal(Sample {}.json().replace(`"angle": 45`, `"angle": 0`))
+    == "boat: no boat has speed at 0 degrees, directly into the wind"
+}
+
+test "a damaged file is read or refused, and never hangs or panics" (position: u16, new_byte: u8?) {
+  var source = Sample { land: island, buoys: buoys_at(["[50, 50]"]) }.json().into_bytes()
+  index = Int(position) % source.size
+  if new_byte is some(byte) { source[index] = byte } else { source.truncate(index) }
+  tasks.isolated(limits: tasks.Limits { cpu: :total(1s) }, () => {
+    _ = parse(source) catch _ {}
+  })
+}
