@@ -1,0 +1,122 @@
+// How a boat moves. Both racers, and every boat that the search imagines, go through `Boat.after`.
+import vectors { Vec2 }
+import ./course { Course }
+import ./geometry { Point, Segment, Vector, bearing_of, toward }
+import ./polar { Angle }
+import ./rounding { Progress }
+
+// One knot, in centimeters a second.
+pub const knot = 185_200.0 / 3600.0
+
+// The side of the boat that the wind is on. It takes a turn through the wind to change it.
+pub table Tack | sign: F64 {
+  port         | 1.0
+  starboard    | -1.0
+}
+
+pub fn Tack.other(self) -> Tack {
+  if self is :port { :starboard } else { :port }
+}
+
+// A boat feels the weather again at least once a minute.
+pub type Seconds = Int where 1 <= it <= 60
+
+// A boat steers by its angle to the wind, so a wind shift never changes its tack for free.
+pub type Order = turn | sail(Angle, Seconds) | anchor(Seconds)
+
+pub data Boat { at: Point, second: Size, tack: Tack, progress: Progress }
+
+// The wind's speed and the current are in knots.
+pub data Weather { wind_from: F64, wind_speed: F64, current: Vector }
+
+pub fn Weather.heading(self, tack: Tack, angle: Angle) -> F64 {
+  @wind_from + tack.sign * F64(angle)
+}
+
+pub fn Boat.at_start(course: Course, tack: Tack) -> Boat {
+  Boat { at: course.start, second: 0, tack, progress: Progress {} }
+}
+
+pub fn Boat.has_finished(self, course: Course) -> Bool { @progress.passed >= course.gates.size }
+
+pub fn Boat.weather(self, course: Course) -> Weather {
+  wind = course.wind.velocity(@at, @second)
+  Weather {
+    wind_from: bearing_of(Vec2.zero() - wind),
+    wind_speed: wind.length(),
+    current: course.current.velocity(@at, @second),
+  }
+}
+
+// Returns where the current alone would take the boat.
+pub fn Boat.drifted(self, seconds: Int, weather: Weather) -> Point {
+  @at.moved(weather.current.scale(knot * F64(seconds)))
+}
+
+fn Boat.sailed(self, angle: Angle, seconds: Seconds, course: Course, weather: Weather) -> Point {
+  adrift = @drifted(seconds, weather)
+  speed = course.polar.speed(angle, weather.wind_speed)
+  if speed == 0.0 { return adrift }
+  adrift.moved(toward(weather.heading(@tack, angle)).scale(speed * knot * F64(seconds)))
+}
+
+// Returns the boat once it has carried out the order, or none if it can't. `weather` is the boat's
+// own, which the caller passes so that it can try many orders for one lookup.
+pub fn Boat.after(self, order: Order, course: Course, weather: Weather) -> Boat? {
+  claim if result is some(next) { is_fair(self, order, next, course, weather) }
+
+  if @has_finished(course) { return none }
+  (to, seconds, tack) = match order {
+    :turn => (@drifted(course.turn_seconds, weather), Int(course.turn_seconds), @tack.other())
+    :sail(angle, seconds) => (@sailed(angle, seconds, course, weather), Int(seconds), @tack)
+    :anchor(seconds) => (@at, Int(seconds), @tack)
+  }
+
+  path = Segment { from: @at, to }
+  if @second + seconds > course.time_limit_seconds or not course.is_clear(path) { return none }
+  progress = try @progress.after(path, course.gates)
+  Boat { at: to, second: @second + seconds, tack, progress }
+}
+
+// The rules of the race, for one move.
+pub spec fn is_fair(from: Boat, order: Order, to: Boat, course: Course, weather: Weather) -> Bool {
+  path = Segment { from: from.at, to: to.at }
+  stays_off_land = every edge in course.shore.edges { not edge.touches(path) }
+  pays_its_way = match order {
+    :turn => to.tack != from.tack
+      and to.second == from.second + course.turn_seconds
+      and to.at == from.drifted(course.turn_seconds, weather)
+    :sail(angle, seconds) => to.tack == from.tack
+      and to.second == from.second + seconds
+      and (angle > 0 and angle >= course.polar.closest or to.at == from.drifted(seconds, weather))
+    :anchor(seconds) =>
+      to.tack == from.tack and to.second == from.second + seconds and to.at == from.at
+  }
+
+  passed = from.progress.passed
+  earns_its_gates = passed < course.gates.size
+    and (to.progress.passed <= passed
+      or to.progress.passed == passed + 1 and course.gates[passed].crossing(path) is :right_way)
+
+  stays_off_land and pays_its_way and earns_its_gates
+}
+
+// Sails for `seconds`, but stops at the first whole second past a gate, so that the boat can turn
+// there and its time is exact. Returns the order that it carried out, and the boat after it.
+pub fn Boat.sail_to_gate(
+  self,
+  angle: Angle,
+  seconds: Seconds,
+  course: Course,
+  weather: Weather,
+) -> (Order, Boat)? {
+  whole = try @after(:sail(angle, seconds), course, weather)
+  if whole.progress.passed > @progress.passed {
+    for shorter in 1..seconds {
+      sooner = @after(:sail(angle, shorter), course, weather) else continue
+      if sooner.progress == whole.progress { return (:sail(angle, shorter), sooner) }
+    }
+  }
+
+  (:sail(angle, seconds), whole)
+}

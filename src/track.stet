@@ -1,0 +1,65 @@
+// All that one boat did in the race. Whoever steers it, a Track can only hold fair moves.
+import ./boat { Boat, Order, Tack, Weather, is_fair }
+import ./course { Course }
+import ./geometry { Segment }
+
+pub data Move { from: Boat, order: Order, to: Boat, weather: Weather }
+
+pub fn Move.path(self) -> Segment { Segment { from: @from.at, to: @to.at } }
+
+// `boat` is where the moves end. `roundings` has the index of the move that passed each gate.
+pub type Track {
+  pub readonly course: read Course,
+  pub readonly moves: List<Move>,
+  pub readonly boat: Boat,
+  roundings: List<Size>,
+}
+  // The moves join up, from the start to where the boat is.
+  claim {
+    first = @moves.first()?.from else @boat
+    first.at == @course.start and first.second == 0 and first.progress.passed == 0
+  }
+  claim every i in 1..@moves.size { @moves[i].from == @moves[i - 1].to }
+  claim if @moves.last() is some(last) { last.to == @boat }
+  claim every move in @moves {
+    is_fair(move.from, move.order, move.to, @course, move.weather)
+  }
+  // Each gate that's behind the boat was crossed the right way, after the one before it.
+  claim @roundings.size == @boat.progress.passed <= @course.gates.size
+  claim every gate, index in @roundings {
+    index < @moves.size and @course.gates[gate].crossing(@moves[index].path()) is :right_way
+  }
+  claim every gate in 1..@roundings.size { @roundings[gate - 1] < @roundings[gate] }
+
+pub fn Track.new(course: Course, tack: Tack) -> Track {
+  Track { course, moves: [], boat: Boat.at_start(course, tack), roundings: [] }
+}
+
+// Returns false, and changes nothing, if the boat can't carry out the order.
+pub fn Track.follow(edit self, order: Order) -> Bool {
+  weather = @boat.weather(@course)
+  next = @boat.after(order, @course, weather) else return false
+  if next.progress.passed > @roundings.size {
+    @roundings.push(@moves.size)
+  } else {
+    @roundings.truncate(next.progress.passed)
+  }
+
+  @moves.push(Move { from: @boat, order, to: next, weather })
+  @boat = next
+  true
+}
+
+// Returns the boat just after each buoy that it has rounded, and then at the finish.
+pub fn Track.at_gates(self) -> List<Boat> { @roundings.map(index => @moves[index].to) }
+
+pub fn Track.finish_second(self) -> Int? {
+  if @boat.has_finished(@course) { @boat.second } else { none }
+}
+
+pub fn Track.turns(self) -> List<Move> {
+  // Every change of tack is counted, and nothing else.
+  claim result.size == @moves.count(move => move.to.tack != move.from.tack)
+
+  @moves.filter(move => move.order is :turn)
+}

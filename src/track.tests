@@ -1,0 +1,30 @@
+import ./samples { Sample }
+
+test "a track records turns and roundings, and forgets a rounding that's undone" {
+  course = Sample {
+    buoys: `[{"name": "A", "at": [1100, 300], "side": "port"}]`,
+    finish: "[[0, 500], [0, 0]]",
+  }.course()
+
+  var track = Track(course, :port)
+  for order in [Order.sail(90, 45), :turn, :sail(45, 60)] { expect track.follow(order) }
+  expect track.at_gates().size == 0  // It turned inside the buoy.
+
+  track = Track(course, :port)
+  for order in [Order.sail(90, 60), :sail(45, 60), :turn, :sail(45, 60)] {
+    expect track.follow(order)
+  }
+
+  expect track.at_gates().map(boat => boat.second) == [200]
+  expect track.turns().size == 1 and track.finish_second() is none
+
+  for order in [Order.turn, :sail(135, 60)] { expect track.follow(order) }
+  expect track.at_gates().size == 0 and track.turns().size == 2
+}
+
+test "an order that can't be carried out leaves the track as it was" {
+  course = Sample { start: "[1000, 10]" }.course()
+  var track = Track(course, :port)
+  expect not track.follow(:sail(180, 60))
+  expect track.moves.is_empty() and track.boat == Boat.at_start(course, :port)
+}
