@@ -53,7 +53,21 @@ pub fn Boat.drifted(self, seconds: Int, weather: Weather) -> Point {
   @at.moved(weather.current.scale(knot * F64(seconds)))
 }
 
-fn Boat.sailed(self, angle: Angle, seconds: Seconds, course: Course, weather: Weather) -> Point {
+// A turning boat drifts, unless that would put it ashore. Then it holds its place, since otherwise
+// a current could trap it there on the wrong tack.
+fn Boat.turned(self, course: Course, weather: Weather) -> Point {
+  adrift = @drifted(course.turn_seconds, weather)
+  if course.is_clear(Segment { from: @at, to: adrift }) { adrift } else { @at }
+}
+
+// Returns where sailing would take the boat, if nothing were in the way.
+pub fn Boat.sailed(
+  self,
+  angle: Angle,
+  seconds: Seconds,
+  course: Course,
+  weather: Weather,
+) -> Point {
   adrift = @drifted(seconds, weather)
   speed = course.polar.speed(angle, weather.wind_speed)
   if speed == 0.0 { return adrift }
@@ -67,7 +81,7 @@ pub fn Boat.after(self, order: Order, course: Course, weather: Weather) -> Boat?
 
   if @has_finished(course) { return none }
   (to, seconds, tack) = match order {
-    :turn => (@drifted(course.turn_seconds, weather), Int(course.turn_seconds), @tack.other())
+    :turn => (@turned(course, weather), Int(course.turn_seconds), @tack.other())
     :sail(angle, seconds) => (@sailed(angle, seconds, course, weather), Int(seconds), @tack)
     :anchor(seconds) => (@at, Int(seconds), @tack)
   }
@@ -85,7 +99,7 @@ pub spec fn is_fair(from: Boat, order: Order, to: Boat, course: Course, weather:
   pays_its_way = match order {
     :turn => to.tack != from.tack
       and to.second == from.second + course.turn_seconds
-      and to.at == from.drifted(course.turn_seconds, weather)
+      and (to.at == from.at or to.at == from.drifted(course.turn_seconds, weather))
     :sail(angle, seconds) => to.tack == from.tack
       and to.second == from.second + seconds
       and (angle > 0 and angle >= course.polar.closest or to.at == from.drifted(seconds, weather))

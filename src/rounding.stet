@@ -80,6 +80,10 @@ pub fn gates(start: Point, buoys: [Buoy], finish: Segment) -> List<Gate> {
 // way around the next buoy, which it has to undo first.
 pub data Progress { passed: Size = 0, to_unwind: Size = 0 }
 
+// Land can force a boat to go behind a buoy the wrong way once. A search that let it go on circling
+// would never run out of places to try.
+pub fn Progress.is_worth_exploring(self) -> Bool { @to_unwind <= 1 }
+
 // Returns a boat's progress after a straight move. It's none if the move mixes up two gates, since
 // the answer would depend on which came first. Shorter moves can take them one at a time.
 pub fn Progress.after(self, path: Segment, gates: [Gate]) -> Progress? {

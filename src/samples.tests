@@ -1,5 +1,6 @@
 // Course files for tests.
 import ./course { Course }
+import ./rounding { Side }
 
 // Each field is JSON. By default, it's a 1,500 m beat to a finish line in a steady north wind.
 pub data Sample {
@@ -36,3 +37,45 @@ pub fn Sample.json(self) -> Text {
 }
 
 pub fn Sample.course(self) -> Course { course.parse(@json()) }
+
+pub type Spot = Int where 0 <= it < 16
+
+// A harbor to generate, on a lattice of 4 by 4 spots. The islands lie between the spots.
+pub data Harbor {
+  buoys: [(Spot, Side); 2],
+  islands: [Spot; 3],
+  wind_from: u8,
+  wind_shift: i8,
+  current_toward: u8,
+  turn_seconds: u8,
+}
+
+pub fn Harbor.sample(self) -> Sample {
+  var buoys = List<Text>()
+  for i, (spot, side) in @buoys {
+    // The offset keeps two buoys on one spot apart.
+    at = "[{400 + spot % 4 * 400 + i * 50}, {400 + spot / 4 * 400}]"
+    buoys.push("\{\"name\": \"{i}\", \"at\": {at}, \"side\": \"{side.name}\"}")
+  }
+
+  land = @islands.map(spot => {
+    (x, y) = (500 + spot % 4 * 400, 500 + spot / 4 * 400)
+    "[[{x}, {y}], [{x + 250}, {y + 40}], [{x + 120}, {y + 90}], [{x + 60}, {y + 260}]]"
+  })
+
+  first = Int(@wind_from) * 7 % 360
+  last = (first + Int(@wind_shift)).floor_mod(360)
+  Sample {
+    land: "[{land.join(", ")}]",
+    buoys: "[{buoys.join(", ")}]",
+    finish: "[[900, 100], [1100, 100]]",
+    wind: """
+      [\{"readings": [
+        \{"minute": 0, "from": {first}, "knots": 10}, \{"minute": 30, "from": {last}, "knots": 10}
+      ]}]
+      """,
+    current: steady_current(Int(@current_toward) * 7 % 360, 1),
+    turn_seconds: @turn_seconds % 90,
+    time_limit_minutes: 180,
+  }
+}

@@ -1,0 +1,79 @@
+import ./referee { expect_fair }
+import ./rounding { Side }
+import ./samples { Harbor, Sample, Spot, steady_current, steady_wind }
+
+// Races, and returns the finishing time and the number of turns.
+fn result_of(sample: Sample) -> (Int, Int)? {
+  course = sample.course()
+  track = race(course)
+  expect_fair(track)
+  (try track.finish_second(), track.turns().size)
+}
+
+test "on a reach, it sails straight there" {
+  // 1,500 m at 6 knots takes 486 seconds.
+  expect result_of(Sample { wind: steady_wind(each(90, 270), 10) }) is some((486..=488, 0))
+}
+
+test "it holds the straight line across a current" {
+  course = Sample { wind: steady_wind(90, 10), current: steady_current(270, 2) }.course()
+  track = race(course)
+  expect track.finish_second() is not none
+  expect track.moves.all(move => (move.to.at.x - course.start.x).abs() < 2_000)
+}
+
+test "it beats to a finish that's upwind" {
+  // 1,500 m at 5 knots and 45 degrees takes 825 seconds, before any turns.
+  expect result_of(Sample {}) is some((seconds, turns))
+    and 1 <= turns <= 6
+    and 825 <= seconds - 20 * turns <= 860
+}
+
+test "it goes around a wall, and gives up if there's no way around" {
+  wall = "[[[300, 900], [2100, 900], [2100, 901], [300, 901]]]"
+  expect result_of(Sample { land: wall, wind: steady_wind(each(0, 90, 180), 10) }) is not none
+  expect result_of(Sample { land: wall.replace("300", "-1") }) is none
+}
+
+test "it anchors in a calm or a current that it can't stem" {
+  sample = each(Sample { wind: steady_wind(0, 0) }, Sample { current: steady_current(180, 7) })
+  course = sample.course()
+  expect race(course).boat.at == course.start
+}
+
+test "it finishes fairly in any harbor" (generated: Harbor) {
+  set_time_limit(120s)
+  expect result_of(generated.sample()) is not none
+}
+
+fn harbor(
+  buoys: [(Spot, Side); 2],
+  islands: [Spot; 3],
+  wind: (u8, i8),
+  current: u8,
+  turn: u8,
+) -> Harbor {
+  Harbor {
+    buoys,
+    islands,
+    wind_from: wind.0,
+    wind_shift: wind.1,
+    current_toward: current,
+    turn_seconds: turn,
+  }
+}
+
+test "it finishes in harbors where it once went in circles, or was trapped against a shore" {
+  tricky = each(
+    harbor([(0, :port), (0, :starboard)], [0, 0, 0], (0, 0), 121, 19),
+    harbor([(2, :port), (0, :starboard)], [0, 0, 0], (55, 0), 0, 1),
+    harbor([(1, :starboard), (14, :starboard)], [8, 6, 7], (3, 107), 52, 87),
+    harbor([(13, :port), (5, :starboard)], [14, 6, 7], (162, 49), 137, 59),
+    harbor([(9, :port), (8, :starboard)], [1, 6, 2], (254, 86), 28, 70),
+    harbor([(13, :port), (13, :port)], [0, 15, 7], (96, -128), 211, 28),
+    harbor([(12, :port), (12, :port)], [5, 12, 4], (192, -72), 5, 86),
+    harbor([(8, :port), (8, :port)], [2, 7, 3], (203, 8), 29, 53),
+  )
+
+  expect result_of(tricky.sample()) is not none
+}
