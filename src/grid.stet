@@ -2,7 +2,8 @@
 // takes no longer, and is coarser.
 import ./geometry { Bounds, Point }
 
-const wanted_cells = 24_000
+// On a harbor of 3 by 3 km, that's cells of about 20 m.
+pub const usual_cells = 24_000
 
 // `side` is in centimeters.
 pub data Grid { side: Int, columns: Int, rows: Int }
@@ -10,8 +11,8 @@ pub data Grid { side: Int, columns: Int, rows: Int }
 // A cell may be off the chart.
 pub data Cell { column: Int, row: Int }
 
-pub fn Grid.over(chart: Bounds) -> Grid {
-  side = (chart.high.x * chart.high.y / wanted_cells).isqrt() + 1
+pub fn Grid.over(chart: Bounds, cells: Int = usual_cells) -> Grid {
+  side = (chart.high.x * chart.high.y / cells).isqrt() + 1
   Grid { side, columns: chart.high.x / side + 1, rows: chart.high.y / side + 1 }
 }
 
@@ -31,4 +32,9 @@ pub fn Cell.neighborhood(self) -> [Cell; 9] {
   }
 
   cells
+}
+
+// Returns the cell's place in a coarser grid, whose cells are `size` of these on a side.
+pub fn Cell.block(self, size: Int) -> Cell {
+  Cell { column: @column.floor_div(size), row: @row.floor_div(size) }
 }

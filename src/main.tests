@@ -7,13 +7,30 @@ fn with_course(sample: Sample, scene: fn()) {
   scenarios.run(main, autostart: false, files: [("course.json", sample.json())], scene)
 }
 
+// The finish is 300 m away, across the wind.
+fn short_reach() -> Sample { Sample { wind: steady_wind(90, 10), start: "[1000, 1400]" } }
+
 test "it prints the results" with scenarios {
-  with_course(Sample { wind: steady_wind(90, 10) }, () => {
-    expect run_command("course.json").stdout.lines() == [
-      "                        Direct",
-      "Finish                    8:06",
-      "Turns through the wind       0",
-    ]
+  with_course(short_reach(), () => {
+    expect run_command("course.json").stdout == """
+                              Routed  Direct
+      Finish                    1:38    1:38
+      Turns through the wind       0       0
+      Time spent turning        0:00    0:00
+      Meters sailed              302     302
+
+      No route was found that beats heading for the buoys.
+
+      """
+  })
+}
+
+test "a course that can't be finished in time exits with 1" with scenarios {
+  with_course(Sample { ..short_reach(), time_limit_minutes: 1 }, () => {
+    expect run_command("course.json") == CommandResult {
+      exit_code: 1,
+      stderr: "windshift: no route was found that finishes within the time limit of 1 minute\n",
+    }
   })
 }
 

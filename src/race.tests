@@ -1,0 +1,87 @@
+import ./referee { expect_fair }
+import ./samples { Harbor, Sample, steady_current, steady_wind }
+
+// A coarser grid than the program's keeps these tests quick, and can only make the routes worse.
+const cells = 6_000
+
+// Returns the search's own finishing time and turns, with no help from the direct boat.
+fn searched(sample: Sample, grid_cells: Int = cells) -> (Int, Int)? {
+  course = sample.course()
+  track = try searched_route(course, grid_cells)
+  expect_fair(track)
+  (track.boat.second, track.turns().size)
+}
+
+// The lower ends of these ranges are the best that's possible, worked out by hand.
+test "in a steady wind, it's within 2% of the best possible" {
+  // A reach of 1,500 m at 6 knots.
+  expect searched(Sample { wind: steady_wind(90, 10) }) is some((486..=495, 0))
+
+  // A beat at 5 knots and 45 degrees, which takes 825 seconds and one turn.
+  expect searched(Sample {}) is some((845..=861, 1))
+  expect searched(Sample { turn_seconds: 150 }) is some((975..=994, 1))
+}
+
+test "it keeps moving in a wind so light that a minute doesn't cross a cell" {
+  // 1,500 m at 0.6 knots.
+  expect searched(Sample { wind: steady_wind(90, 1) }, 1_500) is some((4860..=4957, 0))
+}
+
+test "it sails toward a wind shift that's coming" {
+  shift = each(60, 300)
+  course = Sample {
+    wind: """
+      [\{"readings": [
+        \{"minute": 4, "from": 0, "knots": 10}, \{"minute": 5, "from": {shift}, "knots": 10}
+      ]}]
+      """,
+  }.course()
+
+  track = searched_route(course, cells) else panic("no route")
+  fourth_minute = track.moves.first_where(move => move.to.second == 240) else panic("no such move")
+  expect (fourth_minute.to.at.x > course.start.x) == (shift == 60)
+}
+
+test "it leaves the straight course to get out of a foul current" {
+  course = Sample {
+    wind: steady_wind(180, 10),
+    current: """
+      [\{"at": [1000, 1000], "readings": [\{"minute": 0, "toward": 180, "knots": 4}]},
+       \{"at": [1500, 1000], "readings": [\{"minute": 0, "toward": 180, "knots": 0}]}]
+      """,
+  }.course()
+
+  race = run(course, cells) else panic("no route")
+  expect race.routed.boat.second * 3 < race.direct.boat.second * 2
+  expect race.routed.moves.any(move => move.to.at.x > 125_000)
+}
+
+test "it waits out a calm, or a tide that's faster than the boat" {
+  calm = `[{"readings": [{"minute": 20, "from": 90, "knots": 0}, {"minute": 21, "from": 90, "knots": 10}]}]`
+  tide = `[{"readings": [{"minute": 20, "toward": 180, "knots": 9}, {"minute": 21, "toward": 0, "knots": 0}]}]`
+  sample = each(Sample { wind: calm }, Sample { wind: steady_wind(90, 10), current: tide })
+
+  // It can't do better than to leave after 21 minutes, and sail for 486 seconds.
+  expect searched(sample) is some((1746..=1810, _))
+}
+
+test "it beats through a channel that's narrower than a minute's sailing" {
+  banks = "[[[-1, 600], [960, 600], [960, 1000], [-1, 1000]], [[2001, 600], [1040, 600], [1040, 1000], [2001, 1000]]]"
+  expect searched(Sample { land: banks }) is some((_, 5..=12))
+}
+
+test "there's no race if land, the tide or the time limit stops both boats" {
+  course = each(
+    Sample { land: "[[[-1, 900], [2001, 900], [2001, 900.01], [-1, 900.01]]]" },
+    Sample { current: steady_current(180, 7) },
+    Sample { time_limit_minutes: 14 },
+    Sample { time_limit_minutes: 0 },
+  ).course()
+
+  expect run(course, 1_500) is none
+}
+
+test "the search finishes fairly in any harbor" (harbor: Harbor) {
+  set_time_limit(120s)
+  expect searched(harbor.sample(), 400) is not none
+}

@@ -1,0 +1,241 @@
+// Spreads imagined boats over the water, minute by minute.
+//
+// From each fork, a boat tries every heading on both tacks. That would soon be too many, so a cell
+// of the chart only keeps the first boat to reach it on each tack and leg, and that one forks
+// again.
+import ./boat { Boat, Order, Seconds, Tack, Weather, knot }
+import ./course { Course }
+import ./geometry { Point }
+import ./grid { Cell, Grid }
+import ./polar { Angle }
+import ./rounding { Progress }
+
+const degrees_between_headings = 5
+
+// A boat holds its heading until it has gone this many cells, however light the wind. Otherwise it
+// would lose to its own fork, and never leave the cell.
+const cells_between_forks = 2.0
+
+// Being first isn't everything, since a foul tide may sweep the first boats back. So one latecomer
+// survives each minute in each block of this many cells by this many.
+const cells_per_block = 12
+
+// Boats that are more gates than this behind the leader are dropped.
+const most_gates_behind = 2
+
+type Helm = steer(Angle) | anchor
+
+// A boat that has held one helm, or else turned, since the fork with the index `from`.
+data Run { boat: Boat, from: Size?, helm: Helm }
+
+// Boats only compete with others in the same berth.
+data Berth { cell: Cell, tack: Tack, progress: Progress }
+
+pub type Search {
+  course: read Course,
+  grid: Grid,
+  helms: List<Helm>,
+  origin: Point,
+  longest_hold: Int,
+  // Every boat has sailed until this second.
+  pub readonly second: Int,
+  forks: List<Run> = [],
+  // Forks that haven't been sailed from yet, and runs that haven't gone far enough to fork.
+  due: List<Size> = [],
+  held: List<Run> = [],
+  first_arrivals: Map<Berth, Int> = Map(),
+  // The runs that are winning their cell or their block in this minute.
+  firsts: Map<Berth, Run> = Map(),
+  latecomers: Map<Berth, Run> = Map(),
+  winner: Run? = none,
+}
+
+// The boats have to be in one place, at one time.
+pub fn Search.new(course: Course, grid: Grid, boats: [Boat]) -> Search {
+  var helms: List<Helm> = [:anchor, :steer(180)]
+  for angle in course.polar.closest..180 by degrees_between_headings { helms.push(:steer(angle)) }
+
+  // That's how long a boat takes to leave its fork at a twentieth of its best speed.
+  crawl = F64(grid.side) * cells_between_forks / (course.polar.top_speed() * knot / 20.0)
+  var search = Search {
+    course,
+    grid,
+    helms,
+    origin: boats[0].at,
+    longest_hold: crawl.to_int_clamped(60, course.time_limit_seconds + 60),
+    second: boats[0].second,
+  }
+
+  for boat in boats { search.fork(Run { boat, from: none, helm: :anchor }) }
+  search
+}
+
+// Whether no boat can finish sooner than the best so far, if there is one.
+pub fn Search.is_over(self) -> Bool {
+  if @winner is some(winner) and winner.boat.second <= @second { return true }
+  @second >= @course.time_limit_seconds or (@due.is_empty() and @held.is_empty())
+}
+
+// Sails every boat to the next whole minute, and shows `watch` the two ends of each move.
+pub fn Search.advance(edit self, watch: fn(Boat, Boat)) {
+  @second = next_minute(@second)
+  for run in replace(edit @held, []) { @sail(run, run.boat.weather(@course), watch) }
+
+  // A run that's cut short forks at once, and sails the rest of the minute. The others wait for
+  // their cells, since they may yet be beaten.
+  loop {
+    @sail_from_forks(watch)
+    @settle_cells(until: @second - 1)
+    if @due.all(index => @forks[index].boat.second >= @second) { break }
+  }
+
+  @settle_cells(until: @second)
+  for _, run in replace(edit @latecomers, Map()) { @fork(run) }
+  @drop_stragglers()
+}
+
+fn next_minute(second: Int) -> Int { second / 60 * 60 + 60 }
+
+fn Search.sail_from_forks(edit self, watch: fn(Boat, Boat)) {
+  for index in replace(edit @due, []) {
+    boat = @forks[index].boat
+    if boat.second >= @second {
+      @due.push(index)
+      continue
+    }
+
+    weather = boat.weather(@course)
+    for i in 0..@helms.size {
+      @sail(Run { boat, from: index, helm: @helms[i] }, weather, watch)
+    }
+  }
+}
+
+// Sails a run to the end of the minute. It stops short at a gate, or where something is in the way.
+fn Search.sail(edit self, run: Run, weather: Weather, watch: fn(Boat, Boat)) {
+  var seconds = @second - run.boat.second
+  while seconds > 0 {
+    if moved(run, seconds, @course, weather) is some(boat) {
+      watch(run.boat, boat)
+      return @arrive(Run { ..run, boat })
+    }
+
+    seconds /= 3
+  }
+}
+
+fn moved(run: Run, seconds: Seconds, course: Course, weather: Weather) -> Boat? {
+  match run.helm {
+    :steer(angle) => run.boat.sail_to_gate(angle, seconds, course, weather)?.1
+    :anchor => run.boat.after(:anchor(seconds), course, weather)
+  }
+}
+
+fn Search.arrive(edit self, run: Run) {
+  boat = run.boat
+  if boat.has_finished(@course) { return @finish(run) }
+  if not boat.progress.is_worth_exploring() { return }
+  if boat.second == @second and @is_near_its_fork(run) { return @held.push(run) }
+
+  berth = @berth_of(boat)
+  if not @first_arrivals.has(berth) {
+    if @firsts.get(berth) is some(rival) and not @is_ahead(boat, rival.boat) { return }
+    @firsts[berth] = run
+  } else if boat.second == @second {
+    block = Berth { ..berth, cell: berth.cell.block(cells_per_block) }
+    if @latecomers.get(block) is some(rival) and not @is_nearer_the_frontier(boat, rival.boat) {
+      return
+    }
+
+    @latecomers[block] = run
+  }
+}
+
+fn Search.finish(edit self, run: Run) {
+  if @winner is some(winner) and winner.boat.second <= run.boat.second { return }
+  @winner = run
+}
+
+fn Search.is_near_its_fork(self, run: Run) -> Bool {
+  fork = @forks[run.from else panic("a run that has sailed has a fork")].boat
+  run.boat.progress == fork.progress
+    and run.boat.second - fork.second < @longest_hold
+    and fork.at.distance_to(run.boat.at) < cells_between_forks * F64(@grid.side)
+}
+
+fn Search.berth_of(self, boat: Boat) -> Berth {
+  Berth { cell: @grid.cell_at(boat.at), tack: boat.tack, progress: boat.progress }
+}
+
+// Of two boats on one leg at one time, the one that's farther from the leg's start is ahead.
+fn Search.is_ahead(self, boat: Boat, rival: Boat) -> Bool {
+  if boat.second != rival.second { return boat.second < rival.second }
+  passed = boat.progress.passed
+  mark = if passed == 0 { @origin } else { @course.buoys[passed - 1].at }
+  mark.vector_to(boat.at).length_squared() > mark.vector_to(rival.at).length_squared()
+}
+
+// The cells that were reached last are where the frontier is, or where it stalled.
+fn Search.is_nearer_the_frontier(self, boat: Boat, rival: Boat) -> Bool {
+  reached = @first_arrivals[@berth_of(boat)]
+  rival_reached = @first_arrivals[@berth_of(rival)]
+  if reached != rival_reached { reached > rival_reached } else { @is_ahead(boat, rival) }
+}
+
+// Gives each cell to the run that's winning it, if that arrived by the given second.
+fn Search.settle_cells(edit self, until: Int) {
+  for berth, run in replace(edit @firsts, Map()) {
+    if run.boat.second > until {
+      @firsts[berth] = run
+    } else {
+      @first_arrivals[berth] = run.boat.second
+      @fork(run)
+    }
+  }
+}
+
+// Makes two forks: one here, and one where a turn would end.
+fn Search.fork(edit self, run: Run) {
+  index = @forks.size
+  @forks.push(run)
+  @due.push(index)
+
+  boat = run.boat.after(:turn, @course, run.boat.weather(@course)) else return
+  turned = Run { ..run, boat, from: index }
+  if boat.has_finished(@course) { return @finish(turned) }
+  @due.push(@forks.size)
+  @forks.push(turned)
+}
+
+fn Search.drop_stragglers(edit self) {
+  var leader = 0
+  for index in @due { leader = max(leader, @forks[index].boat.progress.passed) }
+  @due = @due.filter(index => @forks[index].boat.progress.passed >= leader - most_gates_behind)
+}
+
+// Traces back the quickest finisher, and returns its first tack and its orders.
+pub fn Search.winning_orders(self) -> (Tack, List<Order>)? {
+  var run = try @winner, orders = List<Order>()
+  while run.from is some(index) {
+    orders.extend(orders_between(@forks[index].boat, run).reversed())
+    run = @forks[index]
+  }
+
+  (run.boat.tack, orders.reversed())
+}
+
+fn orders_between(fork: Boat, run: Run) -> List<Order> {
+  if run.boat.tack != fork.tack { return [:turn] }
+  var orders = List<Order>(), second = Int(fork.second)
+  while second < run.boat.second {
+    seconds = min(next_minute(second), run.boat.second) - second
+    orders.push(match run.helm {
+      :steer(angle) => :sail(angle, seconds)
+      :anchor => :anchor(seconds)
+    })
+
+    second += seconds
+  }
+
+  orders
+}
