@@ -1,5 +1,5 @@
 // These tests run the real main on a simulated machine.
-import server/scenarios { CommandResult, run_command, write_file }
+import server/scenarios { CommandResult, read_file, run_command }
 import ./samples { Sample, steady_wind }
 
 // Runs a test's commands on a machine that has this course in course.json.
@@ -12,7 +12,7 @@ fn short_reach() -> Sample { Sample { wind: steady_wind(90, 10), start: "[1000, 
 
 test "it prints the results" with scenarios {
   with_course(short_reach(), () => {
-    expect run_command("course.json").stdout == """
+    expect run_command("course.json race.svg").stdout == """
                               Routed  Direct
       Finish                    1:38    1:38
       Turns through the wind       0       0
@@ -27,19 +27,43 @@ test "it prints the results" with scenarios {
 
 test "a course that can't be finished in time exits with 1" with scenarios {
   with_course(Sample { ..short_reach(), time_limit_minutes: 1 }, () => {
-    expect run_command("course.json") == CommandResult {
+    expect run_command("course.json race.svg") == CommandResult {
       exit_code: 1,
       stderr: "windshift: no route was found that finishes within the time limit of 1 minute\n",
     }
+
+    expect read_file("race.svg") is none
   })
 }
 
 test "a course that's missing or makes no sense exits with 2" with scenarios {
   with_course(Sample { start: "[-5, 0]" }, () => {
-    expect run_command("course.json")
+    expect run_command("course.json race.svg")
       == CommandResult { exit_code: 2, stderr: "windshift: the start is off the chart\n" }
-    expect run_command("x")
+    expect run_command("x race.svg")
       == CommandResult { exit_code: 2, stderr: "windshift: \"x\": no such file or folder\n" }
     expect run_command("--help").stdout.contains("usage")
+  })
+}
+
+test "it saves the race, to play for as long as it's asked" with scenarios {
+  with_course(short_reach(), () => {
+    expect run_command("course.json race.svg --seconds 6").exit_code == 0
+    expect read_file("race.svg") is some(svg)
+      and svg.starts_with("<svg ")
+      and svg.contains("dur='10s'")
+    expect run_command("course.json race.svg --seconds 0").exit_code == 2
+  })
+}
+
+test "it won't overwrite the course, and exits with 3 if it can't save" with scenarios {
+  with_course(short_reach(), () => {
+    expect run_command("course.json ./course.json") == CommandResult {
+      exit_code: 2,
+      stderr: "windshift: the picture would overwrite the course\n",
+    }
+
+    expect read_file("course.json") == short_reach().json()
+    expect run_command("course.json nowhere/race.svg").exit_code == 3
   })
 }

@@ -1,0 +1,37 @@
+import ./direct
+import ./samples { Harbor, Sample }
+
+test "the drawn boat passes through the wind once in each turn, and never otherwise" (
+  harbor: Harbor,
+) {
+  set_time_limit(120s)
+  course = Harbor { ..harbor, wind_shift: 0 }.sample().course()
+  track = direct.race(course)
+  wind_from = track.boat.weather(course).wind_from
+
+  // Headings aren't wrapped, so each half circle from the wind is one tack or the other. Dead
+  // downwind is on the line between two, and there only the boom tells.
+  halves = poses_of(track).map(pose => {
+    nudge = if pose.boom < 0.0 { -0.01 } else { 0.01 }
+    (pose.second, ((pose.heading + nudge - wind_from) / 180.0).floor())
+  })
+
+  var passes = 0
+  for i in 1..halves.size {
+    ((start, before), (end, after)) = (halves[i - 1], halves[i])
+    turns =
+      track.turns().count(turn => start <= F64(turn.from.second) and F64(turn.to.second) <= end)
+    expect (after - before).abs() == F64(turns)
+    passes += turns
+  }
+
+  expect passes == track.turns().size
+}
+
+test "a boat that never moves, or only turns, still has a pose" {
+  course = Sample {}.course()
+  var track = Track(course, :port)
+  expect poses_of(track).size == 1
+  expect track.follow(:turn)
+  expect poses_of(track).map(pose => pose.heading.round().floor_mod(360.0)) == [45.0, 315.0]
+}
