@@ -70,6 +70,11 @@ pub fn Course.is_land(self, point: Point) -> Bool {
   @land.any(corners => encloses(outline(corners), point))
 }
 
+// Returns the same water with no race to finish. Its one gate has no length, so nobody crosses it.
+pub fn Course.without_marks(self) -> Course {
+  Course { ..self, buoys: [], gates: [Gate { line: Segment { from: @start, to: @start } }] }
+}
+
 pub fn parse(source: [u8]) -> Course {
   file = json.decode_strict<CourseFile>(source) catch e { fail Invalid { message: "{e}" } }
   if file.wind.is_empty() {

@@ -2,6 +2,7 @@
 import markup
 import ./animation { Key, Timeline, number }
 import ./chart { View }
+import ./ripples
 import ./race { Race }
 import ./racer
 import ./report { clock }
@@ -31,6 +32,10 @@ pub fn svg(race: Race, play_seconds: Int) -> Text {
   timeline = Timeline { race_seconds: F64(race_seconds), play_seconds: F64(play_seconds) }
   height = number(heading_height + view.height + scoreboard_height)
 
+  frontiers: List<Html> = Entrant.all.map(entrant => {
+    "<g class='{entrant.name} frontier'>{ripples.of(entrant.track(race), view, timeline)}</g>\n"
+  })
+
   boats = Entrant.all.map(entrant => on_the_water(entrant, entrant.track(race), view, timeline))
   scores = Entrant.all.map(entrant => score(entrant, entrant.track(race), timeline))
   verdict: Html = "<text class='verdict' x='1180' y='108'>{report.verdict(race)}</text>"
@@ -42,7 +47,7 @@ pub fn svg(race: Race, play_seconds: Int) -> Text {
     {minute_counter(race_seconds, timeline)}
     <svg x='{number((width - view.width) / 2.0)}' y='{heading_height}' width='{number(view.width)}' height='{number(view.height)}'>
     <rect class='water' width='100%' height='100%'/>
-    {chart.land(course, view)}{boats}{chart.marks(course, view)}
+    {frontiers}{chart.land(course, view)}{boats}{chart.marks(course, view)}
     </svg>
     <g transform='translate(0,{number(heading_height + view.height)})'>
     {scores}{legend(course.turn_seconds)}{timeline.show(verdict, race_seconds)}
@@ -112,6 +117,7 @@ fn legend(turn_seconds: Int) -> Html {
   """
     <g class='legend' transform='translate(20,103)'>
     <circle class='turn' cx='6' r='5'/><text x='20' y='5'>turn through the wind, {turn_seconds} s</text>
+    <path d='M222,6q16,-14 32,0'/><text x='262' y='5'>as far as it could be since its last buoy</text>
     </g>
     """
 }

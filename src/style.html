@@ -16,6 +16,8 @@ path { fill: none; stroke-linejoin: round }
 .finish { stroke: #fff; stroke-width: 3; stroke-dasharray: 6 4 }
 .buoy circle { fill: currentColor; stroke: #fff }
 .buoy path { stroke: currentColor; stroke-width: 1.5 }
+.frontier path { fill: currentColor; fill-rule: evenodd; fill-opacity: 0; stroke: currentColor; stroke-opacity: 0; stroke-width: 1.3 }
+.direct.frontier path { stroke-dasharray: 5 4; stroke-width: 1.8 }
 .wake { stroke: currentColor; stroke-width: 2.5 }
 .turn { fill: #081723; stroke: currentColor; stroke-width: 2 }
 .hull { fill: currentColor; stroke: #081723; stroke-width: 1.2 }
@@ -27,5 +29,6 @@ path { fill: none; stroke-linejoin: round }
 .split { fill: #fff; stroke: #081723; stroke-width: 2 }
 .verdict { font-weight: bold; text-anchor: end }
 .legend { color: #a9bfcc }
+.legend path { stroke: currentColor; stroke-width: 1.5 }
 .legend text { font-size: 13px; fill: currentColor }
 </style>

@@ -1,0 +1,41 @@
+import ./direct
+import ./geometry { encloses, outline }
+import ./samples { Sample, steady_current }
+
+// Whether a boat that starts the race could be this many meters east and north within 5 minutes.
+fn reaches(sample: Sample, offsets: [(Int, Int)]) -> List<Bool> {
+  course = sample.course()
+  leg = Leg { boats: Tack.all.map(tack => Boat.at_start(course, tack)), end: 300 }
+  loops = Frontier(course, Grid.over(course.chart, 6_000), leg).outlines(300)
+  sides = loops.flat_map(corners => outline(corners))
+  offsets.map(((x, y)) => encloses(sides, Point {
+    x: course.start.x + x * 100,
+    y: course.start.y + y * 100,
+  }))
+}
+
+test "the frontier is far off across the wind, and near straight upwind" {
+  // Five minutes take a boat 926 m on a reach. With a turn after two, they take it 509 m
+  // upwind and 73 m to the side.
+  expect reaches(Sample {}, [(895, 0), (-895, 0), (-73, 480)]) == [true, true, true]
+  expect reaches(Sample {}, [(960, 0), (-960, 0), (-73, 560)]) == [false, false, false]
+}
+
+test "the current carries the frontier, and it goes on past the finish" {
+  sample = Sample { current: steady_current(0, 2), finish: "[[0, 400], [2000, 400]]" }
+  expect reaches(sample, [(-73, 790), (-73, 880)]) == [true, false]
+}
+
+test "the frontier doesn't pass through a wall" {
+  wall = "[[[1300, -1], [1301, -1], [1301, 1500], [1300, 1500]]]"
+  expect reaches(Sample { land: wall }, [(260, 0), (310, 0), (500, 0)]) == [true, false, false]
+}
+
+test "each leg starts where the boat rounded the last buoy, and ends at the next" {
+  course = Sample { buoys: `[{"name": "A", "at": [1500, 900], "side": "port"}]` }.course()
+  track = direct.race(course)
+  [first, second] = legs_of(track) else panic("not two legs")
+  expect first.boats.map(boat => boat.at) == [course.start, course.start]
+  expect second.boats == [track.at_gates()[0]] and first.end == second.boats[0].second
+  expect second.end == track.finish_second()
+}
