@@ -23,11 +23,11 @@
   },
   "wind": [
     {"at": [800, 1300], "readings": [
-      {"minute": 0, "from": 345, "knots": 8},
-      {"minute": 5, "from": 340, "knots": 8},
-      {"minute": 7, "from": 15, "knots": 7},
-      {"minute": 11, "from": 15, "knots": 7},
-      {"minute": 13, "from": 340, "knots": 8},
+      {"minute": 0, "from": 345, "knots": 11},
+      {"minute": 5, "from": 340, "knots": 11},
+      {"minute": 7, "from": 15, "knots": 11},
+      {"minute": 11, "from": 15, "knots": 11},
+      {"minute": 13, "from": 340, "knots": 11},
       {"minute": 22, "from": 330, "knots": 7},
       {"minute": 34, "from": 15, "knots": 7},
       {"minute": 50, "from": 40, "knots": 8}
@@ -71,15 +71,15 @@
     ]}
   ],
   "current": [
-    {"at": [1350, 1200], "readings": [
-      {"minute": 0, "toward": 180, "knots": 1.4},
+    {"at": [1650, 1250], "readings": [
+      {"minute": 0, "toward": 180, "knots": 1.8},
       {"minute": 60, "toward": 180, "knots": 0.3}
     ]},
-    {"at": [500, 1200], "readings": [
+    {"at": [750, 1200], "readings": [
       {"minute": 0, "toward": 180, "knots": 0.2},
       {"minute": 60, "toward": 180, "knots": 0}
     ]},
-    {"at": [2050, 1500], "readings": [
+    {"at": [2400, 1800], "readings": [
       {"minute": 0, "toward": 170, "knots": 0.2},
       {"minute": 60, "toward": 170, "knots": 0}
     ]},

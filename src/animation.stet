@@ -5,7 +5,7 @@ import markup
 const pause_seconds = 4.0
 
 // A race of `race_seconds` is played in `play_seconds`.
-pub data Timeline { race_seconds: F64, play_seconds: F64 }
+pub data Timeline { race_seconds: Int, play_seconds: Int }
 
 // A value at a second of the race. Only a translation uses `y`.
 pub data Key { second: F64, value: F64, y: F64 = 0.0 }
@@ -23,11 +23,11 @@ pub table Property | element: Str       | target: Str {
 // Writes a length or an angle, finely enough that nobody could see the difference.
 pub fn number(value: F64) -> Text { (value.round_to(2) + 0.0).without_exponent() }
 
-fn Timeline.loop_seconds(self) -> F64 { @play_seconds + pause_seconds }
+fn Timeline.loop_seconds(self) -> F64 { F64(@play_seconds) + pause_seconds }
 
 // Returns how far through the loop a second of the race comes, from 0 to 1.
 fn Timeline.fraction(self, second: F64) -> F64 {
-  second / @race_seconds * @play_seconds / @loop_seconds()
+  second / F64(@race_seconds) * F64(@play_seconds) / @loop_seconds()
 }
 
 // Animates the parent element. The first key's value holds before it, and the last one's after.

@@ -1,5 +1,5 @@
 // With the pause, the loop is 20 seconds, and each 10 seconds of the race are a tenth of it.
-const timeline = Timeline { race_seconds: 80.0, play_seconds: 16.0 }
+const timeline = Timeline { race_seconds: 80, play_seconds: 16 }
 
 test "keys are placed in the loop, and the first and last hold" {
   keys = [Key { second: 10.0, value: 1.5, y: -0.001 }, Key { second: 80.0, value: 2.0, y: 3.126 }]

@@ -19,7 +19,7 @@ test "it prints the results" with scenarios {
       Time spent turning        0:00    0:00
       Meters sailed              302     302
 
-      No route was found that beats heading for the buoys.
+      No quicker route was found.
 
       """
   })

@@ -1,6 +1,7 @@
 // Lays out the race as one animated SVG: a heading, the chart, and a scoreboard below it.
 import markup
 import ./animation { Key, Timeline, number }
+import ./arrows { Arrows, Kind }
 import ./chart { View }
 import ./ripples
 import ./race { Race }
@@ -29,9 +30,11 @@ pub fn svg(race: Race, play_seconds: Int) -> Text {
   course = race.routed.course
   view = View.of(course)
   race_seconds = max(max(race.routed.boat.second, race.direct.boat.second), 1)
-  timeline = Timeline { race_seconds: F64(race_seconds), play_seconds: F64(play_seconds) }
+  timeline = Timeline { race_seconds, play_seconds }
   height = number(heading_height + view.height + scoreboard_height)
 
+  flows = Kind.all.filter_map(kind => (kind, try arrows.of(kind, course, view, timeline)))
+  weather: List<Html> = flows.map(((kind, field)) => "<g class='{kind.name}'>{field.drawing}</g>\n")
   frontiers: List<Html> = Entrant.all.map(entrant => {
     "<g class='{entrant.name} frontier'>{ripples.of(entrant.track(race), view, timeline)}</g>\n"
   })
@@ -44,13 +47,13 @@ pub fn svg(race: Race, play_seconds: Int) -> Text {
     <title>{course.title}</title>{style}
     <rect class='page' width='100%' height='100%'/>
     <text class='title' x='20' y='41'>{course.title}</text>
-    {minute_counter(race_seconds, timeline)}
+    {minute_counter(timeline)}
     <svg x='{number((width - view.width) / 2.0)}' y='{heading_height}' width='{number(view.width)}' height='{number(view.height)}'>
     <rect class='water' width='100%' height='100%'/>
-    {frontiers}{chart.land(course, view)}{boats}{chart.marks(course, view)}
+    {weather}{frontiers}{chart.land(course, view)}{boats}{chart.marks(course, view)}
     </svg>
     <g transform='translate(0,{number(heading_height + view.height)})'>
-    {scores}{legend(course.turn_seconds)}{timeline.show(verdict, race_seconds)}
+    {scores}{legend(course.turn_seconds, flows)}{timeline.show(verdict, race_seconds)}
     </g>
     </svg>
 
@@ -65,8 +68,8 @@ fn on_the_water(entrant: Entrant, track: Track, view: View, timeline: Timeline) 
   "<g id='{entrant.name}' class='{entrant.name}'>{wake}{rings}{racer.boat(track, view, timeline)}</g>\n"
 }
 
-fn minute_counter(race_seconds: Int, timeline: Timeline) -> List<Html> {
-  last = race_seconds / 60
+fn minute_counter(timeline: Timeline) -> List<Html> {
+  last = timeline.race_seconds / 60
   List.filled_by(last + 1, minute => {
     text: Html = "<text class='clock' x='1180' y='41'>Minute {minute}</text>"
     timeline.show(text, minute * 60, if minute < last { minute * 60 + 60 } else { none })
@@ -75,7 +78,7 @@ fn minute_counter(race_seconds: Int, timeline: Timeline) -> List<Html> {
 
 // A bar grows with the boat's time. It has a gap for each turn's penalty, and a dot for each buoy.
 fn score(entrant: Entrant, track: Track, timeline: Timeline) -> Html {
-  per_second = bar_length / timeline.race_seconds
+  per_second = bar_length / F64(timeline.race_seconds)
   end = track.boat.second
   length = F64(end) * per_second
   growth = [Key { second: 0.0, value: length }, Key { second: F64(end), value: 0.0 }]
@@ -113,11 +116,19 @@ fn turn_counter(track: Track, timeline: Timeline) -> List<Html> {
   })
 }
 
-fn legend(turn_seconds: Int) -> Html {
-  """
-    <g class='legend' transform='translate(20,103)'>
-    <circle class='turn' cx='6' r='5'/><text x='20' y='5'>turn through the wind, {turn_seconds} s</text>
-    <path d='M222,6q16,-14 32,0'/><text x='262' y='5'>as far as it could be since its last buoy</text>
-    </g>
-    """
+fn legend(turn_seconds: Int, flows: [(Kind, Arrows)]) -> Html {
+  var items: List<Html> = [
+    "<circle class='turn' cx='6' r='5'/><text x='18' y='5'>turn through the wind, {turn_seconds} s</text>",
+    "<path d='M200,6q14,-14 28,0'/><text x='236' y='5'>reachable since its last buoy</text>",
+  ]
+
+  for index, (kind, field) in flows {
+    items.push("""
+      <g transform='translate({450 + 160 * index},0)'>
+      <g class='{kind.name}'><path d='{kind.shape}' transform='rotate(90)'/></g>
+      <text x='28' y='5'>{kind.name}, {field.full_knots.to_fixed(1)} kn</text></g>
+      """)
+  }
+
+  "<g class='legend' transform='translate(20,103)'>{items}</g>"
 }

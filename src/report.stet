@@ -24,11 +24,7 @@ pub fn results(race: Race) -> Text {
 pub fn verdict(race: Race) -> Text {
   direct = race.direct.finish_second() else return "Only the routed boat finishes."
   lead = direct - race.routed.boat.second
-  if lead == 0 {
-    "No route was found that beats heading for the buoys."
-  } else {
-    "The routed boat wins by {clock(lead)}."
-  }
+  if lead == 0 { "No quicker route was found." } else { "The routed boat wins by {clock(lead)}." }
 }
 
 fn turning_seconds(track: Track) -> Int {

@@ -20,7 +20,7 @@ fn on_leg(course: Course, leg: Leg, view: View, timeline: Timeline) -> Html {
   reach = Frontier(course, Grid.over(course.chart), leg)
 
   // Outlines between the minutes make it move smoothly. A long race plays too fast to need them.
-  step = if timeline.race_seconds <= 2.0 * 3600.0 { 20 } else { 60 }
+  step = if timeline.race_seconds <= 2 * 3600 { 20 } else { 60 }
   var paths = List<Html>()
   for second in (leg.boats[0].second / step + 1) * step..leg.end + step by step {
     outlines = reach.outlines(min(second, leg.end)).map(points => "{view.line(points)}Z").join("")

@@ -30,5 +30,7 @@ path { fill: none; stroke-linejoin: round }
 .verdict { font-weight: bold; text-anchor: end }
 .legend { color: #a9bfcc }
 .legend path { stroke: currentColor; stroke-width: 1.5 }
+.wind path { stroke: #fff; stroke-opacity: 0.4; stroke-width: 1.5 }
+.current path { stroke: #38d6ff; stroke-opacity: 0.6; stroke-width: 1.8 }
 .legend text { font-size: 13px; fill: currentColor }
 </style>
