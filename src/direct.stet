@@ -52,19 +52,20 @@ fn starting_tack(course: Course, aim: Point) -> Tack {
 
 fn next_order(track: Track, aim: Waypoint) -> Order {
   boat = track.boat
-  holding = best_choice(boat, aim.at, track.course)
+  course = track.course
+  holding = best_choice(boat, aim, course)
   if is_time_to_turn(track, holding, aim) { return :turn }
 
   held = holding else return :anchor(seconds_between_looks)
-  if not loses_ground(held) { return held.order }
-  other_tack = best_choice(Boat { ..boat, tack: boat.tack.other() }, aim.at, track.course)
-  if other_tack is some(other) and loses_ground(other) { return :anchor(seconds_between_looks) }
+  other = best_choice(Boat { ..boat, tack: boat.tack.other() }, aim, course) else return held.order
+  if loses_ground(held) and loses_ground(other) { return :anchor(seconds_between_looks) }
 
-  // The aim is on the other tack, but it's too soon to turn. Steering for it would only zigzag.
-  if track.moves.last()?.order is some(:sail(angle, _)) {
-    steady =
-      boat.sail_to_gate(angle, seconds_between_looks, track.course, boat.weather(track.course))
-    if steady is some((order, _)) { return order }
+  // If the aim is far over on the other tack but it's too soon to turn, it stands on as it was.
+  // Steering for the aim would only zigzag.
+  is_on_wrong_tack = loses_ground(held) or (held.error > 60.0 and other.error < fetching_error)
+  if is_on_wrong_tack and track.moves.last()?.order is some(:sail(angle, _)) {
+    steady = boat.sail_to_gate(angle, seconds_between_looks, course, boat.weather(course))
+    if steady is some((order, next)) and not undoes_a_rounding(boat, next, aim) { return order }
   }
 
   held.order
@@ -78,16 +79,15 @@ fn is_time_to_turn(track: Track, holding: Choice?, aim: Waypoint) -> Bool {
   boat = track.boat
   course = track.course
   turned = boat.after(:turn, course, boat.weather(course)) else return false
-  other = best_choice(turned, aim.at, course) else return false
+  other = best_choice(turned, aim, course) else return false
   held = holding else return true
   if held.error < tolerable_error { return false }
 
+  // It doesn't make the same turn twice, since that would mean that it's going in circles.
   turns = track.turns()
-  seconds_on_tack = boat.second - (turns.last()?.to.second else 0)
+  if turns.any(turn => is_much_the_same(turn.from, boat)) { return false }
 
-  // If turning here hasn't worked before, it stands on for longer each time.
-  tries = turns.count(turn => turn.from.at.distance_to(boat.at) < nearby)
-  if seconds_on_tack < tries * seconds_between_looks { return false }
+  seconds_on_tack = boat.second - (turns.last()?.to.second else 0)
 
   if held.is_pinned and held.error >= 90.0 and other.error < held.error {
     return seconds_on_tack > 0
@@ -102,10 +102,14 @@ fn is_time_to_turn(track: Track, holding: Choice?, aim: Waypoint) -> Bool {
   is_better and Waypoint.of(turned).can_see(aim, course)
 }
 
+fn is_much_the_same(a: Boat, b: Boat) -> Bool {
+  a.tack == b.tack and a.progress == b.progress and a.at.distance_to(b.at) < nearby
+}
+
 // Returns the order on this tack whose path over the ground points most nearly at the aim.
-fn best_choice(boat: Boat, aim: Point, course: Course) -> Choice? {
+fn best_choice(boat: Boat, aim: Waypoint, course: Course) -> Choice? {
   weather = boat.weather(course)
-  wanted = bearing_of(boat.at.vector_to(aim))
+  wanted = bearing_of(boat.at.vector_to(aim.at))
   var options = List<(F64, Angle)>()
   for angle in course.polar.close_hauled(weather.wind_speed)..=180 {
     to = boat.sailed(angle, seconds_between_looks, course, weather)
@@ -114,10 +118,18 @@ fn best_choice(boat: Boat, aim: Point, course: Course) -> Choice? {
   }
 
   options.sort_by(((error, _)) => error)
+  var last_resort: Choice? = none
   for rank, (error, angle) in options {
-    (order, _) = boat.sail_to_gate(angle, seconds_between_looks, course, weather) else continue
-    return Choice { order, error, is_pinned: rank > 0 }
+    (order, next) = boat.sail_to_gate(angle, seconds_between_looks, course, weather) else continue
+    choice = Choice { order, error, is_pinned: rank > 0 }
+    if not undoes_a_rounding(boat, next, aim) { return choice }
+    if last_resort is none { last_resort = choice }
   }
 
-  none
+  last_resort
+}
+
+// It doesn't count if the way itself leads back past the buoy.
+fn undoes_a_rounding(boat: Boat, next: Boat, aim: Waypoint) -> Bool {
+  next.progress.passed < min(boat.progress.passed, aim.progress.passed)
 }

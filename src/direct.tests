@@ -1,3 +1,7 @@
+import arrays
+import random
+import ./race as contest
+import ./report
 import ./referee { expect_fair }
 import ./rounding { Side }
 import ./samples { Harbor, Sample, Spot, steady_current, steady_wind }
@@ -41,9 +45,38 @@ test "it anchors in a calm or a current that it can't stem" {
   expect race(course).boat.at == course.start
 }
 
-test "it finishes fairly in any harbor" (generated: Harbor) {
+// It has no foresight, so it can't be sure to finish: see the slalom below.
+test "it sails fairly in any harbor" (generated: Harbor) {
   set_time_limit(120s)
-  expect result_of(generated.sample()) is not none
+  course = generated.sample().course()
+  expect_fair(race(course))
+}
+
+test "it finishes in each of 200 harbors" {
+  set_time_limit(120s)
+  var rng = random.new(1)
+  for _ in 0..200 {
+    buoys = arrays.map([0; 2], _ => (Spot(rng.below(16)), Side.all[rng.below(2)]))
+    islands = arrays.map([0; 3], _ => Spot(rng.below(16)))
+    wind = (u8(rng.below(256)), i8(rng.below(256) - 128))
+    drawn = harbor(buoys, islands, wind, u8(rng.below(256)), u8(rng.below(90)))
+    expect result_of(drawn.sample()) is not none
+  }
+}
+
+// The gap between the buoys is 20 m, and the current takes the boat 30 m in each turn.
+test "a slalom that defeats it is still won by the routed boat" {
+  course = each(
+    harbor([(6, :starboard), (6, :port)], [7, 2, 15], (233, -7), 102, 60),
+    harbor([(10, :starboard), (10, :port)], [11, 3, 2], (28, 0), 106, 59),
+  )
+    .sample()
+    .course()
+
+  outcome = contest.run(course, 1_500) else panic("no route")
+  expect_fair(outcome.routed)
+  expect_fair(outcome.direct)
+  expect report.verdict(outcome) == "Only the routed boat finishes."
 }
 
 fn harbor(
@@ -73,6 +106,9 @@ test "it finishes in harbors where it once went in circles, or was trapped again
     harbor([(13, :port), (13, :port)], [0, 15, 7], (96, -128), 211, 28),
     harbor([(12, :port), (12, :port)], [5, 12, 4], (192, -72), 5, 86),
     harbor([(8, :port), (8, :port)], [2, 7, 3], (203, 8), 29, 53),
+    harbor([(15, :port), (8, :starboard)], [4, 5, 15], (149, 127), 34, 83),
+    harbor([(2, :port), (4, :port)], [10, 6, 4], (200, -15), 229, 78),
+    harbor([(15, :starboard), (1, :port)], [7, 12, 8], (90, -50), 56, 54),
   )
 
   expect result_of(tricky.sample()) is not none
