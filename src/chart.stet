@@ -47,15 +47,26 @@ pub fn marks(course: Course, view: View) -> Html {
     buoys.push(buoy_mark(buoy, index, earlier, view))
   }
 
+  "{start_and_finish(course, view)}{buoys}{scale_bar(view)}"
+}
+
+// The start is often on or near the finish line, so their labels face away from each other.
+fn start_and_finish(course: Course, view: View) -> Html {
   start = view.pixel(course.start)
-  finish = view.line([course.finish.from, course.finish.to])
-  top = min(view.pixel(course.finish.from).y, view.pixel(course.finish.to).y)
+  middle = view.pixel(course.finish.middle())
+  half_height = (view.pixel(course.finish.from).y - middle.y).abs()
+  (start_shift, finish_shift) = if start.y < middle.y {
+    (-12.0, half_height + 20.0)
+  } else {
+    (24.0, -half_height - 10.0)
+  }
+
   """
     <circle class='start' cx='{number(start.x)}' cy='{number(start.y)}' r='5'/>
-    {label("Start", start + vec2(0.0, 24.0), view)}
-    <path class='finish' d='{finish}'/>
-    {label("Finish", vec2(view.pixel(course.finish.middle()).x, top - 10.0), view)}
-    {buoys}{scale_bar(view)}
+    {label("Start", start + vec2(0.0, start_shift), view)}
+    <path class='finish' d='{view.line([course.finish.from, course.finish.to])}'/>
+    {label("Finish", middle + vec2(0.0, finish_shift), view)}
+
     """
 }
 

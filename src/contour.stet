@@ -30,16 +30,17 @@ pub fn Field.outlines(self, level: F64) -> List<List<Vector>> {
   loops
 }
 
-// Goes around one square, and joins each side where it enters the low part to the next where it
-// leaves. The square next door goes along a shared side the other way, so the pieces chain up.
+// Goes around one square, and joins each side where it enters the low part to the last one where it
+// left, which keeps low values that meet at a corner in one loop. The square next door goes along a
+// shared side the other way, so the pieces chain up.
 fn Field.join_sides(self, first: Int, level: F64, edit leads_to: Map<Side, Side>) {
   corners = [first, first + 1, first + 1 + @columns, first + @columns]
   for entry in 0..4 {
     (outside, inside) = (corners[entry], corners[(entry + 1) % 4])
     if @values[outside] <= level or @values[inside] > level { continue }
-    var last = entry + 1
-    while @values[corners[(last + 1) % 4]] <= level { last += 1 }
-    leads_to[(inside, outside)] = (corners[last % 4], corners[(last + 1) % 4])
+    var high = entry
+    while @values[corners[(high + 3) % 4]] > level { high = (high + 3) % 4 }
+    leads_to[(inside, outside)] = (corners[(high + 3) % 4], corners[high])
   }
 }
 

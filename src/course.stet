@@ -70,9 +70,11 @@ pub fn Course.is_land(self, point: Point) -> Bool {
   @land.any(corners => encloses(outline(corners), point))
 }
 
-// Returns the same water with no race to finish. Its one gate has no length, so nobody crosses it.
+// Returns the same water with no buoys and no finish. Its one gate has no length, so nobody
+// crosses it.
 pub fn Course.without_marks(self) -> Course {
-  Course { ..self, buoys: [], gates: [Gate { line: Segment { from: @start, to: @start } }] }
+  gate = Gate { line: Segment { from: @start, to: @start } }
+  Course { ..self, buoys: [], buoy_rings: Shore([]), gates: [gate] }
 }
 
 pub fn parse(source: [u8]) -> Course {

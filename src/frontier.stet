@@ -1,5 +1,5 @@
 // Works out everywhere that a boat could have reached since it began a leg.
-import ./boat { Boat, Tack }
+import ./boat { Boat, Tack, knot }
 import ./contour { Field }
 import ./course { Course }
 import ./geometry { Point, Segment }
@@ -13,8 +13,8 @@ const unreached = 1e12
 // The field has this many cells around the chart, so that outlines close out of sight.
 const margin = 2
 
-// A boat began a leg as one of `boats`, and was on it until `end`.
-pub data Leg { boats: List<Boat>, end: Int }
+// A boat began a leg as one of `boats`, sailed through the states in `along`, and left it at `end`.
+pub data Leg { boats: List<Boat>, along: List<Boat> = [], end: Int }
 
 // The field holds the first second at which the boat could have been in each cell.
 pub type Frontier { grid: Grid, arrivals: Field }
@@ -28,7 +28,19 @@ pub fn legs_of(track: Track) -> List<Leg> {
   }
 
   if track.finish_second() is none { legs.push(Leg { boats, end: track.boat.second }) }
+  for edit leg in legs {
+    leg.along =
+      track.moves.map(move => move.to).filter(boat => leg.boats[0].second < boat.second <= leg.end)
+  }
+
   legs
+}
+
+// After a minute, boats on neighboring headings are five seconds' sailing apart. Smaller
+// cells would fall between them, and fray the outline.
+pub fn grid_for(course: Course) -> Grid {
+  spacing = (course.polar.top_speed() * knot * 5.0).to_int() else panic("speeds are finite")
+  Grid.with_side(course.chart, max(Grid.over(course.chart).side, spacing))
 }
 
 pub fn Frontier.new(course: Course, grid: Grid, leg: Leg) -> Frontier {
@@ -36,10 +48,12 @@ pub fn Frontier.new(course: Course, grid: Grid, leg: Leg) -> Frontier {
   arrivals = Field { columns, rows, values: List.filled(columns * rows, unreached) }
   var frontier = Frontier { grid, arrivals }
 
-  // It sails past the leg's end, so that the last outline has times on both sides of it.
+  // It also spreads from wherever the boat really was, since the search might miss that way.
+  boats = (leg.boats + leg.along).map(boat => Boat { ..boat, progress: Progress {} })
   open_water = course.without_marks()
-  var search =
-    Search(open_water, grid, leg.boats.map(boat => Boat { ..boat, progress: Progress {} }))
+  var search = Search(open_water, grid, boats)
+
+  // It sails past the leg's end, so that the last outline has times on both sides of it.
   while not search.is_over() and search.second < leg.end + 60 {
     search.advance((from, to) => frontier.record(from, to, course))
   }
@@ -91,7 +105,8 @@ fn Frontier.smooth(edit self) {
       count += 2.0
     }
 
-    @arrivals.values[index] = total / count
+    // A boat really did get here by then, so the cell becomes only a little later.
+    @arrivals.values[index] = min(total / count, second + 2.0)
   }
 }
 

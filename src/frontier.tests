@@ -1,5 +1,6 @@
 import ./direct
 import ./geometry { encloses, outline }
+import ./race
 import ./samples { Sample, steady_current }
 
 // Whether a boat that starts the race could be this many meters east and north within 5 minutes.
@@ -38,4 +39,36 @@ test "each leg starts where the boat rounded the last buoy, and ends at the next
   expect first.boats.map(boat => boat.at) == [course.start, course.start]
   expect second.boats == [track.at_gates()[0]] and first.end == second.boats[0].second
   expect second.end == track.finish_second()
+}
+
+test "on a small chart, a minute's frontier is one clean loop" {
+  pond =
+    Sample { start: "[200, 200]", finish: "[[0, 390], [400, 390]]" }.json().replace("2000", "400")
+  harbor = course.parse(pond)
+  leg = Leg { boats: Tack.all.map(tack => Boat.at_start(harbor, tack)), end: 60 }
+  expect Frontier(harbor, grid_for(harbor), leg).outlines(60).size == 1
+}
+
+// A close-hauled boat can be on the very edge of what's reachable, which is only known to a cell.
+test "a boat is always within a cell of its own frontier" {
+  set_time_limit(120s)
+  harbor = Sample {
+    land: "[[[700, 400], [900, 450], [800, 600]]]",
+    buoys: `[{"name": "A", "at": [1000, 800], "side": "port"}, {"name": "B", "at": [500, 500], "side": "port"}]`,
+    finish: "[[900, 150], [1100, 150]]",
+    current: steady_current(120, 1),
+  }.course()
+
+  outcome = race.run(harbor, 6_000) else panic("no route")
+  cells = grid_for(harbor)
+  track = each(outcome.routed, outcome.direct)
+  for leg in legs_of(track) {
+    reach = Frontier(harbor, cells, leg)
+    for move in track.moves {
+      if not leg.boats[0].second + 20 < move.to.second <= leg.end { continue }
+      sides = reach.outlines(move.to.second).flat_map(corners => outline(corners))
+      near = cells.cell_at(move.to.at).neighborhood()
+      expect near.any(cell => encloses(sides, cells.center(cell)))
+    }
+  }
 }

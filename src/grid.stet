@@ -12,7 +12,10 @@ pub data Grid { side: Int, columns: Int, rows: Int }
 pub data Cell { column: Int, row: Int }
 
 pub fn Grid.over(chart: Bounds, cells: Int = usual_cells) -> Grid {
-  side = (chart.high.x * chart.high.y / cells).isqrt() + 1
+  Grid.with_side(chart, (chart.high.x * chart.high.y / cells).isqrt() + 1)
+}
+
+pub fn Grid.with_side(chart: Bounds, side: Int) -> Grid {
   Grid { side, columns: chart.high.x / side + 1, rows: chart.high.y / side + 1 }
 }
 

@@ -48,10 +48,12 @@ pub fn svg(race: Race, play_seconds: Int) -> Text {
     <rect class='page' width='100%' height='100%'/>
     <text class='title' x='20' y='41'>{course.title}</text>
     {minute_counter(timeline)}
-    <svg x='{number((width - view.width) / 2.0)}' y='{heading_height}' width='{number(view.width)}' height='{number(view.height)}'>
+    <g transform='translate({number((width - view.width) / 2.0)},{heading_height})'>
+    <svg width='{number(view.width)}' height='{number(view.height)}'>
     <rect class='water' width='100%' height='100%'/>
-    {weather}{frontiers}{chart.land(course, view)}{boats}{chart.marks(course, view)}
-    </svg>
+    {weather}{frontiers}{chart.land(course, view)}</svg>
+    {boats}{chart.marks(course, view)}
+    </g>
     <g transform='translate(0,{number(heading_height + view.height)})'>
     {scores}{legend(course.turn_seconds, flows)}{timeline.show(verdict, race_seconds)}
     </g>

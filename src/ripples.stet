@@ -5,7 +5,6 @@ import ./animation { Key, Timeline }
 import ./chart { View }
 import ./course { Course }
 import ./frontier { Frontier, Leg }
-import ./grid { Grid }
 import ./track { Track }
 
 const tint = 0.09
@@ -17,7 +16,7 @@ pub fn of(track: Track, view: View, timeline: Timeline) -> List<Html> {
 }
 
 fn on_leg(course: Course, leg: Leg, view: View, timeline: Timeline) -> Html {
-  reach = Frontier(course, Grid.over(course.chart), leg)
+  reach = Frontier(course, frontier.grid_for(course), leg)
 
   // Outlines between the minutes make it move smoothly. A long race plays too fast to need them.
   step = if timeline.race_seconds <= 2 * 3600 { 20 } else { 60 }

@@ -50,7 +50,7 @@ pub type Search {
   winner: Run? = none,
 }
 
-// The boats have to be in one place, at one time.
+// The search begins at the first boat's place and time. Later boats join in when their time comes.
 pub fn Search.new(course: Course, grid: Grid, boats: [Boat]) -> Search {
   var helms: List<Helm> = [:anchor, :steer(180)]
   for angle in course.polar.closest..180 by degrees_between_headings { helms.push(:steer(angle)) }
