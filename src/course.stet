@@ -167,6 +167,11 @@ fn Course.check_marks(self) {
     fail Invalid { message: "the finish is off the chart" }
   }
 
+  middle = @finish.middle()
+  if not (0 < middle.x < @chart.high.x and 0 < middle.y < @chart.high.y) {
+    fail Invalid { message: "the finish is along the chart's edge, so no boat could cross it" }
+  }
+
   if @finish.side_of(previous) == 0 {
     fail Invalid { message: "the finish must be a line that lies across the last leg" }
   }

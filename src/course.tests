@@ -45,6 +45,8 @@ test "marks have to be afloat and apart" {
     == "buoy A is in the same place as the one before it"
   expect refusal(Sample { finish: "[[0, 900], [2001, 900]]" }.json())
     == "the finish is off the chart"
+  expect refusal(Sample { finish: "[[0, 2000], [900, 2000]]" }.json())
+    == "the finish is along the chart's edge, so no boat could cross it"
   expect refusal(Sample { finish: each("[[1000, 900], [1000, 950]]", "[[9, 9], [9, 9]]") }.json())
     == "the finish must be a line that lies across the last leg"
 }

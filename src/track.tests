@@ -3,7 +3,7 @@ import ./samples { Sample }
 test "a track records turns and roundings, and forgets a rounding that's undone" {
   course = Sample {
     buoys: `[{"name": "A", "at": [1100, 300], "side": "port"}]`,
-    finish: "[[0, 500], [0, 0]]",
+    finish: "[[10, 500], [10, 0]]",
   }.course()
 
   var track = Track(course, :port)
