@@ -60,6 +60,8 @@ pub type Course {
   pub readonly time_limit_seconds: Size,
 }
   claim @shore.edges == @land.flat_map(corners => outline(corners))
+  claim @gates.size == @buoys.size + 1
+  claim every i, buoy in @buoys { rounding.is_gate_of(buoy, @gates[i]) }
 
 // Whether a boat can go straight along this path, without touching anything or leaving the chart.
 pub fn Course.is_clear(self, path: Segment) -> Bool {

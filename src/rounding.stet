@@ -27,17 +27,21 @@ pub fn Gate.crossing(self, path: Segment) -> Crossing {
   if ends_over { :right_way } else { :wrong_way }
 }
 
-// Returns the gate of a buoy that the course reaches from `previous`, and leaves for `next`.
-pub fn Buoy.gate(self, previous: Point, next: Point) -> Gate {
-  // Whoever crosses it the right way has the buoy on the required side.
-  claim every path: Segment {
-    if result.crossing(path) is :right_way {
-      match @side {
-        :port => path.side_of(@at) >= 0
-        :starboard => path.side_of(@at) <= 0
+// Whoever crosses the gate the right way has the buoy on the required side.
+pub spec fn is_gate_of(buoy: Buoy, gate: Gate) -> Bool {
+  every path: Segment {
+    if gate.crossing(path) is :right_way {
+      match buoy.side {
+        :port => path.side_of(buoy.at) >= 0
+        :starboard => path.side_of(buoy.at) <= 0
       }
     }
   }
+}
+
+// Returns the gate of a buoy that the course reaches from `previous`, and leaves for `next`.
+pub fn Buoy.gate(self, previous: Point, next: Point) -> Gate {
+  claim is_gate_of(self, result)
 
   approach = bearing_of(previous.vector_to(@at))
   half_turn = @turn(previous, next) / 2.0
@@ -65,8 +69,13 @@ fn Buoy.turn(self, previous: Point, next: Point) -> F64 {
 
 // Returns each buoy's gate, and then the finish, which is crossed coming from the last buoy.
 pub fn gates(start: Point, buoys: [Buoy], finish: Segment) -> List<Gate> {
+  claim result.size == buoys.size + 1
+  claim every i, buoy in buoys { is_gate_of(buoy, result[i]) }
+
   var all = List<Gate>(), previous = start
   for i, buoy in buoys {
+    invariant all.size == i and every j in 0..i { is_gate_of(buoys[j], all[j]) }
+
     all.push(buoy.gate(previous, buoys.get(i + 1)?.at else finish.middle()))
     previous = buoy.at
   }

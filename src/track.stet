@@ -24,6 +24,7 @@ pub type Track {
   claim every move in @moves {
     is_fair(move.from, move.order, move.to, @course, move.weather)
   }
+  claim every move in @moves { identical(move.weather, move.from.weather(@course)) }
   // Each gate that's behind the boat was crossed the right way, after the one before it.
   claim @roundings.size == @boat.progress.passed <= @course.gates.size
   claim every gate, index in @roundings {
