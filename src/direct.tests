@@ -1,10 +1,9 @@
-import arrays
 import random
 import ./race as contest
 import ./report
 import ./referee { expect_fair }
 import ./rounding { Side }
-import ./samples { Harbor, Sample, Spot, steady_current, steady_wind }
+import ./samples { Harbor, Sample, Spot, harbor, steady_current, steady_wind }
 
 // Races, and returns the finishing time and the number of turns.
 fn result_of(sample: Sample) -> (Int, Int)? {
@@ -56,8 +55,9 @@ test "it finishes in each of 200 harbors" {
   set_time_limit(120s)
   var rng = random.new(1)
   for _ in 0..200 {
-    buoys = arrays.map([0; 2], _ => (Spot(rng.below(16)), Side.all[rng.below(2)]))
-    islands = arrays.map([0; 3], _ => Spot(rng.below(16)))
+    var buoys: [(Spot, Side); 2] = [(0, :port); 2], islands: [Spot; 3] = [0; 3]
+    for edit buoy in buoys { buoy = (rng.below(16), Side.all[rng.below(2)]) }
+    for edit island in islands { island = rng.below(16) }
     wind = (u8(rng.below(256)), i8(rng.below(256) - 128))
     drawn = harbor(buoys, islands, wind, u8(rng.below(256)), u8(rng.below(90)))
     expect result_of(drawn.sample()) is not none
@@ -77,23 +77,6 @@ test "a slalom that defeats it is still won by the routed boat" {
   expect_fair(outcome.routed)
   expect_fair(outcome.direct)
   expect report.verdict(outcome) == "Only the routed boat finishes."
-}
-
-fn harbor(
-  buoys: [(Spot, Side); 2],
-  islands: [Spot; 3],
-  wind: (u8, i8),
-  current: u8,
-  turn: u8,
-) -> Harbor {
-  Harbor {
-    buoys,
-    islands,
-    wind_from: wind.0,
-    wind_shift: wind.1,
-    current_toward: current,
-    turn_seconds: turn,
-  }
 }
 
 test "it finishes in harbors where it once went in circles, or was trapped against a shore" {

@@ -1,5 +1,5 @@
 import ./referee { expect_fair }
-import ./samples { Harbor, Sample, steady_current, steady_wind }
+import ./samples { Harbor, Sample, harbor, steady_current, steady_wind }
 
 // A coarser grid than the program's keeps these tests quick, and can only make the routes worse.
 const cells = 6_000
@@ -81,7 +81,23 @@ test "there's no race if land, the tide or the time limit stops both boats" {
   expect run(course, 1_500) is none
 }
 
-test "the search finishes fairly in any harbor" (harbor: Harbor) {
+// Cells of 100 m make this quick, but can miss the gap between two buoys. Then the program's own
+// grid has to find it.
+test "the search finishes fairly in any harbor" (generated: Harbor) {
   set_time_limit(120s)
-  expect searched(harbor.sample(), 400) is not none
+  expect (searched(generated.sample(), 400) else searched(generated.sample(), usual_cells))
+    is not none
+}
+
+test "the program's grid finds slaloms that a coarse one misses" {
+  set_time_limit(120s)
+  slalom = each(
+    harbor([(3, :port), (3, :starboard)], [2, 15, 13], (145, 99), 16, 74),
+    harbor([(3, :port), (3, :starboard)], [7, 10, 5], (204, 28), 220, 42),
+    harbor([(8, :port), (8, :starboard)], [14, 11, 12], (10, -108), 71, 55),
+    harbor([(12, :starboard), (12, :port)], [9, 12, 4], (81, -52), 199, 85),
+    harbor([(0, :port), (0, :starboard)], [5, 1, 9], (4, 122), 29, 62),
+  )
+
+  expect searched(slalom.sample(), usual_cells) is not none
 }

@@ -79,3 +79,20 @@ pub fn Harbor.sample(self) -> Sample {
     time_limit_minutes: 180,
   }
 }
+
+pub fn harbor(
+  buoys: [(Spot, Side); 2],
+  islands: [Spot; 3],
+  wind: (u8, i8),
+  current: u8,
+  turn: u8,
+) -> Harbor {
+  Harbor {
+    buoys,
+    islands,
+    wind_from: wind.0,
+    wind_shift: wind.1,
+    current_toward: current,
+    turn_seconds: turn,
+  }
+}
