@@ -13,3 +13,17 @@
 4. Every turn through the wind pays the stated penalty.
 5. The reported number of turns is the number that the animation shows.
 6. The routed boat never loses to the boat that heads for the next buoy.
+
+## Other rules
+- A boat steers by its angle to the wind, and holds each heading for at most a minute, in the weather where that move began. So a shift never tacks it for free.
+- Either boat may start on either tack, and may anchor.
+- A turning boat drifts with the current. If that would put it ashore, on a buoy or off the chart, it holds its place.
+- The wind is taken as the wind that the boat feels. The current doesn't change it, and land doesn't shelter it unless a station says so.
+- Readings are blended as arrows, so a wind or a tide that reverses passes through a calm. Nearer stations count for much more. The first reading holds before its time, and the last one after.
+- Boat speeds are interpolated between angles and winds. They fade to 0 below the lightest wind, and stay the same past the strongest wind or the widest angle. A table with speed at 0 degrees is refused.
+- Going back around a buoy undoes its rounding, and a rounding on the wrong side has to be unwound first.
+- The finish is crossed from the side of the last buoy, or of the start if there's none. Times are rounded up to a whole second.
+- The direct boat allows for the current that it's in, tacks to stay near the straight line, and anchors when neither tack gains ground. It has no foresight, so a tight slalom in a cross current can defeat it. Then the race plays on to the time limit, and it's shown as not finishing.
+- Frontiers go around land, but not around buoys.
+- If no route is found, no picture is saved.
+- To keep arithmetic in range, places are within 1,000 km of the chart's corner and are rounded to a centimeter, speeds are at most 200 knots, a penalty is at most an hour, and minutes are at most a million.
