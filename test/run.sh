@@ -1,7 +1,8 @@
 #!/bin/sh
-# Runs the built program, $PROGRAM, on the example course. It starts in an empty folder.
+# Runs the built program, $PROGRAM, on the course in README.md. It starts in an empty folder.
 set -eu
 
-"$PROGRAM" "$(dirname "$0")/../examples/gull-harbor.json" race.svg > results
+sed -n '/^```json$/,/^```$/p' "$(dirname "$0")/../README.md" | grep -v '^```' > course.json
+"$PROGRAM" course.json race.svg --seconds 20 > results
 grep -q '^The routed boat wins by' results
-grep -q '</svg>' race.svg
+grep -q "dur='24s'" race.svg
