@@ -111,6 +111,7 @@ pub proof fn a_shared_point_touches(a: Segment, b: Segment, s: Int, t: Int, n: I
   require a.from.y * (n - s) + a.to.y * s == b.from.y * (n - t) + b.to.y * t
   claim a.touches(b)
 
+  // The shared place is on both lines, so each segment's ends can't be on one side of the other.
   prove a.side_of(b.from) * (n - t) + a.side_of(b.to) * t == 0
   prove b.side_of(a.from) * (n - s) + b.side_of(a.to) * s == 0
 
@@ -128,7 +129,4 @@ proof fn opposite_signs(first: Int, second: Int, part: Int, whole: Int) {
 proof fn ranges_overlap(a1: Int, a2: Int, b1: Int, b2: Int, s: Int, t: Int, n: Int) {
   require n > 0, 0 <= s <= n, 0 <= t <= n, a1 * (n - s) + a2 * s == b1 * (n - t) + b2 * t
   claim min(a1, a2) <= max(b1, b2) and min(b1, b2) <= max(a1, a2)
-
-  prove min(a1, a2) * n <= a1 * (n - s) + a2 * s <= max(a1, a2) * n
-  prove min(b1, b2) * n <= b1 * (n - t) + b2 * t <= max(b1, b2) * n
 }

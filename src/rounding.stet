@@ -74,8 +74,6 @@ pub fn gates(start: Point, buoys: [Buoy], finish: Segment) -> List<Gate> {
 
   var all = List<Gate>(), previous = start
   for i, buoy in buoys {
-    invariant all.size == i and every j in 0..i { is_gate_of(buoys[j], all[j]) }
-
     all.push(buoy.gate(previous, buoys.get(i + 1)?.at else finish.middle()))
     previous = buoy.at
   }

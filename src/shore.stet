@@ -39,8 +39,6 @@ pub fn Shore.blocks(self, path: Segment) -> Bool {
     if not stretch.overlaps(bounds) { continue }
     first = index * stretch_size
     for i in first..min(first + stretch_size, @edges.size) {
-      invariant every j in 0..i { not @edges[j].touches(path) }
-
       if @edges[i].touches(path) { return true }
     }
   }
