@@ -68,7 +68,8 @@ fn poses_of(track: Track) -> List<Pose> {
   for index, move in track.moves {
     (start, end) = (F64(move.from.second), F64(move.to.second))
     if move.order is :turn {
-      if index == 0 {
+      // A turn needs a pose on both sides, and only gets them from moves that aren't turns.
+      if index == 0 or track.moves[index - 1].order is :turn {
         poses.push(pose_at(start, move.from.tack, closest, move.weather))
       }
 

@@ -1,3 +1,4 @@
+import ./boat { Order }
 import ./direct
 import ./samples { Harbor, Sample }
 
@@ -34,4 +35,12 @@ test "a boat that never moves, or only turns, still has a pose" {
   expect poses_of(track).size == 1
   expect track.follow(:turn)
   expect poses_of(track).map(pose => pose.heading.round().floor_mod(360.0)) == [45.0, 315.0]
+}
+
+test "two turns in a row are both drawn" {
+  course = Sample {}.course()
+  var track = Track(course, :port)
+  for order in [Order.sail(45, 60), :turn, :turn, :sail(45, 60)] { expect track.follow(order) }
+  expect poses_of(track).map(pose => pose.heading.round().floor_mod(360.0))
+    == [45.0, 45.0, 315.0, 45.0, 45.0]
 }
