@@ -67,3 +67,58 @@ test "it won't overwrite the course, and exits with 3 if it can't save" with sce
     expect run_command("course.json nowhere/race.svg").exit_code == 3
   })
 }
+
+// Races to a finish that's 180 m due north, with a limit of one minute. The boat makes 6 knots at
+// any angle from 45 degrees, so it only gets there by holding north all the way.
+fn run_dash(wind: Str, expected: CommandResult) {
+  source = """
+    \{
+      "width": 600, "height": 600, "start": [300, 200], "finish": [[200, 380], [400, 380]],
+      "wind": {wind}, "time_limit_minutes": 1,
+      "boat": \{
+        "turn_seconds": 15, "wind_knots": [10],
+        "speeds": [\{"angle": 45, "knots": [6]}, \{"angle": 180, "knots": [6]}]
+      }
+    }
+    """
+
+  scenarios.run(main, autostart: false, files: [("course.json", source)], () => {
+    expect run_command("course.json race.svg") == expected
+  })
+}
+
+fn one_shift(first: Int, last: Int) -> Text {
+  """
+    [\{"readings": [
+      \{"minute": 0, "from": {first}, "knots": 20}, \{"minute": 1, "from": {last}, "knots": 20}
+    ]}]
+    """
+}
+
+test "no boat holds its course while the wind crosses its bow or its stern" with scenarios {
+  bend = """
+    [\{"at": [300, 200], "readings": [\{"minute": 0, "from": 45, "knots": 20}]},
+     \{"at": [300, 380], "readings": [\{"minute": 0, "from": 315, "knots": 20}]}]
+    """
+
+  run_dash(each(one_shift(45, 315), one_shift(315, 45), bend, one_shift(120, 240)), CommandResult {
+    exit_code: 1,
+    stderr: "windshift: no route was found that finishes within the time limit of 1 minute\n",
+  })
+}
+
+test "a boat holds its course close-hauled, dead downwind, or through a harmless shift"
+    with scenarios {
+  run_dash(each(steady_wind(45, 20), steady_wind(180, 20), one_shift(90, 110)), CommandResult {
+    stdout: """
+                              Routed  Direct
+      Finish                    0:59    0:59
+      Turns through the wind       0       0
+      Time spent turning        0:00    0:00
+      Meters sailed              182     182
+
+      No quicker route was found.
+
+      """,
+  })
+}
