@@ -2,6 +2,7 @@
 import vectors { Vec2 }
 import ./course { Course }
 import ./geometry { Point, Segment, Vector, bearing_of, toward }
+import ./headway { is_fair_headway }
 import ./polar { Angle }
 import ./rounding { Progress }
 
@@ -112,7 +113,8 @@ pub spec fn is_fair(from: Boat, order: Order, to: Boat, course: Course, weather:
     and (to.progress.passed <= passed
       or to.progress.passed == passed + 1 and course.gates[passed].crossing(path) is :right_way)
 
-  stays_off_land and pays_its_way and earns_its_gates
+  heeds_the_wind = order is not :sail(_, _) or is_fair_headway(from, to, course)
+  stays_off_land and pays_its_way and earns_its_gates and heeds_the_wind
 }
 
 // Sails for `seconds`, but stops at the first whole second past a gate, so that the boat can turn

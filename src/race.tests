@@ -1,5 +1,5 @@
 import ./referee { expect_fair }
-import ./samples { Harbor, Sample, harbor, steady_current, steady_wind }
+import ./samples { Harbor, Sample, Squall, harbor, steady_current, steady_wind }
 
 // A coarser grid than the program's keeps these tests quick, and can only make the routes worse.
 const cells = 6_000
@@ -100,4 +100,11 @@ test "the program's grid finds slaloms that a coarse one misses" {
   )
 
   expect searched(slalom.sample(), usual_cells) is not none
+}
+
+test "both boats sail fairly in any squall" (squall: Squall) {
+  set_time_limit(120s)
+  course = squall.sample().course()
+  expect_fair(direct.race(course))
+  if searched_route(course, 400) is some(track) { expect_fair(track) }
 }

@@ -2,7 +2,7 @@
 // or crossing tests, so that it doesn't share their mistakes.
 import math { pi, tau }
 import ./course { Course }
-import ./geometry { Point }
+import ./geometry { Point, bearing_of }
 import ./track { Move, Track }
 
 pub fn expect_fair(track: Track) {
@@ -11,6 +11,8 @@ pub fn expect_fair(track: Track) {
     expect_no_headway_into_the_wind(move, track.course)
     if move.to.tack != move.from.tack {
       expect move.to.second - move.from.second == track.course.turn_seconds
+    } else {
+      expect_sailable_at_each_second(move, track.course)
     }
   }
 
@@ -52,6 +54,29 @@ fn expect_no_headway_into_the_wind(move: Move, course: Course) {
   // The wind is on the side that the boat says, so no turn goes uncounted.
   expect wind.cross(through_water) * move.from.tack.sign >= -rounding_error
   if move.to.tack != move.from.tack { expect through_water.length() <= rounding_error }
+}
+
+// Compares compass bearings, with the wind and the current where the boat is at each second.
+fn expect_sailable_at_each_second(move: Move, course: Course) {
+  if move.order is :anchor(_) {
+    expect move.from.at == move.to.at
+    return
+  }
+
+  seconds = F64(move.to.second - move.from.second)
+  over_ground = move.from.at.vector_to(move.to.at).scale(1.0 / seconds)
+  for elapsed in 0..=move.to.second - move.from.second {
+    place = move.from.at.moved(over_ground.scale(F64(elapsed)))
+    second = move.from.second + elapsed
+    way = over_ground - course.current.velocity(place, second).scale(185_200.0 / 3600.0)
+    wind = course.wind.velocity(place, second)
+
+    // A boat that only drifts ends within half a centimeter of where the current would take it.
+    if wind.length() < 1e-12 or max(way.x.abs(), way.y.abs()) * seconds <= 0.5 { continue }
+    clockwise = bearing_of(way) - (bearing_of(wind) + 180.0)
+    off_the_wind = (if move.from.tack is :port { clockwise } else { -clockwise }).floor_mod(360.0)
+    expect off_the_wind > 0.0 and F64(course.polar.closest - 2) <= off_the_wind <= 182.0
+  }
 }
 
 // The string test. Seen from a buoy, a string from the mark before, along the two legs, and on to

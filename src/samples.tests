@@ -96,3 +96,34 @@ pub fn harbor(
     turn_seconds: turn,
   }
 }
+
+// Weather to generate, which changes each minute and between two stations that are 150 m apart. It
+// has calms, winds that reverse, and currents that are faster than the boat.
+pub data Squall { winds: [[(u8, u8); 5]; 2], currents: [[(u8, u8); 5]; 2], turn_seconds: u8 }
+
+// It's a 300 m race, past both stations.
+pub fn Squall.sample(self) -> Sample {
+  Sample {
+    start: "[1000, 1400]",
+    wind: stations(@winds, "from", 14),
+    current: stations(@currents, "toward", 3),
+    turn_seconds: @turn_seconds % 30,
+    time_limit_minutes: 8,
+  }
+}
+
+fn stations(drawn: [[(u8, u8); 5]; 2], bearing_field: Str, most_knots: Int) -> Text {
+  var all = List<Text>()
+  for i, station in drawn {
+    var readings = List<Text>()
+    for minute, (bearing, knots) in station {
+      readings.push("""
+        \{"minute": {minute}, "{bearing_field}": {Int(bearing) * 15 % 360}, "knots": {Int(knots) % (most_knots + 1)}}
+        """)
+    }
+
+    all.push("\{\"at\": [1000, {1450 + 150 * i}], \"readings\": [{readings.join(", ")}]}")
+  }
+
+  "[{all.join(", ")}]"
+}

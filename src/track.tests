@@ -1,4 +1,5 @@
-import ./samples { Sample }
+import ./referee { expect_fair }
+import ./samples { Sample, Squall }
 
 test "a track records turns and roundings, and forgets a rounding that's undone" {
   course = Sample {
@@ -27,4 +28,11 @@ test "an order that can't be carried out leaves the track as it was" {
   var track = Track(course, :port)
   expect not track.follow(:sail(180, 60))
   expect track.moves.is_empty() and track.boat == Boat.at_start(course, :port)
+}
+
+test "whatever its orders and the weather, a track is fair" (squall: Squall, orders: List<Order>) {
+  course = squall.sample().course()
+  var track = Track(course, :port)
+  for order in orders { _ = track.follow(order) }
+  expect_fair(track)
 }
