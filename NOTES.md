@@ -4,18 +4,21 @@
 - **Is a gybe a "turn through the wind"?** Taken as yes. Tacks and gybes are counted together, and pay the same penalty.
 - **What is "rounding"?** Taken as the racing rules' string test: the track, pulled tight, has to catch on each buoy. So a buoy that is left to port where the course bends to starboard takes a full loop.
 - **What does the boat that "simply heads for the next buoy" do when it can't?** It goes the shortest way around land, and beats when the buoy is upwind. Otherwise it would seldom finish, and there would be no race.
+- **Should a boat's speed follow a shift second by second, as its angle is judged?** Taken as no. A move keeps the speed that it began with, for up to a minute, so a boat that's being headed or becalmed can be quicker than its table until then.
 - **Whose frontier is drawn?** Each boat's own: everywhere it could have reached since its last buoy.
 
 ## Rules that must always hold
 1. No boat crosses land.
-2. No boat makes headway under sail directly into the wind.
+2. At no whole second does a boat make headway under sail directly into the wind that's blowing where it is, or more than 2 degrees closer than its table allows.
 3. A finisher has rounded every buoy, in order, on its required side.
-4. Every turn through the wind pays the stated penalty.
+4. Every turn through the wind pays the stated penalty. Without one, the wind never changes sides on a sailing boat, beyond 2 degrees past the stern.
 5. The reported number of turns is the number that the animation shows.
 6. The routed boat never loses to the boat that heads for the next buoy.
 
 ## Other rules
-- A boat steers by its angle to the wind, and holds each heading for at most a minute, in the weather where that move began. So a shift never tacks it for free.
+- A boat sets its heading and its speed by the weather where a move begins, and holds them for at most a minute. The move ends sooner if a shift would break rule 2 or 4, and the boat then changes course, turns or anchors.
+- Those rules go by the boat's way through the water, less the current at that place and second. The boats keep their bows to them too, and use only 1.9 of the 2 degrees, or half of the table's closest angle if that's less.
+- No angle applies in a flat calm, at anchor, in a turn, or to a boat that only drifts, to the nearest centimeter.
 - Either boat may start on either tack, and may anchor.
 - A turning boat drifts with the current. If that would put it ashore, on a buoy or off the chart, it holds its place.
 - The wind is taken as the wind that the boat feels. The current doesn't change it, and land doesn't shelter it unless a station says so.

@@ -1,8 +1,8 @@
-// How a boat moves. Both racers, and every boat that the search imagines, go through `Boat.after`.
+// How a boat moves. Each move of both racers goes through `Boat.after`.
 import vectors { Vec2 }
 import ./course { Course }
 import ./geometry { Point, Segment, Vector, bearing_of, toward }
-import ./headway { is_fair_headway }
+import ./headway { first_foul, is_fair_headway }
 import ./polar { Angle }
 import ./rounding { Progress }
 
@@ -22,7 +22,7 @@ pub fn Tack.other(self) -> Tack {
 // A boat feels the weather again at least once a minute.
 pub type Seconds = Int where 1 <= it <= 60
 
-// A boat steers by its angle to the wind, so a wind shift never changes its tack for free.
+// The angle is to the wind where the move begins. The boat then holds that heading.
 pub type Order = turn | sail(Angle, Seconds) | anchor(Seconds)
 
 pub data Boat { at: Point, second: Size, tack: Tack, progress: Progress }
@@ -80,6 +80,14 @@ pub fn Boat.sailed(
 pub fn Boat.after(self, order: Order, course: Course, weather: Weather) -> Boat? {
   claim if result is some(next) { is_fair(self, order, next, course, weather) }
 
+  next = try @reckoned(order, course, weather)
+  if order is :sail(_, _) and first_foul(self, next, course, weather) is not none { return none }
+  next
+}
+
+// The same by dead reckoning, as if the weather stayed as it is. That's much quicker, but the move
+// may not be fair.
+pub fn Boat.reckoned(self, order: Order, course: Course, weather: Weather) -> Boat? {
   if @has_finished(course) { return none }
   (to, seconds, tack) = match order {
     :turn => (@turned(course, weather), Int(course.turn_seconds), @tack.other())
@@ -117,8 +125,8 @@ pub spec fn is_fair(from: Boat, order: Order, to: Boat, course: Course, weather:
   stays_off_land and pays_its_way and earns_its_gates and heeds_the_wind
 }
 
-// Sails for `seconds`, but stops at the first whole second past a gate, so that the boat can turn
-// there and its time is exact. Returns the order that it carried out, and the boat after it.
+// Sails for `seconds`, but stops at a gate, or before a wind shift makes the heading foul. Returns
+// the order that it carried out, and the boat after it.
 pub fn Boat.sail_to_gate(
   self,
   angle: Angle,
@@ -126,13 +134,45 @@ pub fn Boat.sail_to_gate(
   course: Course,
   weather: Weather,
 ) -> (Order, Boat)? {
-  whole = try @after(:sail(angle, seconds), course, weather)
+  reckoned = try @reckoned_to_gate(angle, seconds, course, weather)
+  next = try @stopped_before_foul(angle, reckoned, course, weather)
+  (:sail(angle, next.second - @second), next)
+}
+
+// Stops at the first whole second past a gate, so that the boat can turn there and its time is
+// exact.
+pub fn Boat.reckoned_to_gate(
+  self,
+  angle: Angle,
+  seconds: Seconds,
+  course: Course,
+  weather: Weather,
+) -> Boat? {
+  whole = try @reckoned(:sail(angle, seconds), course, weather)
   if whole.progress.passed > @progress.passed {
     for shorter in 1..seconds {
-      sooner = @after(:sail(angle, shorter), course, weather) else continue
-      if sooner.progress == whole.progress { return (:sail(angle, shorter), sooner) }
+      sooner = @reckoned(:sail(angle, shorter), course, weather) else continue
+      if sooner.progress == whole.progress { return sooner }
     }
   }
 
-  (:sail(angle, seconds), whole)
+  whole
+}
+
+// Cuts a reckoned move short until it's fair. It's none if not even a second of it is.
+pub fn Boat.stopped_before_foul(
+  self,
+  angle: Angle,
+  reckoned: Boat,
+  course: Course,
+  weather: Weather,
+) -> Boat? {
+  var next = reckoned
+
+  // A shorter move is rounded to a slightly different heading, so it has to be judged again.
+  while first_foul(self, next, course, weather) is some(foul) {
+    next = try @reckoned(:sail(angle, try Seconds.of(foul - 1 - @second)), course, weather)
+  }
+
+  next
 }

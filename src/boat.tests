@@ -1,4 +1,5 @@
-import ./samples { Sample, steady_current, steady_wind }
+import ./course
+import ./samples { Sample, steady_current, steady_wind, swinging_wind }
 
 // Returns how far east and north an order takes a boat from the start, in meters, and its seconds.
 fn outcome(sample: Sample, tack: Tack, order: Order) -> (Int, Int, Int)? {
@@ -36,4 +37,53 @@ test "a boat stops in the second that it finishes" {
   (order, finished) = boat.sail_to_gate(90, 60, course, boat.weather(course)) else panic("blocked")
   expect order == :sail(90, 33) and finished.has_finished(course)
   expect finished.after(:anchor(1), course, finished.weather(course)) is none
+}
+
+// Returns for how much of the first minute a boat on port tack can hold its heading. It can't be
+// ordered to hold it for a second longer.
+fn seconds_held(source: Str, angle: Angle) -> Int {
+  harbor = course.parse(source)
+  boat = Boat.at_start(harbor, :port)
+  weather = boat.weather(harbor)
+  (order, next) = boat.sail_to_gate(angle, 60, harbor, weather) else return 0
+  expect boat.after(order, harbor, weather) == next
+  if next.second < 60 {
+    expect boat.after(:sail(angle, next.second + 1), harbor, weather) is none
+  }
+
+  next.second
+}
+
+test "a boat holds its heading until it's 2 degrees too close to the wind, or past the stern" {
+  // These shift by half a degree each second.
+  veering = Sample { start: "[1000, 1000]", wind: swinging_wind(0, 30) }.json()
+  backing = Sample { start: "[1000, 1000]", wind: swinging_wind(0, 330) }.json()
+  expect [45, 58, 75].map(angle => seconds_held(veering, angle)) == [3, 29, 60]
+  expect [180, 167, 150].map(angle => seconds_held(backing, angle)) == [3, 29, 60]
+}
+
+test "a boat whose table points within 2 degrees of the wind still never reaches it" {
+  veering = Sample { wind: swinging_wind(0, 12) }.json()
+  expect seconds_held(veering.replace(`"angle": 45`, `"angle": 1`), 1) == 2
+}
+
+test "no angle applies in a flat calm, but the wind that follows it counts" {
+  expect seconds_held(Sample { wind: swinging_wind(0, 180) }.json(), 90) == 30
+
+  // A boat that only drifts has no heading to be foul.
+  filling =
+    `[{"readings": [{"minute": 0, "from": 0, "knots": 0}, {"minute": 1, "from": 90, "knots": 9}]}]`
+  expect seconds_held(Sample { wind: filling, current: steady_current(77, 1) }.json(), 90) == 60
+}
+
+test "a boat is judged by its way through the current that it's in at each second" {
+  // Over the ground it goes northeast, so a current that builds to the south leaves it pinching.
+  building = `[{"readings": [{"minute": 0, "toward": 180, "knots": 0}, {"minute": 1, "toward": 180, "knots": 1}]}]`
+  expect seconds_held(Sample { current: building }.json(), 45) == 14
+}
+
+test "a current doesn't excuse a bow that points too close to the wind" {
+  // The way through the water falls off faster than the wind veers.
+  building = `[{"readings": [{"minute": 0, "toward": 315, "knots": 0}, {"minute": 1, "toward": 315, "knots": 4}]}]`
+  expect seconds_held(Sample { wind: swinging_wind(0, 30), current: building }.json(), 45) == 3
 }

@@ -4,6 +4,7 @@ import ./contour { Field }
 import ./course { Course }
 import ./geometry { Point, Segment }
 import ./grid { Cell, Grid }
+import ./headway { first_foul }
 import ./rounding { Progress }
 import ./search { Search }
 import ./track { Track }
@@ -73,6 +74,7 @@ fn Frontier.record(edit self, from: Boat, to: Boat, course: Course) {
   path = from.at.vector_to(to.at)
   steps = max((to.at.x - from.at.x).abs(), (to.at.y - from.at.y).abs()) / @grid.side + 1
   seconds_per_centimeter = path.scale(F64(to.second - from.second) / path.length_squared())
+  var is_judged = false
   for step in 0..=steps {
     place = Point {
       x: from.at.x + (to.at.x - from.at.x) * step / steps,
@@ -85,6 +87,9 @@ fn Frontier.record(edit self, from: Boat, to: Boat, course: Course) {
     index = @index_of(cell)
     if second < @arrivals.values[index]
         and not course.shore.blocks(Segment { from: place, to: center }) {
+      // Judging is slow, so it waits until the move turns out to matter.
+      if not is_judged and first_foul(from, to, course, from.weather(course)) is not none { return }
+      is_judged = true
       @arrivals.values[index] = second
     }
   }

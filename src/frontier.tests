@@ -1,7 +1,7 @@
 import ./direct
 import ./geometry { encloses, outline }
 import ./race
-import ./samples { Sample, steady_current }
+import ./samples { Sample, steady_current, swinging_wind }
 
 // Whether a boat that starts the race could be this many meters east and north within 5 minutes.
 fn reaches(sample: Sample, offsets: [(Int, Int)]) -> List<Bool> {
@@ -71,4 +71,13 @@ test "a boat is always within a cell of its own frontier" {
       expect near.any(cell => encloses(sides, cells.center(cell)))
     }
   }
+}
+
+test "the frontier doesn't pass through a header" {
+  // Holding north would take a boat 154 m, but the wind heads it at once.
+  harbor = Sample { wind: swinging_wind(45, 315), turn_seconds: 60 }.course()
+  leg = Leg { boats: [Boat.at_start(harbor, :starboard)], end: 60 }
+  sides = Frontier(harbor, grid_for(harbor), leg).outlines(60).flat_map(corners => outline(corners))
+  expect encloses(sides, Point { x: harbor.start.x - 12_000, y: harbor.start.y })
+  expect not encloses(sides, Point { x: harbor.start.x, y: harbor.start.y + 12_000 })
 }

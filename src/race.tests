@@ -1,5 +1,5 @@
 import ./referee { expect_fair }
-import ./samples { Harbor, Sample, Squall, harbor, steady_current, steady_wind }
+import ./samples { Harbor, Sample, Squall, harbor, steady_current, steady_wind, swinging_wind }
 
 // A coarser grid than the program's keeps these tests quick, and can only make the routes worse.
 const cells = 6_000
@@ -107,4 +107,35 @@ test "both boats sail fairly in any squall" (squall: Squall) {
   course = squall.sample().course()
   expect_fair(direct.race(course))
   if searched_route(course, 400) is some(track) { expect_fair(track) }
+}
+
+test "both boats still finish in a wind that heads them every other minute" {
+  set_time_limit(120s)
+  (first, second) = each((25, 335), (335, 25), (60, 300), (90, 270), (120, 240))
+  sample = Sample { start: "[1000, 700]", wind: swinging_wind(first, second) }
+  expect searched(sample, 1_500) is not none
+
+  course = sample.course()
+  track = direct.race(course)
+  expect_fair(track)
+  expect track.finish_second() is not none
+}
+
+test "the search turns as a shift arrives, and doesn't wait for the minute to end" {
+  course = Sample { start: "[1000, 1200]", wind: swinging_wind(60, 300) }.course()
+  race = run(course, 1_500) else panic("no route")
+  expect race.routed.boat.second < race.direct.boat.second
+  expect race.routed.turns().any(turn => 10 < turn.from.second % 60 < 50)
+}
+
+test "a boat can't jump a patch of foul wind between two fair ones" {
+  patch = """
+    [\{"at": [1000, 1400], "readings": [\{"minute": 0, "from": 90, "knots": 10}]},
+     \{"at": [1000, 1490], "readings": [\{"minute": 0, "from": 0, "knots": 10}]},
+     \{"at": [1000, 1580], "readings": [\{"minute": 0, "from": 90, "knots": 10}]}]
+    """
+
+  // Straight there would take 98 seconds.
+  expect searched(Sample { start: "[1000, 1400]", wind: patch }) is some((seconds, _))
+    and seconds > 98
 }

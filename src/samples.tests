@@ -18,6 +18,16 @@ pub fn steady_wind(from: Int, knots: Int) -> Text {
   "[\{\"readings\": [\{\"minute\": 0, \"from\": {from}, \"knots\": {knots}}]}]"
 }
 
+// A wind of 10 knots that goes from one bearing to the other in each minute, for half an hour.
+pub fn swinging_wind(first: Int, second: Int) -> Text {
+  readings = List.filled_by(31, minute => {
+    from = if minute % 2 == 0 { first } else { second }
+    "\{\"minute\": {minute}, \"from\": {from}, \"knots\": 10}"
+  })
+
+  "[\{\"readings\": [{readings.join(", ")}]}]"
+}
+
 pub fn steady_current(toward: Int, knots: Int) -> Text {
   "[\{\"readings\": [\{\"minute\": 0, \"toward\": {toward}, \"knots\": {knots}}]}]"
 }

@@ -3,10 +3,14 @@
 // From each fork, a boat tries every heading on both tacks. That would soon be too many, so a cell
 // of the chart only keeps the first boat to reach it on each tack and leg, and that one forks
 // again.
+//
+// Judging a move at each second is slow, and most runs lose anyway. So runs go by dead reckoning.
+// One that's worth keeping is judged at its last second, and in full before it forks or finishes.
 import ./boat { Boat, Order, Seconds, Tack, Weather, knot }
 import ./course { Course }
 import ./geometry { Point }
 import ./grid { Cell, Grid }
+import ./headway { is_foul_at }
 import ./polar { Angle }
 import ./rounding { Progress }
 
@@ -30,6 +34,9 @@ data Run { boat: Boat, from: Size?, helm: Helm }
 
 // Boats only compete with others in the same berth.
 data Berth { cell: Cell, tack: Tack, progress: Progress }
+
+// Why a run is worth keeping.
+type Standing = finisher | near_its_fork | first_in(Berth) | latecomer_in(Berth)
 
 pub type Search {
   course: read Course,
@@ -76,7 +83,8 @@ pub fn Search.is_over(self) -> Bool {
   @second >= @course.time_limit_seconds or (@due.is_empty() and @held.is_empty())
 }
 
-// Sails every boat to the next whole minute, and shows `watch` the two ends of each move.
+// Sails every boat to the next whole minute, and shows `watch` the two ends of each move. Some of
+// those moves are only reckoned, and may be foul.
 pub fn Search.advance(edit self, watch: fn(Boat, Boat)) {
   @second = next_minute(@second)
   for run in replace(edit @held, []) { @sail(run, run.boat.weather(@course), watch) }
@@ -90,7 +98,10 @@ pub fn Search.advance(edit self, watch: fn(Boat, Boat)) {
   }
 
   @settle_cells(until: @second)
-  for _, run in replace(edit @latecomers, Map()) { @fork(run) }
+  for _, run in replace(edit @latecomers, Map()) {
+    if @can_be_sailed(run) { @fork(run) }
+  }
+
   @drop_stragglers()
 }
 
@@ -111,44 +122,79 @@ fn Search.sail_from_forks(edit self, watch: fn(Boat, Boat)) {
   }
 }
 
-// Sails a run to the end of the minute. It stops short at a gate, or where something is in the way.
+// Sails a run to the end of the minute. It stops short at a gate, where something is in the way, or
+// where the wind has shifted so far that the boat has to change course.
 fn Search.sail(edit self, run: Run, weather: Weather, watch: fn(Boat, Boat)) {
-  var seconds = @second - run.boat.second
+  boat = reckoned(run, @second - run.boat.second, @course, weather) else return
+  watch(run.boat, boat)
+  standing = @standing_of(Run { ..run, boat }) else return
+  if run.helm is :steer(angle) and is_foul_at(boat.second, run.boat, boat, @course, weather) {
+    stopped = run.boat.stopped_before_foul(angle, boat, @course, weather) else return
+    watch(run.boat, stopped)
+    shorter = Run { ..run, boat: stopped }
+    return @arrive(shorter, @standing_of(shorter) else return)
+  }
+
+  @arrive(Run { ..run, boat }, standing)
+}
+
+fn reckoned(run: Run, most_seconds: Int, course: Course, weather: Weather) -> Boat? {
+  var seconds = most_seconds
   while seconds > 0 {
-    if moved(run, seconds, @course, weather) is some(boat) {
-      watch(run.boat, boat)
-      return @arrive(Run { ..run, boat })
+    boat = match run.helm {
+      :steer(angle) => run.boat.reckoned_to_gate(angle, seconds, course, weather)
+      :anchor => run.boat.reckoned(:anchor(seconds), course, weather)
     }
 
+    if boat is not none { return boat }
     seconds /= 3
   }
+
+  none
 }
 
-fn moved(run: Run, seconds: Seconds, course: Course, weather: Weather) -> Boat? {
-  match run.helm {
-    :steer(angle) => run.boat.sail_to_gate(angle, seconds, course, weather)?.1
-    :anchor => run.boat.after(:anchor(seconds), course, weather)
-  }
-}
-
-fn Search.arrive(edit self, run: Run) {
+fn Search.standing_of(self, run: Run) -> Standing? {
   boat = run.boat
-  if boat.has_finished(@course) { return @finish(run) }
-  if not boat.progress.is_worth_exploring() { return }
-  if boat.second == @second and @is_near_its_fork(run) { return @held.push(run) }
+  if boat.has_finished(@course) { return :finisher }
+  if not boat.progress.is_worth_exploring() { return none }
+  if boat.second == @second and @is_near_its_fork(run) { return :near_its_fork }
 
   berth = @berth_of(boat)
   if not @first_arrivals.has(berth) {
-    if @firsts.get(berth) is some(rival) and not @is_ahead(boat, rival.boat) { return }
-    @firsts[berth] = run
-  } else if boat.second == @second {
-    block = Berth { ..berth, cell: berth.cell.block(cells_per_block) }
-    if @latecomers.get(block) is some(rival) and not @is_nearer_the_frontier(boat, rival.boat) {
-      return
-    }
-
-    @latecomers[block] = run
+    if @firsts.get(berth) is some(rival) and not @is_ahead(boat, rival.boat) { return none }
+    return :first_in(berth)
   }
+
+  if boat.second != @second { return none }
+  block = Berth { ..berth, cell: berth.cell.block(cells_per_block) }
+  if @latecomers.get(block) is some(rival) and not @is_nearer_the_frontier(boat, rival.boat) {
+    return none
+  }
+
+  :latecomer_in(block)
+}
+
+fn Search.arrive(edit self, run: Run, standing: Standing) {
+  match standing {
+    :finisher => if @can_be_sailed(run) { @finish(run) }
+    :near_its_fork => @held.push(run)
+    :first_in(berth) => @firsts[berth] = run
+    :latecomer_in(block) => @latecomers[block] = run
+  }
+}
+
+// Sails the run again from its fork, under all the rules.
+fn Search.can_be_sailed(self, run: Run) -> Bool {
+  var boat = @fork_of(run)
+  for order in orders_between(boat, run) {
+    boat = boat.after(order, @course, boat.weather(@course)) else return false
+  }
+
+  true
+}
+
+fn Search.fork_of(self, run: Run) -> Boat {
+  @forks[run.from else panic("a run that has sailed has a fork")].boat
 }
 
 fn Search.finish(edit self, run: Run) {
@@ -157,7 +203,7 @@ fn Search.finish(edit self, run: Run) {
 }
 
 fn Search.is_near_its_fork(self, run: Run) -> Bool {
-  fork = @forks[run.from else panic("a run that has sailed has a fork")].boat
+  fork = @fork_of(run)
   run.boat.progress == fork.progress
     and run.boat.second - fork.second < @longest_hold
     and fork.at.distance_to(run.boat.at) < cells_between_forks * F64(@grid.side)
@@ -187,7 +233,7 @@ fn Search.settle_cells(edit self, until: Int) {
   for berth, run in replace(edit @firsts, Map()) {
     if run.boat.second > until {
       @firsts[berth] = run
-    } else {
+    } else if @can_be_sailed(run) {
       @first_arrivals[berth] = run.boat.second
       @fork(run)
     }
