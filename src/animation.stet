@@ -21,7 +21,9 @@ pub table Property | element: Str       | target: Str {
 }
 
 // Writes a length or an angle, finely enough that nobody could see the difference.
-pub fn number(value: F64) -> Text { (value.round_to(2) + 0.0).without_exponent() }
+pub fn number(value: F64, decimals: Int = 2) -> Text {
+  (value.round_to(decimals) + 0.0).without_exponent()
+}
 
 fn Timeline.loop_seconds(self) -> F64 { F64(@play_seconds) + pause_seconds }
 
@@ -32,12 +34,13 @@ fn Timeline.fraction(self, second: F64) -> F64 {
 
 // Animates the parent element. The first key's value holds before it, and the last one's after.
 // Keys that fall outside the loop are drawn at its ends.
-pub fn Timeline.animate(self, property: Property, keys: [Key]) -> Html {
+pub fn Timeline.animate(self, property: Property, keys: [Key], decimals: Int = 2) -> Html {
   require keys.size > 0
 
   padded = [keys[0]] + keys + [keys[keys.size - 1]]
   values = padded.map(key => {
-    if property is :translate { "{number(key.value)},{number(key.y)}" } else { number(key.value) }
+    value = number(key.value, decimals)
+    if property is :translate { "{value},{number(key.y, decimals)}" } else { value }
   })
 
   times = keys.map(key => @fraction(key.second).clamp(0.0, 1.0).round_to(7).without_exponent())

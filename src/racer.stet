@@ -10,6 +10,10 @@ import ./track { Track }
 // The hull points north, with its mast at the origin.
 const hull = "M0,-13C5,-7 5.5,3 4,11H-4C-5.5,3 -5,-7 0,-13Z"
 
+// A short move may be a tiny part of a pixel, and rounding it would change the heading that was
+// judged. This many decimals give a thousandth of a centimeter, even on the largest chart.
+const track_decimals = 8
+
 // How the boat looks at one second. Both are in degrees clockwise.
 data Pose { second: F64, heading: F64, boom: F64 }
 
@@ -51,7 +55,7 @@ pub fn boat(track: Track, view: View, timeline: Timeline) -> Html {
   booms = poses.map(pose => Key { second: pose.second, value: pose.boom })
   last = poses[poses.size - 1]
   """
-    <g class='boat' transform='translate({view.place(track.boat.at)})'>{timeline.animate(:translate, places)}
+    <g class='boat' transform='translate({view.place(track.boat.at)})'>{timeline.animate(:translate, places, track_decimals)}
     <g transform='rotate({number(last.heading)})'>{timeline.animate(:rotate, headings)}
     <path class='hull' d='{hull}'/><g transform='translate(0,-4)'>
     <path class='boom' d='M0,0V15' transform='rotate({number(last.boom)})'>{timeline.animate(:rotate, booms)}</path>
