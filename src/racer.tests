@@ -44,3 +44,11 @@ test "two turns in a row are both drawn" {
   expect poses_of(track).map(pose => pose.heading.round().floor_mod(360.0))
     == [45.0, 45.0, 315.0, 45.0, 45.0]
 }
+
+test "a boat under sail isn't drawn swinging through the wind, if it has a turn to do that in" {
+  course = Sample { turn_seconds: each(1, 20) }.course()
+  var track = Track(course, :port)
+  for order in [Order.sail(45, 60), :turn, :sail(45, 60)] { expect track.follow(order) }
+  [_, before, after, _] = poses_of(track) else panic("not four poses")
+  expect before.second == 60.0 and after.second == 60.0 + F64(course.turn_seconds)
+}
