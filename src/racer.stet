@@ -5,7 +5,7 @@ import ./boat { Tack, Weather }
 import ./chart { View }
 import ./geometry { turn_between }
 import ./polar { Angle }
-import ./track { Track }
+import ./track { Move, Track }
 
 // The hull points north, with its mast at the origin.
 const hull = "M0,-13C5,-7 5.5,3 4,11H-4C-5.5,3 -5,-7 0,-13Z"
@@ -86,7 +86,9 @@ fn poses_of(track: Track) -> List<Pose> {
 
     angle = if move.order is :sail(sailed, _) { sailed } else { closest }
     swing = min(3.0, (end - start) / 4.0)
-    for second in [start + swing, end - swing] {
+    first = if swings_in(track.moves.get(index - 1), move) { start } else { start + swing }
+    last = if swings_in(track.moves.get(index + 1), move) { end } else { end - swing }
+    for second in [first, last] {
       poses.push(pose_at(second, move.from.tack, angle, move.weather))
     }
   }
@@ -100,6 +102,15 @@ fn poses_of(track: Track) -> List<Pose> {
   }
 
   poses
+}
+
+// A boat under sail has to show the heading that was judged. So it does all of its swinging in a
+// neighboring turn or at anchor, unless that takes no time.
+fn swings_in(neighbor: Move?, move: Move) -> Bool {
+  other = neighbor else return false
+  move.order is :sail(_, _)
+    and other.order is not :sail(_, _)
+    and other.to.second > other.from.second
 }
 
 // The boom is on the side away from the wind, and farther out the more the boat bears away.
