@@ -64,9 +64,10 @@ fn expect_sailable_at_each_second(move: Move, course: Course) {
   }
 
   seconds = F64(move.to.second - move.from.second)
-  over_ground = move.from.at.vector_to(move.to.at).scale(1.0 / seconds)
+  path = move.from.at.vector_to(move.to.at)
+  over_ground = path.scale(1.0 / seconds)
   for elapsed in 0..=move.to.second - move.from.second {
-    place = move.from.at.moved(over_ground.scale(F64(elapsed)))
+    place = move.from.at.moved(path.scale(F64(elapsed) / seconds))
     second = move.from.second + elapsed
     way = over_ground - course.current.velocity(place, second).scale(185_200.0 / 3600.0)
     wind = course.wind.velocity(place, second)
