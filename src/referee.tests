@@ -73,7 +73,7 @@ fn expect_sailable_at_each_second(move: Move, course: Course) {
     wind = course.wind.velocity(place, second)
 
     // A boat that only drifts ends within half a centimeter of where the current would take it.
-    if wind.length() < 1e-12 or max(way.x.abs(), way.y.abs()) * seconds <= 0.5 { continue }
+    if wind.length() < 1e-12 or max(way.x.abs(), way.y.abs()) * seconds <= 0.5 + 1e-9 { continue }
     clockwise = bearing_of(way) - (bearing_of(wind) + 180.0)
     off_the_wind = (if move.from.tack is :port { clockwise } else { -clockwise }).floor_mod(360.0)
     expect off_the_wind > 0.0 and F64(course.polar.closest - 2) <= off_the_wind <= 182.0

@@ -1,5 +1,5 @@
 import ./referee { expect_fair }
-import ./samples { Sample, Squall }
+import ./samples { Sample, Squall, steady_current }
 
 test "a track records turns and roundings, and forgets a rounding that's undone" {
   course = Sample {
@@ -34,5 +34,13 @@ test "whatever its orders and the weather, a track is fair" (squall: Squall, ord
   course = squall.sample().course()
   var track = Track(course, :port)
   for order in orders { _ = track.follow(order) }
+  expect_fair(track)
+}
+
+test "a drift that's rounded by exactly half a centimeter isn't headway" {
+  // The current takes it 231.5 cm east.
+  course = Sample { current: steady_current(30, 3) }.course()
+  var track = Track(course, each(Tack.all))
+  expect track.follow(:sail(0, each(3, 9)))
   expect_fair(track)
 }
