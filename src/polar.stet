@@ -19,7 +19,11 @@ pub table Problem     | message: Str {
 }
 
 // The rows start with the first that has any speed.
-pub type Polar { winds: List<Knots>, rows: List<Row>, pub readonly closest: Angle }
+pub type Polar {
+  pub readonly winds: List<Knots>,
+  pub readonly rows: List<Row>,
+  pub readonly closest: Angle,
+}
   claim @closest > 0
 
 pub fn Polar.new(winds: [Knots], rows: [Row]) -> Polar {

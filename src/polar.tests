@@ -1,3 +1,5 @@
+import ./referee { knots_in_table }
+
 fn keelboat() -> Polar {
   Polar(
     [5.0, 15.0],
@@ -28,6 +30,16 @@ test "a boat has no speed closer to the wind than the first angle that lists som
 
 test "a speed is never negative or above the table's best" (angle: Angle, wind: Knots) {
   expect 0.0 <= keelboat().speed(angle, wind) <= 8.0
+}
+
+test "every speed is the one that the referee reads off the table" {
+  boat = keelboat()
+  for angle in 0..=180 {
+    for half_knots in 0..40 {
+      wind = F64(half_knots) / 2.0
+      expect boat.speed(angle, wind).is_near(knots_in_table(boat, angle, wind), 1e-12)
+    }
+  }
 }
 
 expect keelboat().top_speed() == 8.0

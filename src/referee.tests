@@ -1,13 +1,18 @@
 // Judges a track from the spec's words. It uses floats and angles, and none of the program's gates
 // or crossing tests, so that it doesn't share their mistakes.
 import math { pi, tau }
+import vectors { vec2 }
 import ./course { Course }
-import ./geometry { Point, bearing_of }
+import ./geometry { Point, Vector, bearing_of }
+import ./polar { Polar }
 import ./track { Move, Track }
 
 pub fn expect_fair(track: Track) {
   for move in track.moves {
     expect_afloat(move, track.course)
+    expect_on_the_chart(move, track.course)
+    expect_room_at_buoys(move, track.course)
+    expect_speed_of_the_table(move, track.course)
     expect_no_headway_into_the_wind(move, track.course)
     if move.to.tack != move.from.tack {
       expect move.to.second - move.from.second == track.course.turn_seconds
@@ -41,12 +46,70 @@ fn expect_afloat(move: Move, course: Course) {
   }
 }
 
-// Takes away the current, and looks at what's left. The samples' boat points no closer than 45°.
+fn expect_on_the_chart(move: Move, course: Course) {
+  for place in [move.from.at, move.to.at] {
+    expect 0 <= place.x <= course.chart.high.x and 0 <= place.y <= course.chart.high.y
+  }
+}
+
+// Finds the place along the move that's nearest to each buoy.
+fn expect_room_at_buoys(move: Move, course: Course) {
+  path = move.from.at.vector_to(move.to.at)
+  for buoy in course.buoys {
+    gap = move.from.at.vector_to(buoy.at)
+    share = (gap.dot(path) / max(path.length_squared(), 1.0)).clamp(0.0, 1.0)
+    expect (gap - path.scale(share)).length() >= F64(course.buoy_room) - 1e-6
+  }
+}
+
+// Returns the centimeters that one knot covers during the move.
+fn per_knot(move: Move) -> F64 { F64(move.to.second - move.from.second) / 3600.0 * 185_200.0 }
+
+// Takes away the current where the move begins.
+fn way_of(move: Move, course: Course) -> Vector {
+  drift = course.current.velocity(move.from.at, move.from.second).scale(per_knot(move))
+  move.from.at.vector_to(move.to.at) - drift
+}
+
+// Reads between the points of a graph, which is level past the last one.
+fn read_off(graph: [(F64, F64)], x: F64) -> F64 {
+  for i in 1..graph.size {
+    ((x1, y1), (x2, y2)) = (graph[i - 1], graph[i])
+    if x <= x2 { return (y1 * (x2 - x) + y2 * (x - x1)) / (x2 - x1) }
+  }
+
+  graph[graph.size - 1].1
+}
+
+pub fn knots_in_table(polar: Polar, angle: Int, wind: F64) -> F64 {
+  if angle < polar.rows[0].angle { return 0.0 }
+  by_angle = polar.rows.map(row => {
+    var by_wind: List<(F64, F64)> = [(0.0, 0.0)]
+    for i, listed in polar.winds { by_wind.push((F64(listed), F64(row.knots[i]))) }
+    (F64(row.angle), read_off(by_wind, wind))
+  })
+
+  read_off(by_angle, F64(angle))
+}
+
+// Turns the wind's own arrow by the angle that was steered, and gives it the table's length.
+fn expect_speed_of_the_table(move: Move, course: Course) {
+  :sail(angle, _) = move.order else return
+  wind = course.wind.velocity(move.from.at, move.from.second)
+  upwind = wind.normalize_or_zero().scale(-1.0)
+  clockwise = F64(if move.from.tack is :port { angle } else { -angle }).to_radians()
+  bow = upwind.scale(clockwise.cos()) + vec2(upwind.y, -upwind.x).scale(clockwise.sin())
+  expected = bow.scale(knots_in_table(course.polar, angle, wind.length()) * per_knot(move))
+
+  // The drift and the headway are each rounded by up to half a centimeter.
+  error = way_of(move, course) - expected
+  expect max(error.x.abs(), error.y.abs()) <= 1.0 + 1e-6
+}
+
+// The samples' boat points no closer than 45°.
 fn expect_no_headway_into_the_wind(move: Move, course: Course) {
   if move.from.at == move.to.at { return }
-  hours = F64(move.to.second - move.from.second) / 3600.0
-  drift = course.current.velocity(move.from.at, move.from.second).scale(hours * 185_200.0)
-  through_water = move.from.at.vector_to(move.to.at) - drift
+  through_water = way_of(move, course)
   wind = course.wind.velocity(move.from.at, move.from.second).normalize_or_zero()
   rounding_error = 3.0  // Centimeters.
   expect -through_water.dot(wind) <= through_water.length() * (pi / 4.0).cos() + rounding_error
