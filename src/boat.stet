@@ -4,6 +4,7 @@ import ./course { Course }
 import ./geometry { Point, Segment, Vector, bearing_of, toward }
 import ./headway { first_foul, is_fair_headway }
 import ./polar { Angle }
+import ./room { gives_room }
 import ./rounding { Progress }
 
 // One knot, in centimeters a second.
@@ -105,6 +106,10 @@ pub fn Boat.reckoned(self, order: Order, course: Course, weather: Weather) -> Bo
 pub spec fn is_fair(from: Boat, order: Order, to: Boat, course: Course, weather: Weather) -> Bool {
   path = Segment { from: from.at, to: to.at }
   stays_off_land = every edge in course.shore.edges { not edge.touches(path) }
+  stays_on_the_chart = course.chart.low.x <= to.at.x <= course.chart.high.x
+    and course.chart.low.y <= to.at.y <= course.chart.high.y
+  keeps_off_buoys = every buoy in course.buoys { gives_room(path, buoy.at, course.buoy_room) }
+  is_in_time = to.second <= course.time_limit_seconds
   pays_its_way = match order {
     :turn => to.tack != from.tack
       and to.second == from.second + course.turn_seconds
@@ -122,7 +127,13 @@ pub spec fn is_fair(from: Boat, order: Order, to: Boat, course: Course, weather:
       or to.progress.passed == passed + 1 and course.gates[passed].crossing(path) is :right_way)
 
   heeds_the_wind = order is not :sail(_, _) or is_fair_headway(from, to, course)
-  stays_off_land and pays_its_way and earns_its_gates and heeds_the_wind
+  stays_off_land
+    and stays_on_the_chart
+    and keeps_off_buoys
+    and is_in_time
+    and pays_its_way
+    and earns_its_gates
+    and heeds_the_wind
 }
 
 // Sails for `seconds`, but stops at a gate, or before a wind shift makes the heading foul. Returns

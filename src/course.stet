@@ -3,6 +3,7 @@ import json { Json }
 import ./flow { Flow, Reading, Station }
 import ./geometry { Bounds, Point, Segment, encloses, outline, toward }
 import ./polar { Knots, Polar }
+import ./room { Room, is_too_near }
 import ./rounding { Buoy, Gate, Side }
 import ./shore { Shore }
 
@@ -50,9 +51,7 @@ pub type Course {
   pub readonly buoys: List<Buoy>,
   pub readonly finish: Segment,
   pub readonly gates: List<Gate>,
-  // Boats keep this many centimeters from a buoy, because each has a ring that blocks them.
-  pub readonly buoy_room: F64,
-  buoy_rings: Shore,
+  pub readonly buoy_room: Room,
   pub readonly wind: Flow,
   pub readonly current: Flow,
   pub readonly polar: Polar,
@@ -65,7 +64,9 @@ pub type Course {
 
 // Whether a boat can go straight along this path, without touching anything or leaving the chart.
 pub fn Course.is_clear(self, path: Segment) -> Bool {
-  @chart.has(path.to) and not @shore.blocks(path) and not @buoy_rings.blocks(path)
+  @chart.has(path.to)
+    and not @shore.blocks(path)
+    and not @buoys.any(buoy => is_too_near(path, buoy.at, @buoy_room))
 }
 
 pub fn Course.is_land(self, point: Point) -> Bool {
@@ -76,7 +77,7 @@ pub fn Course.is_land(self, point: Point) -> Bool {
 // crosses it.
 pub fn Course.without_marks(self) -> Course {
   gate = Gate { line: Segment { from: @start, to: @start } }
-  Course { ..self, buoys: [], buoy_rings: Shore([]), gates: [gate] }
+  Course { ..self, buoys: [], gates: [gate] }
 }
 
 pub fn parse(source: [u8]) -> Course {
@@ -89,7 +90,6 @@ pub fn parse(source: [u8]) -> Course {
   start = point_at(file.start)
   buoys = file.buoys.map(buoy => Buoy { name: buoy.name, at: point_at(buoy.at), side: buoy.side })
   finish = Segment { from: point_at(file.finish.0), to: point_at(file.finish.1) }
-  buoy_room = file.buoy_room * 100.0
   course = Course {
     title: file.title,
     chart: Bounds { low: Point { x: 0, y: 0 }, high: point_at((file.width, file.height)) },
@@ -99,8 +99,7 @@ pub fn parse(source: [u8]) -> Course {
     buoys,
     finish,
     gates: rounding.gates(start, buoys, finish),
-    buoy_room,
-    buoy_rings: Shore(buoys.flat_map(buoy => ring(buoy.at, buoy_room))),
+    buoy_room: (file.buoy_room * 100.0).round().to_int() else panic("a length is finite"),
     wind: read_flow("wind", file.wind, it => reading(it.minute, it.from + 180.0, it.knots)),
     current: read_flow("current", file.current, it => reading(it.minute, it.toward, it.knots)),
     polar: Polar(file.boat.wind_knots, file.boat.speeds) catch problem {
@@ -116,12 +115,6 @@ pub fn parse(source: [u8]) -> Course {
 
 fn point_at(place: Place) -> Point {
   Point { x: 0, y: 0 }.moved(geometry.Vector { x: place.0 * 100.0, y: place.1 * 100.0 })
-}
-
-// Returns an octagon whose sides are `room` from its center.
-fn ring(center: Point, room: F64) -> List<Segment> {
-  radius = room / (22.5).to_radians().cos()
-  outline(List.filled_by(8, i => center.moved(toward(22.5 + 45.0 * F64(i)).scale(radius))))
 }
 
 fn reading(minute: Minute, bearing: F64, knots: Knots) -> Reading {
@@ -153,7 +146,7 @@ fn Course.check_marks(self) {
   var previous = @start
   for buoy in @buoys {
     @check_afloat("buoy {buoy.name}", buoy.at)
-    if encloses(ring(buoy.at, @buoy_room), @start) {
+    if is_too_near(Segment { from: @start, to: @start }, buoy.at, @buoy_room) {
       fail Invalid { message: "the start is within buoy_room of buoy {buoy.name}" }
     }
 

@@ -26,6 +26,8 @@ test "land, buoys and the chart's edge are in a boat's way" {
     (100.0, 700.0, false),
     (1014.0, 1000.0, false),
     (1016.0, 1000.0, true),
+    (1012.0, 990.99, true),
+    (1012.0, 991.01, false),
     (2000.0, 0.0, true),
     (2001.0, 0.0, false),
   ] {
