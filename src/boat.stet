@@ -1,9 +1,9 @@
 // How a boat moves. Each move of both racers goes through `Boat.after`.
 import vectors { Vec2 }
 import ./course { Course }
-import ./geometry { Point, Segment, Vector, bearing_of, toward }
+import ./geometry { Point, Segment, Vector, bearing_of, is_offset, offsets_add, toward }
 import ./headway { first_foul, is_fair_headway }
-import ./polar { Angle }
+import ./polar { Angle, Polar }
 import ./room { gives_room }
 import ./rounding { Progress }
 
@@ -52,6 +52,8 @@ pub fn Boat.weather(self, course: Course) -> Weather {
 
 // Returns where the current alone would take the boat.
 pub fn Boat.drifted(self, seconds: Int, weather: Weather) -> Point {
+  claim only_drifts(Segment { from: @at, to: result }, seconds, weather)
+
   @at.moved(weather.current.scale(knot * F64(seconds)))
 }
 
@@ -70,10 +72,21 @@ pub fn Boat.sailed(
   course: Course,
   weather: Weather,
 ) -> Point {
+  claim keeps_to_the_table(
+    Segment { from: @at, to: result },
+    @tack,
+    angle,
+    seconds,
+    course.polar,
+    weather,
+  )
+
   adrift = @drifted(seconds, weather)
   speed = course.polar.speed(angle, weather.wind_speed)
   if speed == 0.0 { return adrift }
-  adrift.moved(toward(weather.heading(@tack, angle)).scale(speed * knot * F64(seconds)))
+  way = toward(weather.heading(@tack, angle)).scale(speed * knot * F64(seconds))
+  proof offsets_add(@at, adrift, adrift.moved(way), weather.current.scale(knot * F64(seconds)), way)
+  adrift.moved(way)
 }
 
 // Returns the boat once it has carried out the order, or none if it can't. `weather` is the boat's
@@ -113,10 +126,11 @@ pub spec fn is_fair(from: Boat, order: Order, to: Boat, course: Course, weather:
   pays_its_way = match order {
     :turn => to.tack != from.tack
       and to.second == from.second + course.turn_seconds
-      and (to.at == from.at or to.at == from.drifted(course.turn_seconds, weather))
+      and (to.at == from.at or only_drifts(path, course.turn_seconds, weather))
     :sail(angle, seconds) => to.tack == from.tack
       and to.second == from.second + seconds
-      and (angle > 0 and angle >= course.polar.closest or to.at == from.drifted(seconds, weather))
+      and (angle > 0 and angle >= course.polar.closest or only_drifts(path, seconds, weather))
+      and keeps_to_the_table(path, from.tack, angle, seconds, course.polar, weather)
     :anchor(seconds) =>
       to.tack == from.tack and to.second == from.second + seconds and to.at == from.at
   }
@@ -134,6 +148,35 @@ pub spec fn is_fair(from: Boat, order: Order, to: Boat, course: Course, weather:
     and pays_its_way
     and earns_its_gates
     and heeds_the_wind
+}
+
+// These two don't call the code that they judge, so that a slip in it can't be in both. The drift
+// and the headway are each rounded to a centimeter.
+spec fn only_drifts(path: Segment, seconds: Int, weather: Weather) -> Bool {
+  per_knot = 185_200.0 / 3600.0 * F64(seconds)
+  is_offset(path.from, path.to, weather.current.x * per_knot, weather.current.y * per_knot, 0.501)
+}
+
+spec fn keeps_to_the_table(
+  path: Segment,
+  tack: Tack,
+  angle: Angle,
+  seconds: Seconds,
+  polar: Polar,
+  weather: Weather,
+) -> Bool {
+  per_knot = 185_200.0 / 3600.0 * F64(seconds)
+  speed = polar.speed(angle, weather.wind_speed)
+  distance = speed * (185_200.0 / 3600.0) * F64(seconds)
+  side = if tack is :port { 1.0 } else { -1.0 }
+  heading = (weather.wind_from + side * F64(angle)).to_radians()
+  east = weather.current.x * per_knot + heading.sin() * distance
+  north = weather.current.y * per_knot + heading.cos() * distance
+  if speed == 0.0 {
+    only_drifts(path, seconds, weather)
+  } else {
+    is_offset(path.from, path.to, east, north, 1.01)
+  }
 }
 
 // Sails for `seconds`, but stops at a gate, or before a wind shift makes the heading foul. Returns

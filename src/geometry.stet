@@ -31,10 +31,24 @@ pub fn Point.distance_to(self, other: Point) -> F64 { @vector_to(other).length()
 
 // Moves to the nearest whole centimeter. The limits on a course keep every move in range.
 pub fn Point.moved(self, offset: Vector) -> Point {
+  claim is_offset(self, result, offset.x, offset.y, 0.501)
+
   Point { x: shifted(@x, offset.x), y: shifted(@y, offset.y) }
 }
 
+// Whether `to` is this far east and north of `from`, give or take `slack` each way.
+pub spec fn is_offset(from: Point, to: Point, east: F64, north: F64, slack: F64) -> Bool {
+  (F64(to.x - from.x) - east).abs() <= slack and (F64(to.y - from.y) - north).abs() <= slack
+}
+
+pub proof fn offsets_add(a: Point, b: Point, c: Point, first: Vector, second: Vector) {
+  require is_offset(a, b, first.x, first.y, 0.501), is_offset(b, c, second.x, second.y, 0.501)
+  claim is_offset(a, c, first.x + second.x, first.y + second.y, 1.01)
+}
+
 fn shifted(start: Coordinate, distance: F64) -> Coordinate {
+  claim (F64(result - start) - distance).abs() <= 0.501
+
   (F64(start) + distance).round().to_int(-1_000_000_000, 1_000_000_000)
     else panic("a point is beyond any chart")
 }

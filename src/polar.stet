@@ -24,9 +24,25 @@ pub type Polar {
   pub readonly rows: List<Row>,
   pub readonly closest: Angle,
 }
-  claim @closest > 0
+  claim @rows.size > 0 and @closest == @rows[0].angle > 0
+  claim every i in 1..@rows.size { @rows[i - 1].angle < @rows[i].angle }
+  claim @winds.size > 0 and @winds[0] > 0.0
+  claim every i in 1..@winds.size { @winds[i - 1] < @winds[i] }
+  claim every row in @rows { row.knots.size == @winds.size }
 
 pub fn Polar.new(winds: [Knots], rows: [Row]) -> Polar {
+  // The table is kept as it was given, less any rows at the top that have no speed.
+  claim if succeeds {
+    dropped = rows.size - result.rows.size
+    dropped >= 0
+      and identical(result.winds[..], winds)
+      and identical(result.rows[..], rows[dropped..])
+      and (every row in rows[..dropped] {
+        every speed in row.knots { speed == 0.0 }
+      })
+      and any speed in result.rows[0].knots { speed > 0.0 }
+  }
+
   if winds.is_empty() or not are_rising([0.0] + winds.map(wind => F64(wind))) {
     fail Problem.winds_out_of_order
   }
@@ -40,6 +56,10 @@ pub fn Polar.new(winds: [Knots], rows: [Row]) -> Polar {
 }
 
 fn are_rising(numbers: [F64]) -> Bool {
+  claim if result {
+    every i in 1..numbers.size { not numbers[i - 1] >= numbers[i] }
+  }
+
   for i in 1..numbers.size {
     if numbers[i - 1] >= numbers[i] { return false }
   }
@@ -51,6 +71,22 @@ fn are_rising(numbers: [F64]) -> Bool {
 pub fn Polar.speed(self, angle: Angle, wind: F64) -> F64 {
   // It isn't interpolated toward 0 degrees, since a boat could then creep almost straight upwind.
   claim if angle < @closest { result == 0.0 }
+  claim every i in 1..@rows.size {
+    (low, high) = (@rows[i - 1], @rows[i])
+    if low.angle <= angle < high.angle {
+      share = F64(angle - low.angle) / F64(high.angle - low.angle)
+      is_part_way(result, @speed_in(low, wind), @speed_in(high, wind), share)
+    }
+  }
+
+  claim {
+    widest = @rows[@rows.size - 1]
+    if angle >= widest.angle { identical(result, @speed_in(widest, wind)) }
+  }
+
+  prove every i in 0..@rows.size {
+    every j in 0..i { @rows[j].angle < @rows[i].angle }
+  }
 
   if angle < @closest { return 0.0 }
   next = @rows.partition_point(row => row.angle <= angle)
@@ -60,7 +96,27 @@ pub fn Polar.speed(self, angle: Angle, wind: F64) -> F64 {
   mix(@speed_in(below, wind), @speed_in(above, wind), share)
 }
 
+spec fn is_part_way(value: F64, from: F64, to: F64, share: F64) -> Bool {
+  identical(value, from + (to - from) * share)
+}
+
 fn Polar.speed_in(self, row: Row, wind: F64) -> F64 {
+  require row.knots.size == @winds.size
+
+  claim if wind < @winds[0] { identical(result, row.knots[0] * wind / @winds[0]) }
+  claim every i in 1..@winds.size {
+    (low, high) = (@winds[i - 1], @winds[i])
+    if low <= wind < high {
+      is_part_way(result, row.knots[i - 1], row.knots[i], (wind - low) / (high - low))
+    }
+  }
+
+  claim if wind >= @winds[@winds.size - 1] { result == row.knots[@winds.size - 1] }
+
+  prove every i in 0..@winds.size {
+    every j in 0..i { @winds[j] < @winds[i] }
+  }
+
   next = @winds.partition_point(listed => listed <= wind)
   if next == 0 { return row.knots[0] * wind / @winds[0] }
   if next == @winds.size { return row.knots[next - 1] }
