@@ -32,6 +32,8 @@ pub fn Point.distance_to(self, other: Point) -> F64 { @vector_to(other).length()
 // Moves to the nearest whole centimeter. The limits on a course keep every move in range.
 pub fn Point.moved(self, offset: Vector) -> Point {
   claim is_offset(self, result, offset.x, offset.y, 0.501)
+  claim F64(result.x) == (F64(@x) + offset.x).round()
+    and F64(result.y) == (F64(@y) + offset.y).round()
 
   Point { x: shifted(@x, offset.x), y: shifted(@y, offset.y) }
 }
