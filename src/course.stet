@@ -1,7 +1,8 @@
 // Reads the coach's course file, and refuses a course that makes no sense.
 import json { Json }
 import ./flow { Flow, Reading, Station }
-import ./geometry { Bounds, Point, Segment, encloses, outline, toward }
+import ./geometry { Bounds, Point, Segment, outline, toward }
+import ./land { is_afloat, is_ashore }
 import ./polar { Knots, Polar }
 import ./room { Room, is_too_near }
 import ./rounding { Buoy, Gate, Side }
@@ -59,6 +60,8 @@ pub type Course {
   pub readonly time_limit_seconds: Size,
 }
   claim @shore.edges == @land.flat_map(corners => outline(corners))
+  claim @chart.low.x <= @start.x <= @chart.high.x and @chart.low.y <= @start.y <= @chart.high.y
+  claim is_afloat(@start, @land)
   claim @gates.size == @buoys.size + 1
   claim every i, buoy in @buoys { rounding.is_gate_of(buoy, @gates[i]) }
 
@@ -69,9 +72,7 @@ pub fn Course.is_clear(self, path: Segment) -> Bool {
     and not @buoys.any(buoy => is_too_near(path, buoy.at, @buoy_room))
 }
 
-pub fn Course.is_land(self, point: Point) -> Bool {
-  @land.any(corners => encloses(outline(corners), point))
-}
+pub fn Course.is_land(self, point: Point) -> Bool { is_ashore(point, @land) }
 
 // Returns the same water with no buoys and no finish. Its one gate has no length, so nobody
 // crosses it.
@@ -86,13 +87,22 @@ pub fn parse(source: [u8]) -> Course {
     fail Invalid { message: "wind: there must be at least one station" }
   }
 
+  wind = read_flow("wind", file.wind, it => reading(it.minute, it.from + 180.0, it.knots))
+  current = read_flow("current", file.current, it => reading(it.minute, it.toward, it.knots))
+  speeds = Polar(file.boat.wind_knots, file.boat.speeds) catch problem {
+    fail Invalid { message: "boat: {problem.message}" }
+  }
+
+  chart = Bounds { low: Point { x: 0, y: 0 }, high: point_at((file.width, file.height)) }
   land = file.land.map(corners => corners.map(point_at))
   start = point_at(file.start)
+  check_afloat("the start", start, chart, land)
+
   buoys = file.buoys.map(buoy => Buoy { name: buoy.name, at: point_at(buoy.at), side: buoy.side })
   finish = Segment { from: point_at(file.finish.0), to: point_at(file.finish.1) }
   course = Course {
     title: file.title,
-    chart: Bounds { low: Point { x: 0, y: 0 }, high: point_at((file.width, file.height)) },
+    chart,
     land,
     shore: Shore(land.flat_map(corners => outline(corners))),
     start,
@@ -100,11 +110,9 @@ pub fn parse(source: [u8]) -> Course {
     finish,
     gates: rounding.gates(start, buoys, finish),
     buoy_room: (file.buoy_room * 100.0).round().to_int() else panic("a length is finite"),
-    wind: read_flow("wind", file.wind, it => reading(it.minute, it.from + 180.0, it.knots)),
-    current: read_flow("current", file.current, it => reading(it.minute, it.toward, it.knots)),
-    polar: Polar(file.boat.wind_knots, file.boat.speeds) catch problem {
-      fail Invalid { message: "boat: {problem.message}" }
-    },
+    wind,
+    current,
+    polar: speeds,
     turn_seconds: file.boat.turn_seconds,
     time_limit_seconds: file.time_limit_minutes * 60,
   }
@@ -142,10 +150,9 @@ fn read_flow<T>(name: Str, entries: [StationEntry<T>], read: fn(T) -> Reading) -
 }
 
 fn Course.check_marks(self) {
-  @check_afloat("the start", @start)
   var previous = @start
   for buoy in @buoys {
-    @check_afloat("buoy {buoy.name}", buoy.at)
+    check_afloat("buoy {buoy.name}", buoy.at, @chart, @land)
     if is_too_near(Segment { from: @start, to: @start }, buoy.at, @buoy_room) {
       fail Invalid { message: "the start is within buoy_room of buoy {buoy.name}" }
     }
@@ -172,7 +179,7 @@ fn Course.check_marks(self) {
   }
 }
 
-fn Course.check_afloat(self, name: Str, point: Point) {
-  if not @chart.has(point) { fail Invalid { message: "{name} is off the chart" } }
-  if @is_land(point) { fail Invalid { message: "{name} is on land" } }
+fn check_afloat(name: Str, point: Point, chart: Bounds, land: [List<Point>]) {
+  if not chart.has(point) { fail Invalid { message: "{name} is off the chart" } }
+  if is_ashore(point, land) { fail Invalid { message: "{name} is on land" } }
 }

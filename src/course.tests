@@ -53,6 +53,15 @@ test "marks have to be afloat and apart" {
     == "the finish must be a line that lies across the last leg"
 }
 
+test "the start is ashore where two islands overlap, and afloat level with their corners" {
+  both = "[[[400, 400], [600, 400], [600, 600], [400, 600]], [[500, 450], [700, 500], [500, 550]]]"
+  expect refusal(
+    Sample { land: both, start: each("[550, 500]", "[650, 500]", "[700, 500]") }.json()
+  ) == "the start is on land"
+  expect refusal(Sample { land: both, start: "[300, {each(400, 450, 500, 600)}]" }.json())
+    == "accepted"
+}
+
 test "stations need places and readings in order" {
   one = `{"minute": 5, "from": 0, "knots": 9}`
   expect refusal(Sample { wind: "[]" }.json()) == "wind: there must be at least one station"

@@ -110,6 +110,10 @@ pub fn outline(corners: [Point]) -> List<Segment> {
 
 // Whether the point is inside the polygon with these sides, or on one of them.
 pub fn encloses(sides: [Segment], point: Point) -> Bool {
+  claim result
+    == (sides.count(side => is_due_east(side, point)) % 2 == 1
+      or any side in sides { side.touches(Segment { from: point, to: point }) })
+
   if sides.any(side => side.touches(Segment { from: point, to: point })) { return true }
   sides_to_the_east = sides.count(side => {
     if side.from.y <= point.y < side.to.y { return side.side_of(point) > 0 }
@@ -117,6 +121,13 @@ pub fn encloses(sides: [Segment], point: Point) -> Bool {
   })
 
   sides_to_the_east % 2 == 1
+}
+
+// Whether a line due east from the point crosses the side. A corner that's on it counts as south.
+pub spec fn is_due_east(side: Segment, point: Point) -> Bool {
+  (south, north) = if side.from.y < side.to.y { (side.from, side.to) } else { (side.to, side.from) }
+  south.y <= point.y < north.y
+    and (north.x - south.x) * (point.y - south.y) > (point.x - south.x) * (north.y - south.y)
 }
 
 // `touches` misses nothing: if the place that's `s / n` of the way along `a` is also `t / n` of the
@@ -135,6 +146,23 @@ pub proof fn a_shared_point_touches(a: Segment, b: Segment, s: Int, t: Int, n: I
   opposite_signs(b.side_of(a.from), b.side_of(a.to), s, n)
   ranges_overlap(a.from.x, a.to.x, b.from.x, b.to.x, s, t, n)
   ranges_overlap(a.from.y, a.to.y, b.from.y, b.to.y, s, t, n)
+}
+
+// Segments that aren't parallel touch just when each has an end on each side of the other.
+pub proof fn crossing_touches(a: Segment, b: Segment) {
+  claim if a.side_of(b.from) != a.side_of(b.to) {
+    a.touches(b) == (a.straddled_by(b) and b.straddled_by(a))
+  }
+
+  (first, second) = (a.side_of(b.from), a.side_of(b.to))
+  (start, end) = (b.side_of(a.from), b.side_of(a.to))
+  prove first - second == end - start
+  prove first * b.to.x - second * b.from.x == end * a.from.x - start * a.to.x
+  prove first * b.to.y - second * b.from.y == end * a.from.y - start * a.to.y
+  if a.straddled_by(b) and b.straddled_by(a) {
+    if first > second { a_shared_point_touches(a, b, -start, first, first - second) }
+    if first < second { a_shared_point_touches(a, b, start, -first, second - first) }
+  }
 }
 
 proof fn opposite_signs(first: Int, second: Int, part: Int, whole: Int) {

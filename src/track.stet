@@ -2,6 +2,7 @@
 import ./boat { Boat, Order, Tack, Weather, is_fair }
 import ./course { Course }
 import ./geometry { Segment }
+import ./land { is_afloat, stays_afloat }
 
 pub data Move { from: Boat, order: Order, to: Boat, weather: Weather }
 
@@ -25,6 +26,9 @@ pub type Track {
     is_fair(move.from, move.order, move.to, @course, move.weather)
   }
   claim every move in @moves { identical(move.weather, move.from.weather(@course)) }
+  // The boat is never on land, wherever the shore lies and however its polygons overlap.
+  claim is_afloat(@boat.at, @course.land)
+  claim every move in @moves { is_afloat(move.to.at, @course.land) }
   // Each gate that's behind the boat was crossed the right way, after the one before it.
   claim @roundings.size == @boat.progress.passed <= @course.gates.size
   claim every gate, index in @roundings {
@@ -40,6 +44,8 @@ pub fn Track.new(course: Course, tack: Tack) -> Track {
 pub fn Track.follow(edit self, order: Order) -> Bool {
   weather = @boat.weather(@course)
   next = @boat.after(order, @course, weather) else return false
+  proof stays_afloat(Segment { from: @boat.at, to: next.at }, @course.land)
+
   if next.progress.passed > @roundings.size {
     @roundings.push(@moves.size)
   } else {
