@@ -5,7 +5,7 @@ import ./geometry { Point, Segment, Vector, bearing_of, is_offset, offsets_add, 
 import ./headway { first_foul, is_fair_headway }
 import ./polar { Angle, Polar }
 import ./room { gives_room }
-import ./rounding { Progress }
+import ./rounding { Progress, is_earned }
 
 // One knot, in centimeters a second.
 pub const knot = 185_200.0 / 3600.0
@@ -137,6 +137,7 @@ pub spec fn is_fair(from: Boat, order: Order, to: Boat, course: Course, weather:
 
   passed = from.progress.passed
   earns_its_gates = passed < course.gates.size
+    and is_earned(from.progress, path, to.progress, course.gates)
     and (to.progress.passed <= passed
       or to.progress.passed == passed + 1 and course.gates[passed].crossing(path) is :right_way)
 

@@ -27,6 +27,15 @@ pub fn Gate.crossing(self, path: Segment) -> Crossing {
   if ends_over { :right_way } else { :wrong_way }
 }
 
+// A crossing the wrong way cancels one the right way.
+pub spec fn net_crossings(gate: Gate, path: Segment) -> Int {
+  match gate.crossing(path) {
+    :missed => 0
+    :right_way => 1
+    :wrong_way => -1
+  }
+}
+
 // Whoever crosses the gate the right way has the buoy on the required side.
 pub spec fn is_gate_of(buoy: Buoy, gate: Gate) -> Bool {
   every path: Segment {
@@ -91,6 +100,27 @@ pub data Progress { passed: Size = 0, to_unwind: Size = 0 }
 // would never run out of places to try.
 pub fn Progress.is_worth_exploring(self) -> Bool { @to_unwind <= 1 }
 
+// How many net crossings of a buoy's gate this much progress stands for.
+pub spec fn credit_for(gate: Int, progress: Progress) -> Int {
+  if progress.passed > gate { 1 } else if progress.passed == gate { -progress.to_unwind } else { 0 }
+}
+
+// The crossings that count for a buoy are those on the leg to it, and on the leg from it.
+pub spec fn earned_at(gate: Int, gates: [Gate], progress: Progress, path: Segment) -> Int {
+  if 0 <= gate < gates.size and gate <= progress.passed <= gate + 1 {
+    net_crossings(gates[gate], path)
+  } else {
+    0
+  }
+}
+
+// No buoy is credited with more crossings than the move made.
+pub spec fn is_earned(before: Progress, path: Segment, after: Progress, gates: [Gate]) -> Bool {
+  every gate in 0..gates.size - 1 {
+    credit_for(gate, after) <= credit_for(gate, before) + earned_at(gate, gates, before, path)
+  }
+}
+
 // Returns a boat's progress after a straight move. It's none if the move mixes up two gates, since
 // the answer would depend on which came first. Shorter moves can take them one at a time.
 pub fn Progress.after(self, path: Segment, gates: [Gate]) -> Progress? {
@@ -107,6 +137,8 @@ pub fn Progress.after(self, path: Segment, gates: [Gate]) -> Progress? {
       and gates[@passed - 1].crossing(path) is :wrong_way {
     next.passed == @passed - 1
   }
+
+  claim if result is some(next) { is_earned(self, path, next, gates) }
 
   ahead = gates[@passed].crossing(path)
   if @passed > 0 and gates[@passed - 1].crossing(path) is :wrong_way {

@@ -3,6 +3,7 @@ import ./boat { Boat, Order, Tack, Weather, is_fair }
 import ./course { Course }
 import ./geometry { Segment }
 import ./land { is_afloat, stays_afloat }
+import ./rounding { credit_for, earned_at }
 
 pub data Move { from: Boat, order: Order, to: Boat, weather: Weather }
 
@@ -35,6 +36,13 @@ pub type Track {
     index < @moves.size and @course.gates[gate].crossing(@moves[index].path()) is :right_way
   }
   claim every gate in 1..@roundings.size { @roundings[gate - 1] < @roundings[gate] }
+  // On the legs to and from a buoy that it has rounded, the boat crossed its gate the right way
+  // more often than the wrong way. So it didn't poke across and go back, or first circle it
+  // backward.
+  claim every gate in 0..@course.buoys.size {
+    @moves.sum(move => earned_at(gate, @course.gates, move.from.progress, move.path()))
+      >= credit_for(gate, @boat.progress)
+  }
 
 pub fn Track.new(course: Course, tack: Tack) -> Track {
   Track { course, moves: [], boat: Boat.at_start(course, tack), roundings: [] }
