@@ -7,6 +7,7 @@ import ./polar { Knots, Polar }
 import ./room { Room, is_too_near }
 import ./rounding { Buoy, Gate, Side }
 import ./shore { Shore }
+import ./taut_string { largest_chart }
 
 // A thousand kilometers leaves room in a coordinate for the gates, which reach past the chart.
 type Meters = F64 where -1e6 <= it <= 1e6, "must be within a million meters of 0"
@@ -63,7 +64,11 @@ pub type Course {
   claim @chart.low.x <= @start.x <= @chart.high.x and @chart.low.y <= @start.y <= @chart.high.y
   claim is_afloat(@start, @land)
   claim @gates.size == @buoys.size + 1
-  claim every i, buoy in @buoys { rounding.is_gate_of(buoy, @gates[i]) }
+  claim rounding.are_gates_of(@gates, @start, @buoys, @finish)
+  claim @chart.low.x == 0
+    and @chart.high.x <= largest_chart
+    and @chart.low.y == 0
+    and @chart.high.y <= largest_chart
 
 // Whether a boat can go straight along this path, without touching anything or leaving the chart.
 pub fn Course.is_clear(self, path: Segment) -> Bool {
@@ -77,8 +82,8 @@ pub fn Course.is_land(self, point: Point) -> Bool { is_ashore(point, @land) }
 // Returns the same water with no buoys and no finish. Its one gate has no length, so nobody
 // crosses it.
 pub fn Course.without_marks(self) -> Course {
-  gate = Gate { line: Segment { from: @start, to: @start } }
-  Course { ..self, buoys: [], gates: [gate] }
+  finish = Segment { from: @start, to: @start }
+  Course { ..self, buoys: [], finish, gates: [Gate { line: finish }] }
 }
 
 pub fn parse(source: [u8]) -> Course {

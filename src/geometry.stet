@@ -84,6 +84,11 @@ pub fn Segment.side_of(self, point: Point) -> Int {
   (@to.x - @from.x) * (point.y - @from.y) - (@to.y - @from.y) * (point.x - @from.x)
 }
 
+// Returns the dot product of the arrows from `origin` to the other two.
+pub fn dot(origin: Point, a: Point, b: Point) -> Int {
+  (a.x - origin.x) * (b.x - origin.x) + (a.y - origin.y) * (b.y - origin.y)
+}
+
 // Whether the segments have any point in common, even just an end.
 pub fn Segment.touches(self, other: Segment) -> Bool {
   @bounds().overlaps(other.bounds()) and @straddled_by(other) and other.straddled_by(self)

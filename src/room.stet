@@ -1,5 +1,5 @@
 // The circle around a buoy that boats keep out of.
-import ./geometry { Point, Segment }
+import ./geometry { Point, Segment, dot }
 
 part proofs/room
 
@@ -52,9 +52,4 @@ pub fn is_too_near(path: Segment, buoy: Point, room: Room) -> Bool {
   proof nearest_between(path, buoy, room)
   across = i128(path.side_of(buoy))
   across * across < i128(room * room) * i128(length_squared)
-}
-
-// Returns the dot product of the arrows from `origin` to the other two.
-fn dot(origin: Point, a: Point, b: Point) -> Int {
-  (a.x - origin.x) * (b.x - origin.x) + (a.y - origin.y) * (b.y - origin.y)
 }

@@ -5,6 +5,7 @@
 // way. So it's no use to poke past the buoy and come back, or to circle it backward.
 import json { Json }
 import ./geometry { Point, Segment, bearing_of, toward }
+import ./taut_string { decides_the_string_test, is_well_placed }
 
 // A gate has to reach from any buoy to beyond the corner of the largest chart.
 const gate_length = 200_000_000.0
@@ -51,6 +52,7 @@ pub spec fn is_gate_of(buoy: Buoy, gate: Gate) -> Bool {
 // Returns the gate of a buoy that the course reaches from `previous`, and leaves for `next`.
 pub fn Buoy.gate(self, previous: Point, next: Point) -> Gate {
   claim is_gate_of(self, result)
+  claim decides_the_string_test(result, previous, self, next)
 
   approach = bearing_of(previous.vector_to(@at))
   half_turn = @turn(previous, next) / 2.0
@@ -60,6 +62,15 @@ pub fn Buoy.gate(self, previous: Point, next: Point) -> Gate {
   }
 
   far = @at.moved(toward(outward).scale(gate_length))
+
+  // No proof can follow the bearings, so whole numbers check where they led.
+  if not is_well_placed(far, previous, self, next) { panic("a gate is in the wrong place") }
+  @gate_to(far)
+}
+
+pub fn Buoy.gate_to(self, far: Point) -> Gate {
+  claim is_gate_of(self, result)
+
   match @side {
     :port => Gate { line: Segment { from: @at, to: far } }
     :starboard => Gate { line: Segment { from: far, to: @at } }
@@ -76,13 +87,34 @@ fn Buoy.turn(self, previous: Point, next: Point) -> F64 {
   if bends_away { 360.0 - bend } else { bend }
 }
 
+pub spec fn are_gates_of(gates: [Gate], start: Point, buoys: [Buoy], finish: Segment) -> Bool {
+  gates.size == buoys.size + 1
+    and (every i in 0..buoys.size { is_gate_at(i, gates[i], start, buoys, finish) })
+    and is_finish_gate(gates[buoys.size], buoys.last()?.at else start, finish)
+}
+
+spec fn is_gate_at(index: Int, gate: Gate, start: Point, buoys: [Buoy], finish: Segment) -> Bool {
+  buoy = buoys.get(index) else return false
+  previous = if index == 0 { start } else { buoys[index - 1].at }
+  next = if index == buoys.size - 1 { finish.middle() } else { buoys[index + 1].at }
+  is_gate_of(buoy, gate) and decides_the_string_test(gate, previous, buoy, next)
+}
+
+// It's the finish line, whose right way leads away from the last mark.
+spec fn is_finish_gate(gate: Gate, last_mark: Point, finish: Segment) -> Bool {
+  is_reversed = gate.line.from == finish.to and gate.line.to == finish.from
+  (gate.line == finish or is_reversed) and gate.line.side_of(last_mark) <= 0
+}
+
 // Returns each buoy's gate, and then the finish, which is crossed coming from the last buoy.
 pub fn gates(start: Point, buoys: [Buoy], finish: Segment) -> List<Gate> {
-  claim result.size == buoys.size + 1
-  claim every i, buoy in buoys { is_gate_of(buoy, result[i]) }
+  claim are_gates_of(result, start, buoys, finish)
 
   var all = List<Gate>(), previous = start
   for i, buoy in buoys {
+    invariant all.size == i and previous == (buoys[..i].last()?.at else start)
+    invariant every j in 0..i { is_gate_at(j, all[j], start, buoys, finish) }
+
     all.push(buoy.gate(previous, buoys.get(i + 1)?.at else finish.middle()))
     previous = buoy.at
   }
