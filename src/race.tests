@@ -1,5 +1,7 @@
 import ./referee { expect_fair }
-import ./samples { Harbor, Sample, Squall, harbor, steady_current, steady_wind, swinging_wind }
+import ./samples {
+  Harbor, Sample, Squall, club_course, harbor, steady_current, steady_wind, swinging_wind,
+}
 
 // A coarser grid than the program's keeps these tests quick, and can only make the routes worse.
 const cells = 6_000
@@ -20,6 +22,70 @@ test "in a steady wind, it's within 2% of the best possible" {
   // A beat at 5 knots and 45 degrees, which takes 825 seconds and one turn.
   expect searched(Sample {}) is some((845..=861, 1))
   expect searched(Sample { turn_seconds: 150 }) is some((975..=994, 1))
+}
+
+test "around a buoy and back, it's within 5% of the best possible" {
+  // Out and back across the wind, it's 1,400 m and half of the buoy's circle at 6 knots, and a
+  // gybe.
+  (wind_from, side) = each((90, "port"), (270, "starboard"))
+  expect searched(Sample {
+    wind: steady_wind(wind_from, 10),
+    buoys: "[\{\"name\": \"A\", \"at\": [1000, 900], \"side\": \"{side}\"}]",
+    finish: "[[900, 200], [1100, 200]]",
+  }) is some((488..=512, 1))
+}
+
+test "on a zigzag downwind, it's within 2% of the best possible" {
+  // Three legs of 707 m at 6 knots, with a quarter of the circle and a gybe at each buoy.
+  expect searched(Sample {
+    wind: steady_wind(180, 10),
+    buoys: `[{"name": "A", "at": [1500, 700], "side": "port"}, {"name": "B", "at": [1000, 1200], "side": "starboard"}]`,
+    finish: "[[1450, 1750], [1550, 1650]]",
+  }) is some((742..=757, 2))
+}
+
+test "in a shifting wind or a turning tide, it's within 2% of the best possible" {
+  // On the lifted tack it's 25 degrees off north, which takes 643 seconds and one turn.
+  shift = `[{"readings": [{"minute": 5, "from": 20, "knots": 10}, {"minute": 6, "from": 340, "knots": 10}]}]`
+  expect searched(Sample { wind: shift }) is some((663..=676, 1))
+
+  // The tide takes back what it gave, so it's best to hold north for 486 seconds and not fight it.
+  tide = `[{"readings": [{"minute": 0, "toward": 90, "knots": 2}, {"minute": 7, "toward": 270, "knots": 2}]}]`
+  expect searched(Sample { wind: steady_wind(90, 10), current: tide }) is some((486..=495, 0))
+}
+
+// Returns the search's own time as a percentage of the direct boat's, on the worst of twelve club
+// courses, and on all of them together. `run` would hide a loss, by showing a tie.
+fn against_the_direct_boat(buoy_count: Int) -> (Int, Int) {
+  var worst = 0, total = 0, direct_total = 0
+  for seed in 0..12 {
+    course = club_course(seed + 100 * buoy_count, buoy_count)
+
+    // These cells are 18 m wide, like the program's own on the example.
+    track = searched_route(course, 3_000) else panic("no route")
+    rival = direct.race(course)
+    expect_fair(track)
+    expect_fair(rival)
+    seconds = rival.finish_second() else panic("the direct boat didn't finish")
+    worst = max(worst, (track.boat.second * 100).ceil_div(seconds))
+    total += track.boat.second
+    direct_total += seconds
+  }
+
+  (worst, (total * 100).ceil_div(direct_total))
+}
+
+// These limits are what it does today, so lower them when it improves.
+test "on club courses with no buoy or one, it keeps up with the direct boat" {
+  set_time_limit(120s)
+  expect against_the_direct_boat(0) is (0..=99, 0..=97)
+  expect against_the_direct_boat(1) is (0..=108, 0..=98)
+}
+
+test "on club courses with two buoys or three, it keeps up with the direct boat" {
+  set_time_limit(120s)
+  expect against_the_direct_boat(2) is (0..=113, 0..=99)
+  expect against_the_direct_boat(3) is (0..=110, 0..=102)
 }
 
 test "it keeps moving in a wind so light that a minute doesn't cross a cell" {

@@ -106,7 +106,7 @@ fn expect_speed_of_the_table(move: Move, course: Course) {
   expect max(error.x.abs(), error.y.abs()) <= 1.0 + 1e-6
 }
 
-// The samples' boat points no closer than 45°.
+// The samples' boats point no closer than 45°.
 fn expect_no_headway_into_the_wind(move: Move, course: Course) {
   if move.from.at == move.to.at { return }
   through_water = way_of(move, course)

@@ -1,4 +1,5 @@
 // Course files for tests.
+import random
 import ./course { Course }
 import ./rounding { Side }
 
@@ -136,4 +137,59 @@ fn stations(drawn: [[(u8, u8); 5]; 2], bearing_field: Str, most_knots: Int) -> T
   }
 
   "[{all.join(", ")}]"
+}
+
+// Draws a club race on a chart of 1,000 by 1,000 m: two islands, a wind that shifts every five
+// minutes, a turning tide and a keelboat's table. Each mark and island has one of nine squares.
+pub fn club_course(seed: Int, buoy_count: Int) -> Course {
+  var rng = random.new(u64(seed)), squares = List.filled_by(9, i => i), places = List<(Int, Int)>()
+  rng.shuffle(edit squares)
+  for square in squares {
+    places.push((120 + square % 3 * 320 + rng.below(120), 120 + square / 3 * 320 + rng.below(120)))
+  }
+
+  var buoys = List<Text>()
+  for (x, y) in places[1..=buoy_count] {
+    side = Side.all[rng.below(2)].name
+    buoys.push("\{\"name\": \"B\", \"at\": [{x}, {y}], \"side\": \"{side}\"}")
+  }
+
+  // The finish is square to the last leg.
+  ((last_x, last_y), (end_x, end_y)) = (places[buoy_count], places[buoy_count + 1])
+  (dx, dy) = ((end_y - last_y) / 10, (last_x - end_x) / 10)
+  land = places[7..].map(
+    ((
+      x,
+      y,
+    )) => "[[{x - 90}, {y - 40}], [{x + 70}, {y - 70}], [{x + 80}, {y + 50}], [{x - 30}, {y + 90}]]"
+  )
+
+  prevailing = rng.below(360)
+  var winds = List<Text>(), tides = List<Text>()
+  for minute in 0..30 by 5 {
+    from = (prevailing + rng.below(51) - 25).floor_mod(360)
+    winds.push("\{\"minute\": {minute}, \"from\": {from}, \"knots\": {7 + rng.below(8)}}")
+  }
+
+  for minute in [0, 30] {
+    tides.push(
+      "\{\"minute\": {minute}, \"toward\": {rng.below(360)}, \"knots\": 0.{rng.below(10)}}"
+    )
+  }
+
+  course.parse("""
+    \{
+      "width": 1000, "height": 1000, "land": [{land.join(", ")}],
+      "start": [{places[0].0}, {places[0].1}], "buoys": [{buoys.join(", ")}],
+      "finish": [[{end_x - dx}, {end_y - dy}], [{end_x + dx}, {end_y + dy}]],
+      "wind": [\{"readings": [{winds.join(", ")}]}], "current": [\{"readings": [{tides.join(", ")}]}],
+      "boat": \{
+        "turn_seconds": {rng.below(4) * 10}, "wind_knots": [8, 12],
+        "speeds": [
+          \{"angle": 45, "knots": [4.1, 5.1]}, \{"angle": 90, "knots": [5.4, 6.7]},
+          \{"angle": 145, "knots": [4.4, 6.1]}, \{"angle": 180, "knots": [2.9, 4.3]}
+        ]
+      }
+    }
+    """)
 }
