@@ -24,7 +24,7 @@ test "in a steady wind, it's within 2% of the best possible" {
   expect searched(Sample { turn_seconds: 150 }) is some((975..=994, 1))
 }
 
-test "around a buoy and back, it's within 5% of the best possible" {
+test "around a buoy and back, it's within 2.5% of the best possible" {
   // Out and back across the wind, it's 1,400 m and half of the buoy's circle at 6 knots, and a
   // gybe.
   (wind_from, side) = each((90, "port"), (270, "starboard"))
@@ -32,7 +32,7 @@ test "around a buoy and back, it's within 5% of the best possible" {
     wind: steady_wind(wind_from, 10),
     buoys: "[\{\"name\": \"A\", \"at\": [1000, 900], \"side\": \"{side}\"}]",
     finish: "[[900, 200], [1100, 200]]",
-  }) is some((488..=512, 1))
+  }) is some((488..=500, 1))
 }
 
 test "on a zigzag downwind, it's within 2% of the best possible" {
@@ -79,13 +79,13 @@ fn against_the_direct_boat(buoy_count: Int) -> (Int, Int) {
 test "on club courses with no buoy or one, it keeps up with the direct boat" {
   set_time_limit(120s)
   expect against_the_direct_boat(0) is (0..=99, 0..=97)
-  expect against_the_direct_boat(1) is (0..=108, 0..=98)
+  expect against_the_direct_boat(1) is (0..=108, 0..=96)
 }
 
 test "on club courses with two buoys or three, it keeps up with the direct boat" {
   set_time_limit(120s)
-  expect against_the_direct_boat(2) is (0..=113, 0..=99)
-  expect against_the_direct_boat(3) is (0..=110, 0..=102)
+  expect against_the_direct_boat(2) is (0..=108, 0..=98)
+  expect against_the_direct_boat(3) is (0..=104, 0..=99)
 }
 
 test "it keeps moving in a wind so light that a minute doesn't cross a cell" {

@@ -126,6 +126,34 @@ fn Search.sail_from_forks(edit self, watch: fn(Boat, Boat)) {
 // where the wind has shifted so far that the boat has to change course.
 fn Search.sail(edit self, run: Run, weather: Weather, watch: fn(Boat, Boat)) {
   boat = reckoned(run, @second - run.boat.second, @course, weather) else return
+  @offer(run, boat, weather, watch)
+
+  // A boat that could only change course on the minute would sail wide of most buoys. So a run that
+  // skirts the last buoy or the next also stops just past it.
+  passed = run.boat.progress.passed
+  for index in max(passed - 1, 0)..min(passed + 1, @course.buoys.size) {
+    seconds = @seconds_to_skirt(@course.buoys[index].at, run.boat, boat) else continue
+    shorter = reckoned(run, seconds, @course, weather) else continue
+    @offer(run, shorter, weather, watch)
+  }
+}
+
+// Returns how long the move takes to get one buoy's room past the buoy. It's none if the move goes
+// wide of the buoy, or doesn't include that place.
+fn Search.seconds_to_skirt(self, buoy: Point, from: Boat, to: Boat) -> Int? {
+  path = from.at.vector_to(to.at)
+  to_buoy = from.at.vector_to(buoy)
+  length = path.length()
+  widest = F64(2 * @course.buoy_room + @grid.side)
+  if path.cross(to_buoy).abs() >= widest * length { return none }
+
+  share = (path.dot(to_buoy) / length + F64(@course.buoy_room)) / length
+  whole = to.second - from.second
+  (share * F64(whole)).ceil().to_int(0, whole - 1)
+}
+
+// Keeps a run that has got as far as `boat`, if it's worth keeping.
+fn Search.offer(edit self, run: Run, boat: Boat, weather: Weather, watch: fn(Boat, Boat)) {
   watch(run.boat, boat)
   standing = @standing_of(Run { ..run, boat }) else return
   if run.helm is :steer(angle) and is_foul_at(boat.second, run.boat, boat, @course, weather) {
