@@ -1,13 +1,12 @@
 #!/usr/bin/env python3
 """Races two laps of the example, with a shoreline of some 5,000 points."""
-import json
 import math
-import os
-import subprocess
 from pathlib import Path
 
+from readback import EXAMPLE
+from umpire import judge
+
 PIECES = 50
-course = json.loads((Path(__file__).resolve().parent.parent / "examples/gull-harbor.json").read_text())
 
 
 def roughened(corners):
@@ -18,9 +17,6 @@ def roughened(corners):
     ]
 
 
-course["land"] = [roughened(corners) for corners in course["land"]]
-course["buoys"] *= 2
-Path("large.json").write_text(json.dumps(course))
-printed = subprocess.check_output([os.environ["PROGRAM"], "large.json", "race.svg"], text=True)
-assert printed.splitlines()[-1].startswith("The routed boat wins by"), printed
+race = judge({**EXAMPLE, "land": [roughened(corners) for corners in EXAMPLE["land"]], "buoys": EXAMPLE["buoys"] * 2})
+assert race.printed.splitlines()[-1].startswith("The routed boat wins by"), race.printed
 assert Path("race.svg").stat().st_size < 5_000_000

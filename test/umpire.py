@@ -1,0 +1,164 @@
+"""Judges a race from only the course file, the printed results and the picture."""
+import cmath
+import math
+
+from readback import Race, place, value_at
+
+KNOT = 185_200 / 3600
+
+
+def judge(course):
+    """Races the course, checks every rule for both boats, and returns the race."""
+    race = Race(course)
+    check_picture(race)
+    assert race.direct.finish is None or race.routed.finish <= race.direct.finish == race.seconds
+    for boat in [race.routed, race.direct]:
+        for check in [check_water, check_roundings, check_turns, check_headway, check_scores]:
+            check(race, boat)
+    return race
+
+
+def cross(a, b):
+    """Returns a number above 0 if b is counterclockwise from a. It's exact for whole numbers."""
+    return int(a.imag) * int(b.real) - int(a.real) * int(b.imag)
+
+
+def touches(a, b, c, d):
+    for part in (lambda p: p.real, lambda p: p.imag):
+        if max(part(a), part(b)) < min(part(c), part(d)) or max(part(c), part(d)) < min(part(a), part(b)):
+            return False
+    return cross(b - a, c - a) * cross(b - a, d - a) <= 0 and cross(d - c, a - c) * cross(d - c, b - c) <= 0
+
+
+def swept(center, places):
+    """Returns how many degrees counterclockwise a string through these places goes around."""
+    return -sum(math.degrees(cmath.phase((b - center) / (a - center))) for a, b in zip(places, places[1:]))
+
+
+def flow(stations, bearing, at, second):
+    """Blends the stations' readings into centimeters a second, along their bearings."""
+    total = weights = 0
+    for station in stations:
+        readings = [
+            (reading["minute"] * 60, cmath.rect(reading["knots"] * KNOT, math.radians(reading[bearing])))
+            for reading in station["readings"]
+        ]
+        weight = (abs(at - place(station.get("at", (0, 0)))) ** 2 + 1) ** -2
+        total, weights = total + value_at(readings, second) * weight, weights + weight
+    return total / weights if stations else 0
+
+
+def check_picture(race):
+    """The animations are well formed, and the land and the buoys are drawn where the file has them."""
+    for animation in race.svg.findall(".//*[@keyTimes]"):
+        times = [float(time) for time in animation.get("keyTimes").split(";")]
+        assert times == sorted(times) and times[0] == 0 and times[-1] == 1
+        assert len(times) == len(animation.get("values").split(";"))
+
+    for minute, group in enumerate(race.svg.findall("*/*[@class='clock']/..")):
+        assert group[0].text == f"Minute {minute}" and race.shown_from(group) == minute * 60
+
+    for path, corners in zip(race.svg.findall(".//*[@class='land']"), race.course.get("land", []), strict=True):
+        for pixel, corner in zip(path.get("d").strip("MZ").split(), corners, strict=True):
+            assert is_drawn_at(race, race.place(pixel), place(corner))
+
+    marks = [group for group in race.svg.iter() if group.get("class", "").startswith("buoy ")]
+    for mark, buoy in zip(marks, race.course.get("buoys", []), strict=True):
+        pixel, mirror = mark.get("transform").removeprefix("translate(").split(") ")
+        assert is_drawn_at(race, race.place(pixel), place(buoy["at"]))
+        assert mirror == {"port": "scale(-1,1)", "starboard": "scale(1,1)"}[buoy["side"]]
+
+
+def is_drawn_at(race, drawn, at):
+    """What doesn't move is written to a hundredth of a pixel."""
+    return abs(drawn - at) <= 1 / race.pixels_per_meter + 1
+
+
+def check_water(race, boat):
+    """It leaves from the start, and keeps off the land, on the chart and out of each buoy's room."""
+    course = race.course
+    assert boat.track[0] == (0, place(course["start"]))
+    for corners in course.get("land", []):
+        shore = [place(corner) for corner in corners + corners[:1]]
+        assert abs(swept(boat.track[0][1], shore)) < 180
+        for move in boat.moves:
+            assert not any(touches(move.a, move.b, c, d) for c, d in zip(shore, shore[1:])), move
+
+    for move in boat.moves:
+        assert 0 <= move.b.imag <= course["width"] * 100 and 0 <= move.b.real <= course["height"] * 100
+        for buoy in course.get("buoys", []):
+            gap, path = place(buoy["at"]) - move.a, move.b - move.a
+            share = min(max((gap / path).real, 0), 1) if path else 0
+            assert abs(gap - path * share) >= course.get("buoy_room", 15) * 100 - 1e-6, move
+
+
+def swept_on_legs(race, boat, index, before=(), after=()):
+    """Returns the degrees that it goes the required way around a buoy, on the legs to it and from it."""
+    buoy = race.course["buoys"][index]
+    first, _, last = ([0] + boat.splits)[index : index + 3]
+    places = [at for second, at in boat.track if first <= second <= last]
+    return swept(place(buoy["at"]), [*before, *places, *after]) * (1 if buoy["side"] == "port" else -1)
+
+
+def check_roundings(race, boat):
+    """A string from each mark, along the track and on to the mark after next catches on the one between."""
+    course = race.course
+    splits = [split for split in boat.splits if split is not None]
+    assert splits == sorted(splits) == boat.splits[: len(splits)]
+
+    line = [place(end) for end in course["finish"]]
+    marks = [place(course["start"]), *(place(buoy["at"]) for buoy in course.get("buoys", [])), sum(line) / 2]
+    for index in range(len(splits) - 1):
+        assert swept_on_legs(race, boat, index, [marks[index]], [marks[index + 2]]) >= 180 - 1e-6
+
+    if boat.finish is not None:
+        last = boat.moves[-1]
+        assert last.end == boat.finish and touches(last.a, last.b, *line)
+        assert cross(line[1] - line[0], last.a - line[0]) * cross(line[1] - line[0], marks[-2] - line[0]) > 0
+
+
+def check_turns(race, boat):
+    """The boom changes sides once for each reported turn, while the boat waits out the penalty."""
+    course = race.course
+    penalty = course["boat"]["turn_seconds"]
+    turns = [move for move in boat.moves if move.is_turn]
+    swings = [(a[0], b[0]) for a, b in zip(boat.boom, boat.boom[1:]) if a[1] * b[1] < 0]
+    assert len(turns) == boat.turns and boat.turning_seconds == boat.turns * penalty
+    for turn, (start, end), (_, ring) in zip(turns, swings, boat.rings, strict=True):
+        assert start <= turn.start and turn.end - turn.start == penalty and turn.end <= end
+        assert is_drawn_at(race, ring, turn.a)
+        drift = flow(course.get("current", []), "toward", turn.a, turn.start) * penalty
+        assert turn.a == turn.b or is_within(turn.b - turn.a - drift, 0.5), turn
+
+
+def is_within(error, centimeters):
+    return max(abs(error.real), abs(error.imag)) <= centimeters + 1e-6
+
+
+def check_headway(race, boat):
+    """At each second, its way through the water is one that the wind there allows on its tack."""
+    course = race.course
+    closest = course["boat"]["speeds"][0]["angle"]
+    for move in boat.moves:
+        if move.is_turn or move.a == move.b:
+            continue
+        duration = move.end - move.start
+        for second in range(move.start, move.end + 1):
+            at = move.a + (move.b - move.a) * (second - move.start) / duration
+            way = move.b - move.a - flow(course.get("current", []), "toward", at, second) * duration
+            wind_from = flow(course["wind"], "from", at, second)
+            if abs(wind_from) < 1e-9 or is_within(way, 0.5):
+                continue
+            angle = move.side * math.degrees(cmath.phase(way / wind_from)) % 360
+            assert closest - 2 <= angle <= 182, f"{boat.name} is at {angle:.2f} degrees at second {second}"
+
+
+def check_scores(race, boat):
+    """The scoreboard counts each turn as it begins, and ends on the printed results."""
+    counters = [(race.shown_from(group), group[0].text) for group in boat.score.findall("*/*[@class='turns']/..")]
+    starts = [0] + [second for second, _ in boat.rings]
+    assert [(second, int(text.split()[0])) for second, text in counters] == list(zip(starts, range(len(starts))))
+
+    clock = "No finish" if boat.finish is None else f"{boat.finish // 60}:{boat.finish % 60:02}"
+    assert boat.score.find("*/*[@class='time']").text == clock
+    assert abs(sum(abs(move.b - move.a) for move in boat.moves) / 100 - boat.meters) <= 0.5 + 1e-6
