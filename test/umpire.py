@@ -13,7 +13,7 @@ def judge(course):
     check_picture(race)
     assert race.direct.finish is None or race.routed.finish <= race.direct.finish == race.seconds
     for boat in [race.routed, race.direct]:
-        for check in [check_water, check_roundings, check_turns, check_headway, check_scores]:
+        for check in [check_water, check_roundings, check_turns, check_headway, check_speed, check_scores]:
             check(race, boat)
     return race
 
@@ -136,7 +136,7 @@ def is_within(error, centimeters):
 
 
 def check_headway(race, boat):
-    """At each second, its way through the water is one that the wind there allows on its tack."""
+    """At each second, the wind there allows both its way through the water and the way that it points."""
     course = race.course
     closest = course["boat"]["speeds"][0]["angle"]
     for move in boat.moves:
@@ -149,8 +149,40 @@ def check_headway(race, boat):
             wind_from = flow(course["wind"], "from", at, second)
             if abs(wind_from) < 1e-9 or is_within(way, 0.5):
                 continue
-            angle = move.side * math.degrees(cmath.phase(way / wind_from)) % 360
-            assert closest - 2 <= angle <= 182, f"{boat.name} is at {angle:.2f} degrees at second {second}"
+
+            # With no penalty, the hull flips at the second where two moves meet.
+            hull = cmath.rect(1, math.radians(value_at(boat.hull, min(second, move.end - 0.001))))
+            for name, direction in [("way", way), ("hull", hull)]:
+                angle = move.side * math.degrees(cmath.phase(direction / wind_from)) % 360
+                assert closest - 2 <= angle <= 182, f"{boat.name}'s {name} is at {angle:.2f} at second {second}"
+
+
+def table_speed(table, angle, wind):
+    """Returns centimeters a second, for a wind in knots."""
+    by_angle = [
+        (row["angle"], value_at([(0, 0), *zip(table["wind_knots"], row["knots"])], wind))
+        for row in table["speeds"]
+    ]
+    return value_at(by_angle, angle) * KNOT if angle >= by_angle[0][0] else 0
+
+
+def check_speed(race, boat):
+    """It goes the way that its hull points, at the table's speed in the weather where the move begins."""
+    course = race.course
+    for move in boat.moves:
+        if move.is_turn or move.a == move.b:
+            continue
+        duration = move.end - move.start
+        wind_from = flow(course["wind"], "from", move.a, move.start)
+        wind_bearing = math.degrees(cmath.phase(wind_from))
+        off_the_wind = move.side * (value_at(boat.hull, move.start + duration / 2) - wind_bearing) % 360
+        angle = round(off_the_wind)
+        assert abs(wind_from) < 1e-9 or abs(off_the_wind - angle) < 0.01 and angle <= 180, move
+
+        speed = table_speed(course["boat"], angle, abs(wind_from) / KNOT)
+        headway = cmath.rect(speed, math.radians(wind_bearing + move.side * angle))
+        drift = flow(course.get("current", []), "toward", move.a, move.start)
+        assert is_within(move.b - move.a - (headway + drift) * duration, 1), move
 
 
 def check_scores(race, boat):
