@@ -105,12 +105,10 @@ fn poses_of(track: Track) -> List<Pose> {
 }
 
 // A boat under sail has to show the heading that was judged. So it does all of its swinging in a
-// neighboring turn or at anchor, unless that takes no time.
+// neighboring turn or at anchor. If turns take no time, it flips at once.
 fn swings_in(neighbor: Move?, move: Move) -> Bool {
   other = neighbor else return false
-  move.order is :sail(_, _)
-    and other.order is not :sail(_, _)
-    and other.to.second > other.from.second
+  move.order is :sail(_, _) and other.order is not :sail(_, _)
 }
 
 // The boom is on the side away from the wind, and farther out the more the boat bears away.

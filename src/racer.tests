@@ -45,8 +45,8 @@ test "two turns in a row are both drawn" {
     == [45.0, 45.0, 315.0, 45.0, 45.0]
 }
 
-test "a boat under sail isn't drawn swinging through the wind, if it has a turn to do that in" {
-  course = Sample { turn_seconds: each(1, 20) }.course()
+test "a boat under sail isn't drawn swinging through the wind, however short its turn" {
+  course = Sample { turn_seconds: each(0, 1, 20) }.course()
   var track = Track(course, :port)
   for order in [Order.sail(45, 60), :turn, :sail(45, 60)] { expect track.follow(order) }
   [_, before, after, _] = poses_of(track) else panic("not four poses")
