@@ -64,8 +64,9 @@ pub fn boat(track: Track, view: View, timeline: Timeline) -> Html {
     """
 }
 
-// A boat holds its pose for most of each move, and swings the short way to the next. On one tack,
-// that never takes it through the wind. Across a turn it does, by the bow or by the stern.
+// A boat under sail shows the heading that was judged, for the whole move. So it only swings at
+// anchor or in a turn, and otherwise flips at once. It goes the short way, which in a turn takes it
+// through the wind, by the bow or by the stern.
 fn poses_of(track: Track) -> List<Pose> {
   closest = track.course.polar.closest
   var poses = List<Pose>()
@@ -84,11 +85,13 @@ fn poses_of(track: Track) -> List<Pose> {
       continue
     }
 
-    angle = if move.order is :sail(sailed, _) { sailed } else { closest }
-    swing = min(3.0, (end - start) / 4.0)
-    first = if swings_in(track.moves.get(index - 1), move) { start } else { start + swing }
-    last = if swings_in(track.moves.get(index + 1), move) { end } else { end - swing }
-    for second in [first, last] {
+    (angle, swing) = if move.order is :sail(sailed, _) {
+      (sailed, 0.0)
+    } else {
+      (closest, min(3.0, (end - start) / 4.0))
+    }
+
+    for second in [start + swing, end - swing] {
       poses.push(pose_at(second, move.from.tack, angle, move.weather))
     }
   }
@@ -102,13 +105,6 @@ fn poses_of(track: Track) -> List<Pose> {
   }
 
   poses
-}
-
-// A boat under sail has to show the heading that was judged. So it does all of its swinging in a
-// neighboring turn or at anchor. If turns take no time, it flips at once.
-fn swings_in(neighbor: Move?, move: Move) -> Bool {
-  other = neighbor else return false
-  move.order is :sail(_, _) and other.order is not :sail(_, _)
 }
 
 // The boom is on the side away from the wind, and farther out the more the boat bears away.

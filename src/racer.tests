@@ -52,3 +52,11 @@ test "a boat under sail isn't drawn swinging through the wind, however short its
   [_, before, after, _] = poses_of(track) else panic("not four poses")
   expect before.second == 60.0 and after.second == 60.0 + F64(course.turn_seconds)
 }
+
+test "a boat under sail shows each heading for the whole of its move" {
+  course = Sample {}.course()
+  var track = Track(course, :port)
+  for order in [Order.sail(45, 60), :sail(90, 30)] { expect track.follow(order) }
+  expect poses_of(track).map(pose => (pose.second, pose.heading.round().floor_mod(360.0)))
+    == [(0.0, 45.0), (60.0, 45.0), (60.0, 90.0), (90.0, 90.0)]
+}

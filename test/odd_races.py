@@ -39,6 +39,11 @@ assert result.routed.seconds_at_anchor() >= 180 and result.direct.seconds_at_anc
 result = race(wind=station("from", (2, 0, 10), (3, 0, 0), (5, 0, 0), (6, 200, 10)), current=station("toward", (0, 180, 1)))
 assert result.direct.seconds_at_anchor() >= 60 and result.direct.finish is not None
 
+# The wind dies and fills in from somewhere else, again and again.
+puffs = [(minute, minute * 130 % 360, 0 if minute % 3 == 0 else 12) for minute in range(60)]
+result = race(wind=station("from", *puffs))
+assert result.direct.finish is not None
+
 # The time limit stops the direct boat after the buoy.
 result = race(time_limit_minutes=9)
 assert result.direct.finish is None and result.direct.splits[0] is not None

@@ -143,6 +143,8 @@ def check_headway(race, boat):
         if move.is_turn or move.a == move.b:
             continue
         duration = move.end - move.start
+        drift = flow(course.get("current", []), "toward", move.a, move.start) * duration
+        only_drifts = is_within(move.b - move.a - drift, 0.5)
         for second in range(move.start, move.end + 1):
             at = move.a + (move.b - move.a) * (second - move.start) / duration
             way = move.b - move.a - flow(course.get("current", []), "toward", at, second) * duration
@@ -150,9 +152,9 @@ def check_headway(race, boat):
             if abs(wind_from) < 1e-9 or is_within(way, 0.5):
                 continue
 
-            # With no penalty, the hull flips at the second where two moves meet.
+            # The hull may flip at the second where two moves meet.
             hull = cmath.rect(1, math.radians(value_at(boat.hull, min(second, move.end - 0.001))))
-            for name, direction in [("way", way), ("hull", hull)]:
+            for name, direction in [("way", way)] if only_drifts else [("way", way), ("hull", hull)]:
                 angle = move.side * math.degrees(cmath.phase(direction / wind_from)) % 360
                 assert closest - 2 <= angle <= 182, f"{boat.name}'s {name} is at {angle:.2f} at second {second}"
 
