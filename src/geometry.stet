@@ -161,9 +161,6 @@ pub proof fn crossing_touches(a: Segment, b: Segment) {
 
   (first, second) = (a.side_of(b.from), a.side_of(b.to))
   (start, end) = (b.side_of(a.from), b.side_of(a.to))
-  prove first - second == end - start
-  prove first * b.to.x - second * b.from.x == end * a.from.x - start * a.to.x
-  prove first * b.to.y - second * b.from.y == end * a.from.y - start * a.to.y
   if a.straddled_by(b) and b.straddled_by(a) {
     if first > second { a_shared_point_touches(a, b, -start, first, first - second) }
     if first < second { a_shared_point_touches(a, b, start, -first, second - first) }

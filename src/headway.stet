@@ -103,18 +103,11 @@ fn place_at(second: Int, from: Boat, to: Boat) -> Point {
 
   share = F64(second - from.second) / F64(to.second - from.second)
   place = from.at.moved(from.at.vector_to(to.at).scale(share))
-  proof is_near_share(
-    place.x - from.at.x,
-    to.at.x - from.at.x,
-    second - from.second,
-    to.second - from.second,
-  )
-  proof is_near_share(
-    place.y - from.at.y,
-    to.at.y - from.at.y,
-    second - from.second,
-    to.second - from.second,
-  )
+
+  // Rounding to a centimeter is nearly all of the error, on each axis.
+  spec elapsed = second - from.second
+  proof is_near_share(place.x - from.at.x, to.at.x - from.at.x, elapsed, to.second - from.second)
+  proof is_near_share(place.y - from.at.y, to.at.y - from.at.y, elapsed, to.second - from.second)
   place
 }
 
@@ -135,14 +128,7 @@ fn angle_to_wind(from: Boat, to: Boat, wind: Vector, current: Vector) -> F64? {
   }
 
   drift = current.scale(knot * F64(to.second - from.second))
-  prove identical(wind.length(), (wind.x * wind.x + wind.y * wind.y).sqrt())
   if wind.length() < flat_calm or to.at == from.at.moved(drift) { return none }
   way = from.at.vector_to(to.at) - drift
-  prove identical(drift.x, current.x * (185_200.0 / 3600.0 * F64(to.second - from.second)))
-  prove identical(way.x, F64(to.at.x - from.at.x) - drift.x)
-  prove identical(way.y, F64(to.at.y - from.at.y) - drift.y)
-  prove identical(wind.dot(way), wind.x * way.x + wind.y * way.y)
-  prove identical(wind.cross(way), wind.x * way.y - wind.y * way.x)
-  prove identical(from.tack.sign, if from.tack is :port { 1.0 } else { -1.0 })
   180.0 - (from.tack.sign * wind.cross(way)).atan2(wind.dot(way)).to_degrees()
 }

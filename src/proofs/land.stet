@@ -48,13 +48,12 @@ proof fn one_side(path: Segment, side: Segment) {
   (a, b) = (path.side_of(side.from), path.side_of(side.to))
   (p, q) = (side.side_of(path.from), side.side_of(path.to))
   crossing_touches(side, path)
-  prove a - b + p - q == 0
-  prove a * side.to.y - b * side.from.y + p * path.to.y - q * path.from.y == 0
   by_signs(a, b, p, q, side.from.y, side.to.y, path.from.y, path.to.y)
 }
 
 // The same, from just the ends' heights and which side of the other segment each end is on.
 proof fn by_signs(a: Int, b: Int, p: Int, q: Int, ay: Int, by_: Int, py: Int, qy: Int) {
+  // Both segments' lines agree on the height at which they meet.
   require a - b + p - q == 0, a * by_ - b * ay + p * qy - q * py == 0
   require a == b or (a > 0 and b > 0) or (a < 0 and b < 0) or (p > 0 and q > 0) or (p < 0 and q < 0)
   claim (((ay <= py < by_ and p > 0) or (by_ <= py < ay and p < 0))
@@ -62,6 +61,7 @@ proof fn by_signs(a: Int, b: Int, p: Int, q: Int, ay: Int, by_: Int, py: Int, qy
     == (((py < ay <= qy and a < 0) or (qy < ay <= py and a > 0))
       == ((py < by_ <= qy and b < 0) or (qy < by_ <= py and b > 0)))
 
+  // It's the same equation, measured from each of the four ends.
   prove a * (by_ - ay) + p * (qy - ay) - q * (py - ay) == 0
   prove b * (by_ - ay) + p * (qy - by_) - q * (py - by_) == 0
   prove a * (by_ - py) - b * (ay - py) + p * (qy - py) == 0

@@ -74,8 +74,6 @@ proof fn leads_away(x: Int, y: Int, dx: Int, dy: Int, part: Int, whole: Int) {
   require x * dx + y * dy >= 0, 0 <= part <= whole
   claim square(x * whole + dx * part) + square(y * whole + dy * part)
     >= (x * x + y * y) * square(whole)
-
-  prove (x * dx + y * dy) * part * whole >= 0
 }
 
 proof fn nearest_between(path: Segment, buoy: Point, room: Room) {
@@ -91,7 +89,6 @@ proof fn nearest_between(path: Segment, buoy: Point, room: Room) {
     pythagoras(path, share.part, share.whole, buoy)
   }
 
-  pythagoras(path, nearest.part, nearest.whole, buoy)
   decided_by(path, buoy, room, nearest, square(path.side_of(buoy)), nearest.whole)
 }
 

@@ -23,7 +23,6 @@ proof fn a_well_placed_gate_decides(far: Point, previous: Point, buoy: Buoy, nex
   require is_after(next, far, previous, buoy) == is_in_second_half(next, previous, buoy)
   claim decides_the_string_test(buoy.gate_to(far), previous, buoy, next)
 
-  prove depth(previous, far, previous, buoy) == 0
   prove every string: List<Segment> {
     if is_string(string, previous, buoy, next) {
       string.sum(piece => half_circles(piece, previous, buoy))
@@ -58,8 +57,6 @@ proof fn along_a_piece(piece: Segment, far: Point, previous: Point, buoy: Buoy) 
 
   a_long_gate_is_a_ray(piece, far, buoy)
   (g, u, v) = (far, piece.from, piece.to)
-  scale = dot(buoy, previous, previous)
-  prove scale > 0
   seen_from(previous, buoy, g, u)
   seen_from(previous, buoy, g, v)
   seen_from(previous, buoy, u, v)
@@ -89,9 +86,8 @@ proof fn seen_from(previous: Point, buoy: Buoy, a: Point, b: Point) {
   (ax, ay) = (dot(buoy, previous, a), cross(buoy, previous, a))
   (bx, by_) = (dot(buoy, previous, b), cross(buoy, previous, b))
   scale = dot(buoy, previous, previous)
-  prove scale > 0
-  prove ax * by_ - ay * bx == scale * cross(buoy, a, b) by { cases buoy.side }
-  prove ax * bx + ay * by_ == scale * dot(buoy, a, b) by { cases buoy.side }
+  prove ax * by_ - ay * bx == scale * cross(buoy, a, b)
+  prove ax * bx + ay * by_ == scale * dot(buoy, a, b)
 }
 
 spec fn sign(n: Int) -> Int {
@@ -121,10 +117,6 @@ proof fn around_the_origin(gx: Int, gy: Int, ux: Int, uy: Int, vx: Int, vy: Int)
     after = (if v { 1 } else { 0 }) - (if (if v != g { v } else { gv >= 0 }) { 2 } else { 0 })
     halves == 2 * ray_crossings(gu, gv, uv) + after - before
   }
-
-  (gu, gv, uv) = (gx * uy - gy * ux, gx * vy - gy * vx, ux * vy - uy * vx)
-  prove uv * gy - gv * uy + gu * vy == 0
-  prove uv * gx - gv * ux + gu * vx == 0
 }
 
 // No piece can get around the gate's far end.
@@ -139,20 +131,13 @@ proof fn a_long_gate_is_a_ray(piece: Segment, far: Point, buoy: Buoy) {
   line = buoy.gate_to(far).line
   (gu, gv) = (cross(buoy, far, piece.from), cross(buoy, far, piece.to))
   uv = cross(buoy, piece.from, piece.to)
-  mirror = if buoy.side is :port { 1 } else { -1 }
-  prove line.side_of(piece.from) == gu and line.side_of(piece.to) == gv by { cases buoy.side }
-  prove piece.side_of(buoy.at) == mirror * uv by { cases buoy.side }
-  prove piece.side_of(far) == mirror * (uv + gu - gv) by { cases buoy.side }
+  prove line.side_of(piece.from) == gu and line.side_of(piece.to) == gv
   crossing_touches(line, piece)
   (g, u, v) = (far, piece.from, piece.to)
-  prove uv * (g.x - buoy.at.x) == gv * (u.x - buoy.at.x) - gu * (v.x - buoy.at.x) by {
-    cases buoy.side
-  }
 
-  prove uv * (g.y - buoy.at.y) == gv * (u.y - buoy.at.y) - gu * (v.y - buoy.at.y) by {
-    cases buoy.side
-  }
-
+  // Both sides are multiples of the place where the piece's line meets the gate's.
+  prove uv * (g.x - buoy.at.x) == gv * (u.x - buoy.at.x) - gu * (v.x - buoy.at.x)
+  prove uv * (g.y - buoy.at.y) == gv * (u.y - buoy.at.y) - gu * (v.y - buoy.at.y)
   falls_short(gu, gv, uv, g.x - buoy.at.x, u.x - buoy.at.x, v.x - buoy.at.x)
   falls_short(gu, gv, uv, g.y - buoy.at.y, u.y - buoy.at.y, v.y - buoy.at.y)
   prove if uv == 0 { (gu >= 0) == (gv >= 0) } by { parallel_alike(g, u, v, buoy) }
@@ -164,9 +149,7 @@ proof fn parallel_alike(g: Point, u: Point, v: Point, buoy: Buoy) {
   }
 
   prove cross(buoy, g, v) * dot(buoy, u, u)
-      == cross(buoy, g, u) * dot(buoy, u, v) + cross(buoy, u, v) * dot(buoy, g, u) by {
-    cases buoy.side
-  }
+    == cross(buoy, g, u) * dot(buoy, u, v) + cross(buoy, u, v) * dot(buoy, g, u)
 
   prove if dot(buoy, u, v) > 0 { dot(buoy, u, u) > 0 }
 }
@@ -179,7 +162,7 @@ proof fn falls_short(gu: Int, gv: Int, uv: Int, g: Int, u: Int, v: Int) {
     uv.abs() <= (gv - gu).abs()
   }
 
+  // That place is between the piece's ends, and both are in reach.
   prove (gv * u).abs() <= gv.abs() * largest_chart
   prove (gu * v).abs() <= gu.abs() * largest_chart
-  prove if g.abs() > largest_chart { (uv * g).abs() >= uv.abs() * largest_chart }
 }
