@@ -52,18 +52,18 @@ proof fn one_side(path: Segment, side: Segment) {
 }
 
 // The same, from just the ends' heights and which side of the other segment each end is on.
-proof fn by_signs(a: Int, b: Int, p: Int, q: Int, ay: Int, by_: Int, py: Int, qy: Int) {
+proof fn by_signs(a: Int, b: Int, p: Int, q: Int, a_y: Int, b_y: Int, p_y: Int, q_y: Int) {
   // Both segments' lines agree on the height at which they meet.
-  require a - b + p - q == 0, a * by_ - b * ay + p * qy - q * py == 0
+  require a - b + p - q == 0, a * b_y - b * a_y + p * q_y - q * p_y == 0
   require a == b or (a > 0 and b > 0) or (a < 0 and b < 0) or (p > 0 and q > 0) or (p < 0 and q < 0)
-  claim (((ay <= py < by_ and p > 0) or (by_ <= py < ay and p < 0))
-      == ((ay <= qy < by_ and q > 0) or (by_ <= qy < ay and q < 0)))
-    == (((py < ay <= qy and a < 0) or (qy < ay <= py and a > 0))
-      == ((py < by_ <= qy and b < 0) or (qy < by_ <= py and b > 0)))
+  claim (((a_y <= p_y < b_y and p > 0) or (b_y <= p_y < a_y and p < 0))
+      == ((a_y <= q_y < b_y and q > 0) or (b_y <= q_y < a_y and q < 0)))
+    == (((p_y < a_y <= q_y and a < 0) or (q_y < a_y <= p_y and a > 0))
+      == ((p_y < b_y <= q_y and b < 0) or (q_y < b_y <= p_y and b > 0)))
 
   // It's the same equation, measured from each of the four ends.
-  prove a * (by_ - ay) + p * (qy - ay) - q * (py - ay) == 0
-  prove b * (by_ - ay) + p * (qy - by_) - q * (py - by_) == 0
-  prove a * (by_ - py) - b * (ay - py) + p * (qy - py) == 0
-  prove a * (by_ - qy) - b * (ay - qy) + q * (qy - py) == 0
+  prove a * (b_y - a_y) + p * (q_y - a_y) - q * (p_y - a_y) == 0
+  prove b * (b_y - a_y) + p * (q_y - b_y) - q * (p_y - b_y) == 0
+  prove a * (b_y - p_y) - b * (a_y - p_y) + p * (q_y - p_y) == 0
+  prove a * (b_y - q_y) - b * (a_y - q_y) + q * (q_y - p_y) == 0
 }

@@ -77,17 +77,17 @@ proof fn along_a_piece(piece: Segment, far: Point, previous: Point, buoy: Buoy) 
 proof fn seen_from(previous: Point, buoy: Buoy, a: Point, b: Point) {
   require previous != buoy.at
   claim {
-    (ax, ay) = (dot(buoy, previous, a), cross(buoy, previous, a))
-    (bx, by_) = (dot(buoy, previous, b), cross(buoy, previous, b))
-    sign(ax * by_ - ay * bx) == sign(cross(buoy, a, b))
-      and sign(ax * bx + ay * by_) == sign(dot(buoy, a, b))
+    (a_x, a_y) = (dot(buoy, previous, a), cross(buoy, previous, a))
+    (b_x, b_y) = (dot(buoy, previous, b), cross(buoy, previous, b))
+    sign(a_x * b_y - a_y * b_x) == sign(cross(buoy, a, b))
+      and sign(a_x * b_x + a_y * b_y) == sign(dot(buoy, a, b))
   }
 
-  (ax, ay) = (dot(buoy, previous, a), cross(buoy, previous, a))
-  (bx, by_) = (dot(buoy, previous, b), cross(buoy, previous, b))
+  (a_x, a_y) = (dot(buoy, previous, a), cross(buoy, previous, a))
+  (b_x, b_y) = (dot(buoy, previous, b), cross(buoy, previous, b))
   scale = dot(buoy, previous, previous)
-  prove ax * by_ - ay * bx == scale * cross(buoy, a, b)
-  prove ax * bx + ay * by_ == scale * dot(buoy, a, b)
+  prove a_x * b_y - a_y * b_x == scale * cross(buoy, a, b)
+  prove a_x * b_x + a_y * b_y == scale * dot(buoy, a, b)
 }
 
 spec fn sign(n: Int) -> Int {
