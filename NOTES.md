@@ -14,7 +14,7 @@
 4. Every turn through the wind pays the stated penalty. Without one, the wind never changes sides on a sailing boat, beyond 2 degrees past the stern.
 5. The reported number of turns is the number that the animation shows.
 6. The routed boat never loses to the boat that heads for the next buoy.
-7. No boat leaves the chart, or comes within `buoy_room` of a buoy.
+7. No boat leaves the chart, or comes nearer to a buoy than `buoy_room`.
 8. A move under sail has the table's speed for the weather where it begins.
 
 ## Other rules

@@ -2,10 +2,7 @@ import ./boat { Order }
 import ./direct
 import ./samples { Harbor, Sample }
 
-test "the drawn boat passes through the wind once in each turn, and never otherwise" (
-  harbor: Harbor,
-) {
-  set_time_limit(120s)
+fn expect_one_pass_for_each_turn(harbor: Harbor) {
   course = Harbor { ..harbor, wind_shift: 0 }.sample().course()
   track = direct.race(course)
   wind_from = track.boat.weather(course).wind_from
@@ -22,11 +19,32 @@ test "the drawn boat passes through the wind once in each turn, and never otherw
     ((start, before), (end, after)) = (halves[i - 1], halves[i])
     turns =
       track.turns().count(turn => start <= F64(turn.from.second) and F64(turn.to.second) <= end)
+
+    // A turn that takes no time isn't part of the moves that end and begin at its second.
+    if track.moves.any(
+      move => move.order is :sail(_, _)
+        and (F64(move.from.second), F64(move.to.second)) == (start, end)
+    ) {
+      expect after == before
+      continue
+    }
+
     expect (after - before).abs() == F64(turns)
     passes += turns
   }
 
   expect passes == track.turns().size
+}
+
+test "the drawn boat passes through the wind once in each turn, and never otherwise" (
+  harbor: Harbor,
+) {
+  set_time_limit(120s)
+  expect_one_pass_for_each_turn(harbor)
+}
+
+test "it does so when turns take no time" {
+  expect_one_pass_for_each_turn(samples.harbor([(0, :port), (0, :port)], [0, 0, 0], (0, 0), 0, 0))
 }
 
 test "a boat that never moves, or only turns, still has a pose" {
