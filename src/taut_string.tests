@@ -1,4 +1,3 @@
-import arrays
 import ./geometry { Coordinate }
 import ./rounding { Side }
 
@@ -21,7 +20,7 @@ test "a gate passes its check wherever a file puts the marks" (
   places: [(OnFile, OnFile); 3],
   side: Side,
 ) {
-  [previous, at, next] = arrays.map(places, ((x, y)) => point(x, y))
+  [previous, at, next] = places.map(((x, y)) => point(x, y)) else panic("not three places")
   expect buoy_at(at, side).gate(previous, next).line.side_of(at) == 0
 }
 
