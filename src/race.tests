@@ -205,3 +205,22 @@ test "a boat can't jump a patch of foul wind between two fair ones" {
   expect searched(Sample { start: "[1000, 1400]", wind: patch }) is some((seconds, _))
     and seconds > 98
 }
+
+test "a wind that dies gives no lead to a boat that sails the same line" {
+  dying = `[{"readings": [{"minute": 3, "from": 180, "knots": 10}, {"minute": 4, "from": 180, "knots": 1}]}]`
+  course = Sample { start: "[1000, 1000]", wind: dying }.course()
+  race = run(course, cells) else panic("no route")
+  expect race.routed.boat.second == race.direct.boat.second
+}
+
+test "a boat can't jump a patch of tide that's faster than it is" {
+  canal = "[[[-1, -1], [980, -1], [980, 2001], [-1, 2001]], [[2001, -1], [1020, -1], [1020, 2001], [2001, 2001]]]"
+  patch = """
+    [\{"at": [1000, 1400], "readings": [\{"minute": 0, "toward": 180, "knots": 0}]},
+     \{"at": [1000, 1490], "readings": [\{"minute": 0, "toward": 180, "knots": 9}]},
+     \{"at": [1000, 1580], "readings": [\{"minute": 0, "toward": 180, "knots": 0}]}]
+    """
+
+  sample = Sample { land: canal, start: "[1000, 1400]", wind: steady_wind(180, 10), current: patch }
+  expect searched(sample) is none
+}
