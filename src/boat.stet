@@ -142,6 +142,7 @@ pub spec fn is_fair(from: Boat, order: Order, to: Boat, course: Course, weather:
       or to.progress.passed == passed + 1 and course.gates[passed].crossing(path) is :right_way)
 
   heeds_the_wind = order is not :sail(_, _) or is_fair_headway(from, to, course)
+  has_fresh_weather = order is not :sail(_, _) or to.second - from.second <= 10
   stays_off_land
     and stays_on_the_chart
     and keeps_off_buoys
@@ -149,6 +150,7 @@ pub spec fn is_fair(from: Boat, order: Order, to: Boat, course: Course, weather:
     and pays_its_way
     and earns_its_gates
     and heeds_the_wind
+    and has_fresh_weather
 }
 
 // These two don't call the code that they judge, so that a slip in it can't be in both. The drift

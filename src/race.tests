@@ -224,3 +224,56 @@ test "a boat can't jump a patch of tide that's faster than it is" {
   sample = Sample { land: canal, start: "[1000, 1400]", wind: steady_wind(180, 10), current: patch }
   expect searched(sample) is none
 }
+
+// A dead run of 500 m, in a wind of up to 10 knots and a fair or foul tide of up to 3, which both
+// change each minute. After that, the wind is steady and the water is slack.
+data DeadRun { minutes: [(u8, u8); 6] }
+
+fn DeadRun.knots(self, minute: Int) -> (Int, Int) {
+  (wind, tide) = @minutes.get(minute) else return (10, 0)
+  (Int(wind) % 11, Int(tide) % 7 - 3)
+}
+
+fn DeadRun.sample(self) -> Sample {
+  var winds = List<Text>(), tides = List<Text>()
+  for minute in 0..=6 {
+    (wind, tide) = @knots(minute)
+    toward = if tide < 0 { 180 } else { 0 }
+    winds.push("\{\"minute\": {minute}, \"from\": 180, \"knots\": {wind}}")
+    tides.push("\{\"minute\": {minute}, \"toward\": {toward}, \"knots\": {tide.abs()}}")
+  }
+
+  Sample {
+    start: "[1000, 1200]",
+    wind: "[\{\"readings\": [{winds.join(", ")}]}]",
+    current: "[\{\"readings\": [{tides.join(", ")}]}]",
+    turn_seconds: 10,
+  }
+}
+
+// Goes due north second by second, and always in the best weather of the last ten.
+fn DeadRun.most_centimeters(self, seconds: Int) -> F64 {
+  var speeds = List<F64>(), total = 0.0
+  for second in 0..seconds {
+    (first, last) = (@knots(second / 60), @knots(second / 60 + 1))
+    share = F64(second % 60) / 60.0
+    wind = F64(first.0) + F64(last.0 - first.0) * share
+    tide = F64(first.1) + F64(last.1 - first.1) * share
+    speeds.push((0.6 * wind + tide) * 185_200.0 / 3600.0)
+
+    var best = 0.0  // It may anchor.
+    for speed in speeds.last_items(10) { best = max(best, speed) }
+    total += best + 1.0  // A move is rounded by up to a centimeter.
+  }
+
+  total
+}
+
+test "no boat is ever farther on than the weather could have taken it" (drawn: DeadRun) {
+  set_time_limit(120s)
+  course = drawn.sample().course()
+  route = searched_route(course, 400) else panic("no route")
+  for move in route.moves + direct.race(course).moves {
+    expect F64(move.to.at.y - course.start.y) <= drawn.most_centimeters(move.to.second)
+  }
+}
