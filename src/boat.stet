@@ -20,11 +20,16 @@ pub fn Tack.other(self) -> Tack {
   if self is :port { :starboard } else { :port }
 }
 
-// A boat feels the weather again at least once a minute.
+// A move keeps the speed and the drift that it began with. So it has to be short, and as short for
+// one boat as for the other, or a boat could carry a good wind through a calm or a foul tide.
+pub const seconds_per_move = 10
+pub type MoveSeconds = Int where 1 <= it <= seconds_per_move
+
+// A boat can reckon ahead, or lie at anchor, for up to a minute at a time.
 pub type Seconds = Int where 1 <= it <= 60
 
 // The angle is to the wind where the move begins. The boat then holds that heading.
-pub type Order = turn | sail(Angle, Seconds) | anchor(Seconds)
+pub type Order = turn | sail(Angle, MoveSeconds) | anchor(Seconds)
 
 pub data Boat { at: Point, second: Size, tack: Tack, progress: Progress }
 
@@ -94,21 +99,24 @@ pub fn Boat.sailed(
 pub fn Boat.after(self, order: Order, course: Course, weather: Weather) -> Boat? {
   claim if result is some(next) { is_fair(self, order, next, course, weather) }
 
-  next = try @reckoned(order, course, weather)
+  next = try match order {
+    :turn => @moved_to(@turned(course, weather), course.turn_seconds, @tack.other(), course)
+    :sail(angle, seconds) => @reckoned(angle, seconds, course, weather)
+    :anchor(seconds) => @moved_to(@at, seconds, @tack, course)
+  }
+
   if order is :sail(_, _) and first_foul(self, next, course, weather) is not none { return none }
   next
 }
 
-// The same by dead reckoning, as if the weather stayed as it is. That's much quicker, but the move
-// may not be fair.
-pub fn Boat.reckoned(self, order: Order, course: Course, weather: Weather) -> Boat? {
-  if @has_finished(course) { return none }
-  (to, seconds, tack) = match order {
-    :turn => (@turned(course, weather), Int(course.turn_seconds), @tack.other())
-    :sail(angle, seconds) => (@sailed(angle, seconds, course, weather), Int(seconds), @tack)
-    :anchor(seconds) => (@at, Int(seconds), @tack)
-  }
+// Sails by dead reckoning, as if the weather stayed as it is. That's much quicker, but the move may
+// not be fair.
+fn Boat.reckoned(self, angle: Angle, seconds: Seconds, course: Course, weather: Weather) -> Boat? {
+  @moved_to(@sailed(angle, seconds, course, weather), seconds, @tack, course)
+}
 
+fn Boat.moved_to(self, to: Point, seconds: Size, tack: Tack, course: Course) -> Boat? {
+  if @has_finished(course) { return none }
   path = Segment { from: @at, to }
   if @second + seconds > course.time_limit_seconds or not course.is_clear(path) { return none }
   progress = try @progress.after(path, course.gates)
@@ -182,16 +190,10 @@ spec fn keeps_to_the_table(
   }
 }
 
-// Sails for `seconds`, but stops at a gate, or before a wind shift makes the heading foul. Returns
+// Makes one move, but stops at a gate, or before a wind shift makes the heading foul. Returns
 // the order that it carried out, and the boat after it.
-pub fn Boat.sail_to_gate(
-  self,
-  angle: Angle,
-  seconds: Seconds,
-  course: Course,
-  weather: Weather,
-) -> (Order, Boat)? {
-  reckoned = try @reckoned_to_gate(angle, seconds, course, weather)
+pub fn Boat.sail_to_gate(self, angle: Angle, course: Course, weather: Weather) -> (Order, Boat)? {
+  reckoned = try @reckoned_to_gate(angle, seconds_per_move, course, weather)
   next = try @stopped_before_foul(angle, reckoned, course, weather)
   (:sail(angle, next.second - @second), next)
 }
@@ -205,10 +207,10 @@ pub fn Boat.reckoned_to_gate(
   course: Course,
   weather: Weather,
 ) -> Boat? {
-  whole = try @reckoned(:sail(angle, seconds), course, weather)
+  whole = try @reckoned(angle, seconds, course, weather)
   if whole.progress.passed > @progress.passed {
     for shorter in 1..seconds {
-      sooner = @reckoned(:sail(angle, shorter), course, weather) else continue
+      sooner = @reckoned(angle, shorter, course, weather) else continue
       if sooner.progress == whole.progress { return sooner }
     }
   }
@@ -228,7 +230,7 @@ pub fn Boat.stopped_before_foul(
 
   // A shorter move is rounded to a slightly different heading, so it has to be judged again.
   while first_foul(self, next, course, weather) is some(foul) {
-    next = try @reckoned(:sail(angle, try Seconds.of(foul - 1 - @second)), course, weather)
+    next = try @reckoned(angle, try Seconds.of(foul - 1 - @second), course, weather)
   }
 
   next

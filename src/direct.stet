@@ -1,13 +1,12 @@
 // The boat that simply heads for the next buoy. It allows for the current that it's in, goes around
 // land and beats when it has to, but it never looks for better wind or water.
-import ./boat { Boat, Order, Tack }
+import ./boat { Boat, Order, Tack, seconds_per_move }
 import ./course { Course }
 import ./geometry { Point, bearing_of, turn_between }
 import ./polar { Angle }
 import ./track { Track }
 import ./waterway { Waypoint }
 
-const seconds_between_looks = 10
 const nearby = 2_000.0  // Centimeters.
 
 // In degrees. A boat that misses its aim by less than the first has no reason to turn, and one that
@@ -56,15 +55,15 @@ fn next_order(track: Track, aim: Waypoint) -> Order {
   holding = best_choice(boat, aim, course)
   if is_time_to_turn(track, holding, aim) { return :turn }
 
-  held = holding else return :anchor(seconds_between_looks)
+  held = holding else return :anchor(seconds_per_move)
   other = best_choice(Boat { ..boat, tack: boat.tack.other() }, aim, course) else return held.order
-  if loses_ground(held) and loses_ground(other) { return :anchor(seconds_between_looks) }
+  if loses_ground(held) and loses_ground(other) { return :anchor(seconds_per_move) }
 
   // If the aim is far over on the other tack but it's too soon to turn, it stands on as it was.
   // Steering for the aim would only zigzag.
   is_on_wrong_tack = loses_ground(held) or (held.error > 60.0 and other.error < fetching_error)
   if is_on_wrong_tack and track.moves.last()?.order is some(:sail(angle, _)) {
-    steady = boat.sail_to_gate(angle, seconds_between_looks, course, boat.weather(course))
+    steady = boat.sail_to_gate(angle, course, boat.weather(course))
     if steady is some((order, next)) and not undoes_a_rounding(boat, next, aim) { return order }
   }
 
@@ -112,7 +111,7 @@ fn best_choice(boat: Boat, aim: Waypoint, course: Course) -> Choice? {
   wanted = bearing_of(boat.at.vector_to(aim.at))
   var options = List<(F64, Angle)>()
   for angle in course.polar.close_hauled(weather.wind_speed)..=180 {
-    to = boat.sailed(angle, seconds_between_looks, course, weather)
+    to = boat.sailed(angle, seconds_per_move, course, weather)
     if to == boat.at { continue }
     options.push((turn_between(wanted, bearing_of(boat.at.vector_to(to))).abs(), angle))
   }
@@ -120,7 +119,7 @@ fn best_choice(boat: Boat, aim: Waypoint, course: Course) -> Choice? {
   options.sort_by(((error, _)) => error)
   var last_resort: Choice? = none
   for rank, (error, angle) in options {
-    (order, next) = boat.sail_to_gate(angle, seconds_between_looks, course, weather) else continue
+    (order, next) = boat.sail_to_gate(angle, course, weather) else continue
     choice = Choice { order, error, is_pinned: rank > 0 }
     if not undoes_a_rounding(boat, next, aim) { return choice }
     if last_resort is none { last_resort = choice }

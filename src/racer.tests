@@ -58,7 +58,7 @@ test "a boat that never moves, or only turns, still has a pose" {
 test "two turns in a row are both drawn" {
   course = Sample {}.course()
   var track = Track(course, :port)
-  for order in [Order.sail(45, 60), :turn, :turn, :sail(45, 60)] { expect track.follow(order) }
+  for order in [Order.sail(45, 10), :turn, :turn, :sail(45, 10)] { expect track.follow(order) }
   expect poses_of(track).map(pose => pose.heading.round().floor_mod(360.0))
     == [45.0, 45.0, 315.0, 45.0, 45.0]
 }
@@ -66,15 +66,15 @@ test "two turns in a row are both drawn" {
 test "a boat under sail isn't drawn swinging through the wind, however short its turn" {
   course = Sample { turn_seconds: each(0, 1, 20) }.course()
   var track = Track(course, :port)
-  for order in [Order.sail(45, 60), :turn, :sail(45, 60)] { expect track.follow(order) }
+  for order in [Order.sail(45, 10), :turn, :sail(45, 10)] { expect track.follow(order) }
   [_, before, after, _] = poses_of(track) else panic("not four poses")
-  expect before.second == 60.0 and after.second == 60.0 + F64(course.turn_seconds)
+  expect before.second == 10.0 and after.second == 10.0 + F64(course.turn_seconds)
 }
 
 test "a boat under sail shows each heading for the whole of its move" {
   course = Sample {}.course()
   var track = Track(course, :port)
-  for order in [Order.sail(45, 60), :sail(90, 30)] { expect track.follow(order) }
+  for order in [Order.sail(45, 10), :sail(90, 5)] { expect track.follow(order) }
   expect poses_of(track).map(pose => (pose.second, pose.heading.round().floor_mod(360.0)))
-    == [(0.0, 45.0), (60.0, 45.0), (60.0, 90.0), (90.0, 90.0)]
+    == [(0.0, 45.0), (10.0, 45.0), (10.0, 90.0), (15.0, 90.0)]
 }

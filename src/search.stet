@@ -4,9 +4,10 @@
 // of the chart only keeps the first boat to reach it on each tack and leg, and that one forks
 // again.
 //
-// Judging a move at each second is slow, and most runs lose anyway. So runs go by dead reckoning.
-// One that's worth keeping is judged at its last second, and in full before it forks or finishes.
-import ./boat { Boat, Order, Seconds, Tack, Weather, knot }
+// Feeling the weather is slow, and most runs lose anyway. So a run first goes by dead reckoning.
+// One that looks worth keeping is then sailed move by move, and judged at the end of each. It's
+// judged at every second before it forks or finishes.
+import ./boat { Boat, Order, Seconds, Tack, Weather, knot, seconds_per_move }
 import ./course { Course }
 import ./geometry { Point }
 import ./grid { Cell, Grid }
@@ -16,7 +17,7 @@ import ./rounding { Progress }
 
 const degrees_between_headings = 5
 
-// A boat holds its heading until it has gone this many cells, however light the wind. Otherwise it
+// A boat holds its helm until it has gone this many cells, however light the wind. Otherwise it
 // would lose to its own fork, and never leave the cell.
 const cells_between_forks = 2.0
 
@@ -84,7 +85,7 @@ pub fn Search.is_over(self) -> Bool {
 }
 
 // Sails every boat to the next whole minute, and shows `watch` the two ends of each move. Some of
-// those moves are only reckoned, and may be foul.
+// those moves haven't been judged in full, and may be foul.
 pub fn Search.advance(edit self, watch: fn(Boat, Boat)) {
   @second = next_minute(@second)
   for run in replace(edit @held, []) { @sail(run, run.boat.weather(@course), watch) }
@@ -107,6 +108,11 @@ pub fn Search.advance(edit self, watch: fn(Boat, Boat)) {
 
 fn next_minute(second: Int) -> Int { second / 60 * 60 + 60 }
 
+// Moves end at fixed times, so that they can be worked out again from the two ends of a run.
+fn end_of_move(second: Int, until: Int) -> Int {
+  min((second / seconds_per_move + 1) * seconds_per_move, until)
+}
+
 fn Search.sail_from_forks(edit self, watch: fn(Boat, Boat)) {
   for index in replace(edit @due, []) {
     boat = @forks[index].boat
@@ -125,7 +131,7 @@ fn Search.sail_from_forks(edit self, watch: fn(Boat, Boat)) {
 // Sails a run to the end of the minute. It stops short at a gate, where something is in the way, or
 // where the wind has shifted so far that the boat has to change course.
 fn Search.sail(edit self, run: Run, weather: Weather, watch: fn(Boat, Boat)) {
-  boat = reckoned(run, @second - run.boat.second, @course, weather) else return
+  boat = reckoned(run.boat, run.helm, @second - run.boat.second, @course, weather) else return
   @offer(run, boat, weather, watch)
 
   // A boat that could only change course on the minute would sail wide of most buoys. So a run that
@@ -133,7 +139,7 @@ fn Search.sail(edit self, run: Run, weather: Weather, watch: fn(Boat, Boat)) {
   passed = run.boat.progress.passed
   for index in max(passed - 1, 0)..min(passed + 1, @course.buoys.size) {
     seconds = @seconds_to_skirt(@course.buoys[index].at, run.boat, boat) else continue
-    shorter = reckoned(run, seconds, @course, weather) else continue
+    shorter = reckoned(run.boat, run.helm, seconds, @course, weather) else continue
     @offer(run, shorter, weather, watch)
   }
 }
@@ -152,29 +158,62 @@ fn Search.seconds_to_skirt(self, buoy: Point, from: Boat, to: Boat) -> Int? {
   (share * F64(whole)).ceil().to_int(0, whole - 1)
 }
 
-// Keeps a run that has got as far as `boat`, if it's worth keeping.
-fn Search.offer(edit self, run: Run, boat: Boat, weather: Weather, watch: fn(Boat, Boat)) {
-  watch(run.boat, boat)
-  standing = @standing_of(Run { ..run, boat }) else return
-  if run.helm is :steer(angle) and is_foul_at(boat.second, run.boat, boat, @course, weather) {
-    stopped = run.boat.stopped_before_foul(angle, boat, @course, weather) else return
-    watch(run.boat, stopped)
-    shorter = Run { ..run, boat: stopped }
-    return @arrive(shorter, @standing_of(shorter) else return)
+// Sails a run that's reckoned to get as far as `estimate`, and keeps it if it's worth keeping.
+fn Search.offer(edit self, run: Run, estimate: Boat, weather: Weather, watch: fn(Boat, Boat)) {
+  if @standing_of(Run { ..run, boat: estimate }) is none { return }
+
+  // It may take longer to reach a gate than was reckoned.
+  until = if estimate.progress.passed > run.boat.progress.passed {
+    @second
+  } else {
+    estimate.second
   }
 
-  @arrive(Run { ..run, boat }, standing)
+  sailed = Run { ..run, boat: run.sailed_until(until, @course, weather, watch) else return }
+  @arrive(sailed, @standing_of(sailed) else return)
 }
 
-fn reckoned(run: Run, most_seconds: Int, course: Course, weather: Weather) -> Boat? {
+// Holds the helm move by move, and stops sooner at a gate or after a move that's cut short. It's
+// none if the boat can't move at all.
+fn Run.sailed_until(
+  self,
+  until: Int,
+  course: Course,
+  first_weather: Weather,
+  watch: fn(Boat, Boat),
+) -> Boat? {
+  var boat = @boat, weather = first_weather
+  loop {
+    end = end_of_move(boat.second, until)
+    next = after_move(boat, @helm, end - boat.second, course, weather) else break
+    watch(boat, next)
+    boat = next
+    if boat.second == until or boat.second < end { break }
+    if boat.progress.passed > @boat.progress.passed { break }
+    weather = boat.weather(course)
+  }
+
+  if boat.second > @boat.second { boat } else { none }
+}
+
+fn after_move(boat: Boat, helm: Helm, seconds: Int, course: Course, weather: Weather) -> Boat? {
+  next = try reckoned(boat, helm, seconds, course, weather)
+  if helm is :steer(angle) and is_foul_at(next.second, boat, next, course, weather) {
+    return boat.stopped_before_foul(angle, next, course, weather)
+  }
+
+  next
+}
+
+fn reckoned(boat: Boat, helm: Helm, most_seconds: Int, course: Course, weather: Weather) -> Boat? {
   var seconds = most_seconds
   while seconds > 0 {
-    boat = match run.helm {
-      :steer(angle) => run.boat.reckoned_to_gate(angle, seconds, course, weather)
-      :anchor => run.boat.reckoned(:anchor(seconds), course, weather)
+    next = match helm {
+      :steer(angle) => boat.reckoned_to_gate(angle, seconds, course, weather)
+      :anchor => boat.after(:anchor(seconds), course, weather)
     }
 
-    if boat is not none { return boat }
+    if next is not none { return next }
     seconds /= 3
   }
 
@@ -302,7 +341,7 @@ fn orders_between(fork: Boat, run: Run) -> List<Order> {
   if run.boat.tack != fork.tack { return [:turn] }
   var orders = List<Order>(), second = Int(fork.second)
   while second < run.boat.second {
-    seconds = min(next_minute(second), run.boat.second) - second
+    seconds = end_of_move(second, run.boat.second) - second
     orders.push(match run.helm {
       :steer(angle) => :sail(angle, seconds)
       :anchor => :anchor(seconds)
