@@ -78,14 +78,14 @@ fn against_the_direct_boat(buoy_count: Int) -> (Int, Int) {
 // These limits are what it does today, so lower them when it improves.
 test "on club courses with no buoy or one, it keeps up with the direct boat" {
   set_time_limit(120s)
-  expect against_the_direct_boat(0) is (0..=100, 0..=98)
-  expect against_the_direct_boat(1) is (0..=108, 0..=97)
+  expect against_the_direct_boat(0) is (0..=100, 0..=97)
+  expect against_the_direct_boat(1) is (0..=102, 0..=96)
 }
 
 test "on club courses with two buoys or three, it keeps up with the direct boat" {
   set_time_limit(120s)
-  expect against_the_direct_boat(2) is (0..=108, 0..=98)
-  expect against_the_direct_boat(3) is (0..=103, 0..=98)
+  expect against_the_direct_boat(2) is (0..=106, 0..=97)
+  expect against_the_direct_boat(3) is (0..=102, 0..=97)
 }
 
 test "it keeps moving in a wind so light that a minute doesn't cross a cell" {
