@@ -129,7 +129,7 @@ test "it waits out a calm, or a tide that's faster than the boat" {
   // It's 486 seconds' sailing. The minute in which the wind fills is worth 30 of them, and the one
   // in which the tide slackens is worth 20.
   expect searched(Sample { wind: calm }) is some((1716..=1780, _))
-  expect searched(Sample { wind: steady_wind(90, 10), current: tide }) is some((1726..=1790, _))
+  expect searched(Sample { wind: steady_wind(90, 10), current: tide }) is some((1726..=1800, _))
 }
 
 test "it beats through a channel that's narrower than a minute's sailing" {

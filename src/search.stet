@@ -17,6 +17,11 @@ import ./rounding { Progress }
 
 const degrees_between_headings = 5
 
+// Within a minute, a run has a chance to stop and fork this often, once it has gone this many
+// cells. Shorter runs would crowd the better ones out of their cells.
+const seconds_between_chances = 20
+const cells_before_a_chance = 3.0
+
 // A boat holds its helm until it has gone this many cells, however light the wind. Otherwise it
 // would lose to its own fork, and never leave the cell.
 const cells_between_forks = 2.0
@@ -87,7 +92,7 @@ pub fn Search.is_over(self) -> Bool {
 // Sails every boat to the next whole minute, and shows `watch` the two ends of each move. Some of
 // those moves haven't been judged in full, and may be foul.
 pub fn Search.advance(edit self, watch: fn(Boat, Boat)) {
-  @second = next_minute(@second)
+  @second = next_multiple(@second, 60)
   for run in replace(edit @held, []) { @sail(run, run.boat.weather(@course), watch) }
 
   // A run that's cut short forks at once, and sails the rest of the minute. The others wait for
@@ -106,11 +111,11 @@ pub fn Search.advance(edit self, watch: fn(Boat, Boat)) {
   @drop_stragglers()
 }
 
-fn next_minute(second: Int) -> Int { second / 60 * 60 + 60 }
+fn next_multiple(second: Int, step: Int) -> Int { (second / step + 1) * step }
 
 // Moves end at fixed times, so that they can be worked out again from the two ends of a run.
 fn end_of_move(second: Int, until: Int) -> Int {
-  min((second / seconds_per_move + 1) * seconds_per_move, until)
+  min(next_multiple(second, seconds_per_move), until)
 }
 
 fn Search.sail_from_forks(edit self, watch: fn(Boat, Boat)) {
@@ -134,8 +139,16 @@ fn Search.sail(edit self, run: Run, weather: Weather, watch: fn(Boat, Boat)) {
   boat = reckoned(run.boat, run.helm, @second - run.boat.second, @course, weather) else return
   @offer(run, boat, weather, watch)
 
-  // A boat that could only change course on the minute would sail wide of most buoys. So a run that
-  // skirts the last buoy or the next also stops just past it.
+  // A boat that could only change course on the minute would overshoot most corners.
+  first_chance = next_multiple(run.boat.second, seconds_between_chances)
+  for second in first_chance..boat.second by seconds_between_chances {
+    shorter = reckoned(run.boat, run.helm, second - run.boat.second, @course, weather) else continue
+    if @fork_of(run).at.distance_to(shorter.at) > cells_before_a_chance * F64(@grid.side) {
+      @offer(run, shorter, weather, watch)
+    }
+  }
+
+  // A run that skirts the last buoy or the next also stops just past it.
   passed = run.boat.progress.passed
   for index in max(passed - 1, 0)..min(passed + 1, @course.buoys.size) {
     seconds = @seconds_to_skirt(@course.buoys[index].at, run.boat, boat) else continue
