@@ -96,3 +96,48 @@ test "it finishes in harbors where it once went in circles, or was trapped again
 
   expect result_of(tricky.sample()) is not none
 }
+
+// Land that runs off the chart, from one northing to another and from one easting to another.
+fn block(south: Int, north: Int, west: Int = -1, east: Int = 99_999) -> Text {
+  "[[{west}, {south}], [{east}, {south}], [{east}, {north}], [{west}, {north}]]"
+}
+
+// It's 1,500 m at 6 knots, which takes 486 seconds.
+fn reach() -> Sample { Sample { wind: steady_wind(90, 10) } }
+
+test "it finishes just short of a quay, or of the chart's edge" {
+  expect result_of(Sample { ..reach(), land: "[{block(1704, 2001)}]" }) is some((486..=488, 0))
+  expect result_of(Sample {
+    ..reach(),
+    start: "[1000, 496]",
+    finish: "[[950, 1996], [1050, 1996]]",
+  }) is some((486..=488, 0))
+}
+
+test "it finds a finish line or a harbor mouth that's narrower than the chart's cells" {
+  large = Sample { ..reach(), meters_square: 12_000 }
+  expect result_of(Sample { ..large, finish: "[[990, 1700], [1005, 1700]]" })
+    is some((486..=490, 0))
+
+  moles = "[{block(400, 700, east: 985)}, {block(400, 700, west: 1005)}]"
+  expect result_of(Sample { ..large, land: moles }) is some((486..=490, 0))
+}
+
+test "it rounds a buoy that's close to the shore" {
+  // Out and back, it's 2,600 m and half of the buoy's circle, and a gybe.
+  expect result_of(Sample {
+    ..reach(),
+    meters_square: 4000,
+    land: "[{block(1525, 4001)}]",
+    buoys: `[{"name": "A", "at": [1000, 1500], "side": "port"}]`,
+    finish: "[[900, 200], [1100, 200]]",
+  }) is some((877..=920, 1))
+}
+
+test "it finishes in the last seconds before the time limit" {
+  // The turn leaves its moves out of step with the clock.
+  sample = Sample { start: "[1000, 1298]", turn_seconds: 17 }
+  (seconds, turns) = result_of(sample) else panic("no finish")
+  expect result_of(Sample { ..sample, time_limit_minutes: seconds.ceil_div(60) })
+    == (seconds, turns)
+}

@@ -5,6 +5,7 @@ import ./rounding { Side }
 
 // Each field is JSON. By default, it's a 1,500 m beat to a finish line in a steady north wind.
 pub data Sample {
+  meters_square: Int = 2000,
   land: Text = "[]",
   start: Text = "[1000, 200]",
   buoys: Text = "[]",
@@ -36,7 +37,7 @@ pub fn steady_current(toward: Int, knots: Int) -> Text {
 pub fn Sample.json(self) -> Text {
   """
     \{
-      "width": 2000, "height": 2000, "land": {@land},
+      "width": {@meters_square}, "height": {@meters_square}, "land": {@land},
       "start": {@start}, "buoys": {@buoys}, "finish": {@finish},
       "wind": {@wind}, "current": {@current}, "time_limit_minutes": {@time_limit_minutes},
       "boat": \{
