@@ -141,3 +141,28 @@ test "it finishes in the last seconds before the time limit" {
   expect result_of(Sample { ..sample, time_limit_minutes: seconds.ceil_div(60) })
     == (seconds, turns)
 }
+
+// A reach through a harbor mouth to a finish line that has a quay behind it. The chart is up to 15
+// km on a side, and the mouth, the line and the water behind it are each drawn from wide to tight.
+data Approach { size: u8, mouth: u8, mouth_west: u8, line: u8, line_west: u8, behind: u8 }
+
+fn Approach.sample(self) -> Sample {
+  size = 2000 + Int(@size) * 50
+  (mouth_west, line_west) = (870 + Int(@mouth_west), 870 + Int(@line_west))
+  mouth_east = mouth_west + size / 1000 + 4 + Int(@mouth) % 60
+  line_east = line_west + 4 + Int(@line) % 60
+  moles = "{block(600, 700, east: mouth_west)}, {block(600, 700, west: mouth_east)}"
+  Sample {
+    ..reach(),
+    meters_square: size,
+    land: "[{moles}, {block(1704 + Int(@behind) % 60, 99_999)}]",
+    finish: "[[{line_west}, 1700], [{line_east}, 1700]]",
+  }
+}
+
+test "on a reach, it finishes promptly however tight the way in" (approach: Approach) {
+  set_time_limit(120s)
+
+  // The longest dogleg is 1,560 m, which takes 506 seconds.
+  expect result_of(approach.sample()) is some((486..=540, _))
+}
