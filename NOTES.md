@@ -30,7 +30,7 @@
 - Boat speeds are interpolated between angles and winds. They fade to 0 below the lightest wind, and stay the same past the strongest wind or the widest angle. A table with speed at 0 degrees is refused.
 - Going back around a buoy undoes its rounding, and a rounding on the wrong side has to be unwound first.
 - The finish is crossed from the side of the last buoy, or of the start if there's none. Times are rounded up to a whole second.
-- The direct boat allows for the current that it's in, tacks to stay near the straight line, and anchors when neither tack gains ground. It has no foresight, so a tight slalom in a cross current can defeat it. Then the race plays on to the time limit, and it's shown as not finishing.
+- The direct boat allows for the current that it's in, tacks to stay near the straight line, and anchors when neither tack gains ground. It aims for the middle of the finish line, and may take some turns to line up with a narrow gap. It doesn't see one that's under about 2 m, or a tenth of one of the search's cells. It has no foresight, so a tight slalom in a cross current can defeat it. Then the race plays on to the time limit, and it's shown as not finishing.
 - Frontiers go around land, but not around buoys.
 - If no route is found, no picture is saved.
 - To keep arithmetic in range, places are within 1,000 km of the chart's corner and are rounded to a centimeter, speeds are at most 200 knots, a penalty is at most an hour, and minutes are at most a million.

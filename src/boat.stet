@@ -190,16 +190,22 @@ spec fn keeps_to_the_table(
   }
 }
 
-// Makes one move, but stops at a gate, or before a wind shift makes the heading foul. Returns
+// Sails for `seconds`, but stops at a gate, or before a wind shift makes the heading foul. Returns
 // the order that it carried out, and the boat after it.
-pub fn Boat.sail_to_gate(self, angle: Angle, course: Course, weather: Weather) -> (Order, Boat)? {
-  reckoned = try @reckoned_to_gate(angle, seconds_per_move, course, weather)
+pub fn Boat.sail_to_gate(
+  self,
+  angle: Angle,
+  seconds: MoveSeconds,
+  course: Course,
+  weather: Weather,
+) -> (Order, Boat)? {
+  reckoned = try @reckoned_to_gate(angle, seconds, course, weather)
   next = try @stopped_before_foul(angle, reckoned, course, weather)
   (:sail(angle, next.second - @second), next)
 }
 
 // Stops at the first whole second past a gate, so that the boat can turn there and its time is
-// exact.
+// exact. It doesn't matter if the whole move would go on into a shore or past the time limit.
 pub fn Boat.reckoned_to_gate(
   self,
   angle: Angle,
@@ -207,15 +213,16 @@ pub fn Boat.reckoned_to_gate(
   course: Course,
   weather: Weather,
 ) -> Boat? {
-  whole = try @reckoned(angle, seconds, course, weather)
-  if whole.progress.passed > @progress.passed {
+  gate = try course.gates.get(@progress.passed)
+  to = @sailed(angle, seconds, course, weather)
+  if gate.crossing(Segment { from: @at, to }) is :right_way {
     for shorter in 1..seconds {
       sooner = @reckoned(angle, shorter, course, weather) else continue
-      if sooner.progress == whole.progress { return sooner }
+      if sooner.progress.passed > @progress.passed { return sooner }
     }
   }
 
-  whole
+  @moved_to(to, seconds, @tack, course)
 }
 
 // Cuts a reckoned move short until it's fair. It's none if not even a second of it is.

@@ -36,7 +36,7 @@ test "a boat can't jump a thin wall, drift onto it in a turn, or go past the tim
 test "a boat stops in the second that it finishes" {
   course = Sample { finish: "[[1020, 0], [1020, 400]]" }.course()
   boat = Boat.at_start(course, :port)
-  (order, finished) = boat.sail_to_gate(90, course, boat.weather(course)) else panic("blocked")
+  (order, finished) = boat.sail_to_gate(90, 10, course, boat.weather(course)) else panic("blocked")
   expect order == :sail(90, 7) and finished.has_finished(course)
   expect finished.after(:anchor(1), course, finished.weather(course)) is none
 }
@@ -49,7 +49,7 @@ fn seconds_held(source: Str, angle: Angle) -> Int {
   weather = boat.weather(harbor)
   reckoned = boat.reckoned(angle, 60, harbor, weather) else panic("blocked")
   next = boat.stopped_before_foul(angle, reckoned, harbor, weather) else return 0
-  (order, moved) = boat.sail_to_gate(angle, harbor, weather) else panic("no move")
+  (order, moved) = boat.sail_to_gate(angle, 10, harbor, weather) else panic("no move")
   expect moved.second == min(next.second, 10) and boat.after(order, harbor, weather) == moved
   if next.second < 10 {
     expect boat.after(:sail(angle, next.second + 1), harbor, weather) is none

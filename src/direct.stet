@@ -1,6 +1,6 @@
 // The boat that simply heads for the next buoy. It allows for the current that it's in, goes around
 // land and beats when it has to, but it never looks for better wind or water.
-import ./boat { Boat, Order, Tack, seconds_per_move }
+import ./boat { Boat, MoveSeconds, Order, Tack, seconds_per_move }
 import ./course { Course }
 import ./geometry { Point, bearing_of, turn_between }
 import ./polar { Angle }
@@ -63,7 +63,7 @@ fn next_order(track: Track, aim: Waypoint) -> Order {
   // Steering for the aim would only zigzag.
   is_on_wrong_tack = loses_ground(held) or (held.error > 60.0 and other.error < fetching_error)
   if is_on_wrong_tack and track.moves.last()?.order is some(:sail(angle, _)) {
-    steady = boat.sail_to_gate(angle, course, boat.weather(course))
+    steady = boat.sail_to_gate(angle, seconds_per_move, course, boat.weather(course))
     if steady is some((order, next)) and not undoes_a_rounding(boat, next, aim) { return order }
   }
 
@@ -109,17 +109,21 @@ fn is_much_the_same(a: Boat, b: Boat) -> Bool {
 fn best_choice(boat: Boat, aim: Waypoint, course: Course) -> Choice? {
   weather = boat.weather(course)
   wanted = bearing_of(boat.at.vector_to(aim.at))
-  var options = List<(F64, Angle)>()
+  var options = List<(F64, Angle, MoveSeconds)>()
   for angle in course.polar.close_hauled(weather.wind_speed)..=180 {
     to = boat.sailed(angle, seconds_per_move, course, weather)
     if to == boat.at { continue }
-    options.push((turn_between(wanted, bearing_of(boat.at.vector_to(to))).abs(), angle))
+
+    // It looks again once it has gone as far as the aim, since there may be no room beyond.
+    share = boat.at.distance_to(aim.at) / boat.at.distance_to(to)
+    seconds = (share * F64(seconds_per_move)).ceil().to_int_clamped(1, seconds_per_move)
+    options.push((turn_between(wanted, bearing_of(boat.at.vector_to(to))).abs(), angle, seconds))
   }
 
-  options.sort_by(((error, _)) => error)
+  options.sort_by(((error, _, _)) => error)
   var last_resort: Choice? = none
-  for rank, (error, angle) in options {
-    (order, next) = boat.sail_to_gate(angle, course, weather) else continue
+  for rank, (error, angle, seconds) in options {
+    (order, next) = boat.sail_to_gate(angle, seconds, course, weather) else continue
     choice = Choice { order, error, is_pinned: rank > 0 }
     if not undoes_a_rounding(boat, next, aim) { return choice }
     if last_resort is none { last_resort = choice }

@@ -17,7 +17,7 @@ test "it prints the results" with scenarios {
       Finish                    1:38    1:38
       Turns through the wind       0       0
       Time spent turning        0:00    0:00
-      Meters sailed              302     302
+      Meters sailed              303     303
 
       No quicker route was found.
 

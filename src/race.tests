@@ -79,13 +79,13 @@ fn against_the_direct_boat(buoy_count: Int) -> (Int, Int) {
 test "on club courses with no buoy or one, it keeps up with the direct boat" {
   set_time_limit(120s)
   expect against_the_direct_boat(0) is (0..=100, 0..=97)
-  expect against_the_direct_boat(1) is (0..=102, 0..=96)
+  expect against_the_direct_boat(1) is (0..=104, 0..=97)
 }
 
 test "on club courses with two buoys or three, it keeps up with the direct boat" {
   set_time_limit(120s)
-  expect against_the_direct_boat(2) is (0..=106, 0..=97)
-  expect against_the_direct_boat(3) is (0..=102, 0..=97)
+  expect against_the_direct_boat(2) is (0..=110, 0..=96)
+  expect against_the_direct_boat(3) is (0..=102, 0..=98)
 }
 
 test "it keeps moving in a wind so light that a minute doesn't cross a cell" {
