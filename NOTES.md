@@ -5,6 +5,7 @@
 - **What is "rounding"?** Taken as the racing rules' string test: the track, pulled tight from mark to mark, has to catch on each buoy. The last mark is the middle of the finish line. So a buoy that is left to port where the course bends to starboard takes a full loop.
 - **What does the boat that "simply heads for the next buoy" do when it can't?** It goes the shortest way around land, and beats when the buoy is upwind. Otherwise it would seldom finish, and there would be no race.
 - **Should a boat's speed follow a shift second by second, as its angle is judged?** Taken as no. Either boat keeps the speed and drift that a move began with for up to ten seconds, so it can coast that long into a lull or a foul tide. In a wind that swings 120 degrees each minute, the routed boat averaged 5% over its table.
+- **Should a long turn's drift follow the current as it changes?** Taken as no. A turning boat drifts with the current where the turn begins, for the whole penalty. With a penalty of 90 seconds, that can carry it across 100 m of foul tide that it couldn't sail through.
 - **Whose frontier is drawn?** Each boat's own: everywhere it could have reached since its last buoy.
 
 ## Rules that must always hold
@@ -24,7 +25,7 @@
 - A drawn hull shows the heading that was steered for the whole of a move. It swings only in a turn or at anchor, and otherwise flips at once, as it does in a turn with no penalty. Places are whole centimeters, so in a move of only a few, the hull can be a little off the way that rule 2 judges.
 - A buoy's room is a circle, which a boat or the start may touch.
 - Either boat may start on either tack, and may anchor.
-- A turning boat drifts with the current where the turn begins, for the whole penalty. If that would put it ashore, on a buoy or off the chart, it holds its place.
+- A turning boat drifts with the current. If that would put it ashore, on a buoy or off the chart, it holds its place.
 - The wind is taken as the wind that the boat feels. The current doesn't change it, and land doesn't shelter it unless a station says so.
 - Readings are blended as arrows, so a wind or a tide that reverses passes through a calm. Nearer stations count for much more. The first reading holds before its time, and the last one after.
 - Boat speeds are interpolated between angles and winds. They fade to 0 below the lightest wind, and stay the same past the strongest wind or the widest angle. A table with speed at 0 degrees is refused.
