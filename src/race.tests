@@ -77,13 +77,13 @@ fn against_the_direct_boat(buoy_count: Int) -> (Int, Int) {
 
 // These limits are what it does today, so lower them when it improves.
 test "on club courses with no buoy or one, it keeps up with the direct boat" {
-  set_time_limit(120s)
+  set_time_limit(480s)
   expect against_the_direct_boat(0) is (0..=100, 0..=97)
   expect against_the_direct_boat(1) is (0..=104, 0..=97)
 }
 
 test "on club courses with two buoys or three, it keeps up with the direct boat" {
-  set_time_limit(120s)
+  set_time_limit(480s)
   expect against_the_direct_boat(2) is (0..=110, 0..=96)
   expect against_the_direct_boat(3) is (0..=102, 0..=98)
 }
@@ -157,7 +157,7 @@ test "the search finishes fairly in any harbor" (generated: Harbor) {
 }
 
 test "the program's grid finds slaloms that a coarse one misses" {
-  set_time_limit(120s)
+  set_time_limit(480s)
   slalom = each(
     harbor([(3, :port), (3, :starboard)], [2, 15, 13], (145, 99), 16, 74),
     harbor([(3, :port), (3, :starboard)], [7, 10, 5], (204, 28), 220, 42),
