@@ -3,6 +3,7 @@ import json { Json }
 import ./flow { Flow, Reading, Station }
 import ./geometry { Bounds, Point, Segment, outline, toward }
 import ./land { is_afloat, is_ashore }
+import ./plan { Plan, PlanPoint, most_plans }
 import ./polar { Knots, Polar }
 import ./room { Room, is_too_near }
 import ./rounding { Buoy, Gate, Side }
@@ -31,6 +32,7 @@ data CourseFile is Json {
   boat: BoatEntry,
   buoy_room: Length = 15.0,
   time_limit_minutes: Minute = 180,
+  plans: List<PlanEntry> = [],
 }
 
 data BuoyEntry is Json { name: Text, at: Place, side: Side }
@@ -41,6 +43,10 @@ StationEntry<T: Json> is Json
 data WindEntry is Json { minute: Minute, from: Bearing, knots: Knots }
 data CurrentEntry is Json { minute: Minute, toward: Bearing, knots: Knots }
 data BoatEntry is Json { turn_seconds: Penalty, wind_knots: List<Knots>, speeds: List<polar.Row> }
+data PlanEntry is Json { name: Text, points: List<PointEntry> = [] }
+
+// The leg and the place are checked later, so that a refusal can name the plan.
+data PointEntry is Json { leg: Int, at: (F64, F64), within: Length = 20.0 }
 
 pub data Invalid { message: Text }
 
@@ -59,6 +65,7 @@ pub type Course {
   pub readonly polar: Polar,
   pub readonly turn_seconds: Penalty,
   pub readonly time_limit_seconds: Size,
+  pub readonly plans: List<Plan>,
 }
   claim @shore.edges == @land.flat_map(corners => outline(corners))
   claim @chart.low.x <= @start.x <= @chart.high.x and @chart.low.y <= @start.y <= @chart.high.y
@@ -83,7 +90,7 @@ pub fn Course.is_land(self, point: Point) -> Bool { is_ashore(point, @land) }
 // crosses it.
 pub fn Course.without_marks(self) -> Course {
   finish = Segment { from: @start, to: @start }
-  Course { ..self, buoys: [], finish, gates: [Gate { line: finish }] }
+  Course { ..self, buoys: [], finish, gates: [Gate { line: finish }], plans: [] }
 }
 
 pub fn parse(source: [u8]) -> Course {
@@ -114,12 +121,13 @@ pub fn parse(source: [u8]) -> Course {
     buoys,
     finish,
     gates: rounding.gates(start, buoys, finish),
-    buoy_room: (file.buoy_room * 100.0).round().to_int() else panic("a length is finite"),
+    buoy_room: centimeters(file.buoy_room),
     wind,
     current,
     polar: speeds,
     turn_seconds: file.boat.turn_seconds,
     time_limit_seconds: file.time_limit_minutes * 60,
+    plans: read_plans(file.plans, buoys.size + 1, chart, land),
   }
 
   course.check_marks()
@@ -128,6 +136,10 @@ pub fn parse(source: [u8]) -> Course {
 
 fn point_at(place: Place) -> Point {
   Point { x: 0, y: 0 }.moved(geometry.Vector { x: place.0 * 100.0, y: place.1 * 100.0 })
+}
+
+fn centimeters(length: Length) -> Room {
+  (length * 100.0).round().to_int() else panic("a length is finite")
 }
 
 fn reading(minute: Minute, bearing: F64, knots: Knots) -> Reading {
@@ -152,6 +164,51 @@ fn read_flow<T>(name: Str, entries: [StationEntry<T>], read: fn(T) -> Reading) -
   }
 
   Flow { stations }
+}
+
+fn read_plans(entries: [PlanEntry], legs: Int, chart: Bounds, land: [List<Point>]) -> List<Plan> {
+  var plans = List<Plan>()
+  for index, entry in entries {
+    name = entry.name
+    if name.is_empty() {
+      fail Invalid { message: "plans[{index}]: the name is empty" }
+    }
+
+    if index >= most_plans {
+      fail Invalid { message: "plan {name}: there can be at most {most_plans} plans" }
+    }
+
+    if name == "Routed" or name == "Direct" or plans.any(earlier => earlier.name == name) {
+      fail Invalid { message: "plan {name}: another boat has that name" }
+    }
+
+    plans.push(Plan { name, points: read_points(entry, legs, chart, land) })
+  }
+
+  plans
+}
+
+fn read_points(entry: PlanEntry, legs: Int, chart: Bounds, land: [List<Point>]) -> List<PlanPoint> {
+  var points = List<PlanPoint>()
+  for index, point in entry.points {
+    name = "plan {entry.name}: point {index + 1}"
+    if not 1 <= point.leg <= legs {
+      fail Invalid { message: "{name} is on leg {point.leg}, which the course doesn't have" }
+    }
+
+    if index > 0 and point.leg < entry.points[index - 1].leg {
+      fail Invalid { message: "{name} is on a lower leg than the one before it" }
+    }
+
+    (some(x), some(y)) = (Meters.of(point.at.0), Meters.of(point.at.1))
+      else fail Invalid { message: "{name} is off the chart" }
+
+    at = point_at((x, y))
+    check_afloat(name, at, chart, land)
+    points.push(PlanPoint { buoys_before: point.leg - 1, at, within: centimeters(point.within) })
+  }
+
+  points
 }
 
 fn Course.check_marks(self) {

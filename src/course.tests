@@ -1,5 +1,5 @@
 import tasks
-import ./samples { Sample, steady_current }
+import ./samples { Sample, plan_of, point_on, steady_current }
 
 const island = "[[[400, 400], [600, 400], [600, 600], [400, 600]]]"
 
@@ -79,8 +79,61 @@ test "a misspelled name or a number out of range is refused by name" {
     == "boat: no boat has speed at 0 degrees, directly into the wind"
 }
 
+// The course has an island and two legs.
+fn with_plans(take plans: List<Text>) -> Sample {
+  Sample { land: island, buoys: buoys_at(["[50, 50]"]), plans }
+}
+
+test "a plan's points are read in order, and are 20 m wide unless they say" {
+  points = [point_on(1, 0, 2000), point_on(1, 50, 50, 1), point_on(2, 7, 8, 1_000_000)]
+  expect with_plans([plan_of("Go", points), `{"name": "Rhumb"}`]).course().plans == [
+    Plan {
+      name: "Go",
+      points: [
+        PlanPoint { buoys_before: 0, at: Point { x: 0, y: 200_000 }, within: 2_000 },
+        PlanPoint { buoys_before: 0, at: Point { x: 5_000, y: 5_000 }, within: 100 },
+        PlanPoint { buoys_before: 1, at: Point { x: 700, y: 800 }, within: 100_000_000 },
+      ],
+    },
+    Plan { name: "Rhumb", points: [] },
+  ]
+}
+
+test "a point that makes no sense is refused, with its plan's name" {
+  (point, problem) = each(
+    (point_on(2, 500, 500), "is on land"),
+    (point_on(2, 400, 500), "is on land"),
+    (point_on(2, 2001, 500), "is off the chart"),
+    (point_on(2, 500, -9_000_000_000), "is off the chart"),
+    (point_on(3, 9, 9), "is on leg 3, which the course doesn't have"),
+    (point_on(0, 9, 9), "is on leg 0, which the course doesn't have"),
+    (point_on(1, 9, 9), "is on a lower leg than the one before it"),
+  )
+
+  sample = with_plans([plan_of("Good", []), plan_of("Bad", [point_on(2, 9, 9), point])])
+  expect refusal(sample.json()) == "plan Bad: point 2 {problem}"
+}
+
+test "a point's width has the range of a buoy's room" {
+  sample = with_plans([plan_of("Go", [point_on(1, 9, 9, each(0, 1_000_001))])])
+  expect refusal(sample.json()).contains("plans[0].points[0].within")
+}
+
+fn refusal_of_names(names: [Str]) -> Text {
+  refusal(with_plans(names.map(name => plan_of(name, []))).json())
+}
+
+test "there are up to four plans, each with a name of its own" {
+  expect refusal_of_names(["A", "B", "C", "direct"]) == "accepted"
+  expect refusal_of_names(["A", "B", "C", "D", "E"]) == "plan E: there can be at most 4 plans"
+  expect refusal_of_names(["A", ""]) == "plans[1]: the name is empty"
+  for name in ["A", "Routed", "Direct"] {
+    expect refusal_of_names(["A", "B", name]) == "plan {name}: another boat has that name"
+  }
+}
+
 test "a damaged file is read or refused, and never hangs or panics" (position: u16, new_byte: u8?) {
-  var source = Sample { land: island, buoys: buoys_at(["[50, 50]"]) }.json().into_bytes()
+  var source = with_plans([plan_of("Go", [point_on(2, 9, 9, 5)])]).json().into_bytes()
   index = Int(position) % source.size
   if new_byte is some(byte) { source[index] = byte } else { source.truncate(index) }
   tasks.isolated(limits: tasks.Limits { cpu: :total(1s) }, () => {

@@ -14,6 +14,16 @@ pub data Sample {
   current: Text = "[]",
   turn_seconds: Int = 20,
   time_limit_minutes: Int = 90,
+  plans: List<Text> = [],
+}
+
+pub fn plan_of(name: Str, points: [Text]) -> Text {
+  "\{\"name\": \"{name}\", \"points\": [{points.join(", ")}]}"
+}
+
+pub fn point_on(leg: Int, x: Int, y: Int, within: Int? = none) -> Text {
+  more = if within is some(meters) { ", \"within\": {meters}" } else { "" }
+  "\{\"leg\": {leg}, \"at\": [{x}, {y}]{more}}"
 }
 
 pub fn steady_wind(from: Int, knots: Int) -> Text {
@@ -40,6 +50,7 @@ pub fn Sample.json(self) -> Text {
       "width": {@meters_square}, "height": {@meters_square}, "land": {@land},
       "start": {@start}, "buoys": {@buoys}, "finish": {@finish},
       "wind": {@wind}, "current": {@current}, "time_limit_minutes": {@time_limit_minutes},
+      "plans": [{@plans.join(", ")}],
       "boat": \{
         "turn_seconds": {@turn_seconds}, "wind_knots": [10],
         "speeds": [\{"angle": 45, "knots": [5]}, \{"angle": 90, "knots": [6]}]
