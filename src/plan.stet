@@ -1,6 +1,9 @@
-// A way around the course that the coach wants to try.
-import ./geometry { Point }
+// A way around the course that the coach wants to try, and what it takes to reach one of its
+// points.
+import ./boat { Boat }
+import ./geometry { Point, Segment, dot }
 import ./room { Room }
+import ./rounding { Gate }
 
 pub const most_plans = 4
 
@@ -8,3 +11,83 @@ pub const most_plans = 4
 pub data PlanPoint { buoys_before: Size, at: Point, within: Room }
 
 pub data Plan { name: Text, points: List<PlanPoint> }
+
+// Places along a straight move are counted in millionths of it, so that they have an exact order.
+pub const whole = 1_000_000
+pub type Part = Int where 0 <= it <= whole
+
+// The rule: this far through the move, the boat is near the point, is past the buoys before its leg
+// and isn't yet past the finish. It calls none of the code below, so that a slip can't be in both.
+pub spec fn is_reached_at(
+  part: Int,
+  point: PlanPoint,
+  from: Boat,
+  to: Boat,
+  gates: [Gate],
+) -> Bool {
+  east = (from.at.x - point.at.x) * (whole - part) + (to.at.x - point.at.x) * part
+  north = (from.at.y - point.at.y) * (whole - part) + (to.at.y - point.at.y) * part
+  is_near = east * east + north * north <= (point.within * whole) * (point.within * whole)
+
+  buoys = point.buoys_before
+  is_past_its_buoys = from.progress.passed >= buoys
+    or (gates.get(buoys - 1) is some(gate) and beyond(gate, from.at, to.at, part) >= 0)
+  is_still_racing = to.progress.passed < gates.size
+    or (gates.last() is some(finish) and beyond(finish, from.at, to.at, part) <= 0)
+  is_near and is_past_its_buoys and to.progress.passed >= buoys and is_still_racing
+}
+
+spec fn beyond(gate: Gate, from: Point, to: Point, part: Int) -> Int {
+  gate.line.side_of(from) * (whole - part) + gate.line.side_of(to) * part
+}
+
+// Returns how far through the move each of the next points is reached, up to the first that isn't.
+pub fn reached_in(points: [PlanPoint], from: Boat, to: Boat, gates: [Gate]) -> List<Part> {
+  claim result.size <= points.size
+  claim every i, part in result { is_reached_at(part, points[i], from, to, gates) }
+  claim every i in 1..result.size { result[i - 1] <= result[i] }
+
+  var parts = List<Part>()
+  for point in points {
+    parts.push(point.first_reached(parts.last() else 0, from, to, gates) else break)
+  }
+
+  parts
+}
+
+fn PlanPoint.first_reached(self, earliest: Part, from: Boat, to: Boat, gates: [Gate]) -> Part? {
+  claim if result is some(part) {
+    part >= earliest and is_reached_at(part, self, from, to, gates)
+  }
+
+  if to.progress.passed < @buoys_before { return none }
+  path = Segment { from: from.at, to: to.at }
+
+  // Once the boat is moving away, it gets no nearer. So there's just one place to try.
+  part = whole.partition_point(part => {
+    part < earliest
+      or (from.progress.passed < @buoys_before
+        and side_at(part, path, gates[@buoys_before - 1]) < 0)
+      or (not @is_near_at(part, path) and @is_ahead_at(part, path))
+  })
+
+  is_finished = to.progress.passed >= gates.size and side_at(part, path, gates[gates.size - 1]) > 0
+  if @is_near_at(part, path) and not is_finished { part } else { none }
+}
+
+fn PlanPoint.is_near_at(self, part: Int, path: Segment) -> Bool {
+  east = i128(path.from.x - @at.x) * i128(whole - part) + i128(path.to.x - @at.x) * i128(part)
+  north = i128(path.from.y - @at.y) * i128(whole - part) + i128(path.to.y - @at.y) * i128(part)
+  radius = i128(@within * whole)
+  east * east + north * north <= radius * radius
+}
+
+fn PlanPoint.is_ahead_at(self, part: Int, path: Segment) -> Bool {
+  i128(dot(path.from, path.to, path.to)) * i128(part) < i128(dot(path.from, path.to, @at)) * whole
+}
+
+// It's below 0 before the gate, and above 0 beyond it.
+fn side_at(part: Int, path: Segment, gate: Gate) -> i128 {
+  i128(gate.line.side_of(path.from)) * i128(whole - part)
+    + i128(gate.line.side_of(path.to)) * i128(part)
+}

@@ -4,6 +4,7 @@ import math { pi, tau }
 import vectors { vec2 }
 import ./course { Course }
 import ./geometry { Point, Vector, bearing_of }
+import ./plan { PlanPoint }
 import ./polar { Polar }
 import ./track { Move, Track }
 
@@ -162,4 +163,49 @@ fn expect_buoys_rounded(track: Track) {
     swept += sweep(buoy.at, from, marks[i + 2])
     expect (if buoy.side is :port { swept } else { -swept }) >= pi - 1e-9
   }
+}
+
+// Counts the points that the track reaches in order, each after the printed times of the buoys
+// before its leg. `slack` widens each circle, in centimeters. Times are in moves from the start.
+pub fn points_reached(track: Track, points: [PlanPoint], slack: F64 = 1e-6) -> Int {
+  var now = 0.0
+  for count, point in points {
+    if point.buoys_before > 0 {
+      now = max(now, time_of_gate(track, point.buoys_before - 1) else return count)
+    }
+
+    now = first_time_near(track, point.at, F64(point.within) + slack, now) else return count
+    if time_of_gate(track, track.course.buoys.size) is some(end) and now > end + 1e-9 {
+      return count
+    }
+  }
+
+  points.size
+}
+
+fn time_of_gate(track: Track, gate: Int) -> F64? {
+  after = try track.at_gates().get(gate)
+  index = try track.moves.find_where(move => move.to == after)
+  (move, line) = (track.moves[index], track.course.gates[gate].line)
+  along = line.from.vector_to(line.to)
+  F64(index)
+    + move.from.at.vector_to(line.from).cross(along) / move.from.at.vector_to(move.to.at)
+      .cross(along)
+}
+
+// Solves for where each move's line enters and leaves the circle.
+fn first_time_near(track: Track, center: Point, radius: F64, earliest: F64) -> F64? {
+  if earliest == 0.0 and track.course.start.distance_to(center) <= radius { return 0.0 }
+  for index, move in track.moves {
+    (path, gap) = (move.from.at.vector_to(move.to.at), move.from.at.vector_to(center))
+    if move.from.at == move.to.at { continue }
+    half_chord_squared = radius * radius - path.cross(gap).powi(2) / path.length_squared()
+    if half_chord_squared < 0.0 { continue }
+    middle = F64(index) + gap.dot(path) / path.length_squared()
+    half = half_chord_squared.sqrt() / path.length()
+    time = max(max(middle - half, F64(index)), earliest)
+    if time <= min(middle + half, F64(index + 1)) { return time }
+  }
+
+  none
 }
