@@ -1,7 +1,7 @@
 # Notes
 
 ## Open questions about the spec
-- **Does a point count while a buoy before its leg is undone?** Taken as no, so that the printed time at a buoy is never after a point of a later leg. A plan's boat keeps its rounding on the way to such a point, and goes on around the buoy if the point lies back behind it. If it loses the rounding anyway, as by drifting in a turn, it has to reach the later legs' points again. Where land leaves no way that keeps the rounding, it doesn't finish.
+- **Does a point count while a buoy before its leg is undone?** Taken as no, so that the printed time at a buoy is never after a point of a later leg. If such a point lies back behind the buoy, the boat goes on around the buoy to get there. Once it has reached one, it never undoes the buoys before that leg, and holds its place in a turn that it can't avoid and whose drift would. Where land leaves no way that keeps the rounding, it doesn't finish.
 
 ## Rules that must always hold
 1. No boat crosses land.
@@ -35,7 +35,7 @@
 - A point is reached when the track comes `within` of it, or exactly that near, even by drifting in a turn. The boat heads on from the next whole second, or from the end of the turn. A point that's already so near when its time comes is reached at once.
 - A point has no side and no room. It may be inside a buoy's room or across a wall, and is then reached from whatever water is near enough.
 - A buoy that's rounded on the way to a point counts. A plan's boat has to put right each time that its points led it past a buoy on the wrong side, or back around one.
-- With a point left, a plan's boat makes no move or turn that would finish, and goes around the line's end. It may cross the line backward, or with a buoy still to round, as any boat may.
+- With a point left, a plan's boat goes around the finish line's end. If it's trapped against the line, it holds its place as it turns. It may cross the line backward, or with a buoy still to round, as any boat may.
 - If a plan finishes sooner than the routed boat would, the routed boat takes the track of the quickest, or the first of equals. Otherwise a plan changes no other boat.
 - Plans' names are compared exactly, so `direct` is allowed. A plan may leave out `points`.
 - Boats that share a track each stay visible. The play lasts until the last boat is done, even one that doesn't finish.

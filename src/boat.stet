@@ -64,9 +64,9 @@ pub fn Boat.drifted(self, seconds: Int, weather: Weather) -> Point {
 
 // A turning boat drifts, unless that would put it ashore. Then it holds its place, since otherwise
 // a current could trap it there on the wrong tack.
-fn Boat.turned(self, course: Course, weather: Weather) -> Point {
+fn Boat.turned(self, course: Course, weather: Weather, may_drift: Bool) -> Point {
   adrift = @drifted(course.turn_seconds, weather)
-  if course.is_clear(Segment { from: @at, to: adrift }) { adrift } else { @at }
+  if may_drift and course.is_clear(Segment { from: @at, to: adrift }) { adrift } else { @at }
 }
 
 // Returns where sailing would take the boat, if nothing were in the way.
@@ -95,12 +95,20 @@ pub fn Boat.sailed(
 }
 
 // Returns the boat once it has carried out the order, or none if it can't. `weather` is the boat's
-// own, which the caller passes so that it can try many orders for one lookup.
-pub fn Boat.after(self, order: Order, course: Course, weather: Weather) -> Boat? {
+// own, which the caller passes so that it can try many orders for one lookup. Without
+// `may_drift`, a turning boat holds its place.
+pub fn Boat.after(
+  self,
+  order: Order,
+  course: Course,
+  weather: Weather,
+  may_drift: Bool = true,
+) -> Boat? {
   claim if result is some(next) { is_fair(self, order, next, course, weather) }
 
   next = try match order {
-    :turn => @moved_to(@turned(course, weather), course.turn_seconds, @tack.other(), course)
+    :turn =>
+      @moved_to(@turned(course, weather, may_drift), course.turn_seconds, @tack.other(), course)
     :sail(angle, seconds) => @reckoned(angle, seconds, course, weather)
     :anchor(seconds) => @moved_to(@at, seconds, @tack, course)
   }

@@ -1,11 +1,14 @@
 // The boat that simply heads for the next buoy. It allows for the current that it's in, goes around
-// land and beats when it has to, but it never looks for better wind or water.
-import ./boat { Boat, MoveSeconds, Order, Tack, seconds_per_move }
+// land and beats when it has to, but it never looks for better wind or water. A plan's boat
+// steers in the same way, but heads for each leg's points first.
+import ./boat { Boat, MoveSeconds, Order, Tack, Weather, seconds_per_move }
 import ./course { Course }
-import ./geometry { Point, bearing_of, turn_between }
+import ./geometry { Point, Segment, bearing_of, turn_between }
+import ./plan { PlanPoint }
 import ./polar { Angle }
 import ./track { Track }
-import ./waterway { Waypoint }
+import ./voyage { Voyage }
+import ./waterway { Goal, Waypoint }
 
 const nearby = 2_000.0  // Centimeters.
 
@@ -18,25 +21,64 @@ const fetching_error = 2.0
 // way of an order that would miss by less.
 data Choice { order: Order, error: F64, is_pinned: Bool }
 
-// Sails until the boat finishes, runs out of time or sees no way on.
-pub fn race(course: Course) -> Track {
-  var track = Track(course, :starboard), way = List<Waypoint>(), gate = 0
-  while not track.boat.has_finished(course) {
-    here = Waypoint.of(track.boat)
-    if here.progress.passed > gate or farthest_in_sight(way, here, course) is none {
-      gate = max(gate, here.progress.passed)
-      way = waterway.find(course, here, gate) else break
-    }
+// The part of a voyage since the boat last reached a point.
+data Stage {
+  points_left: Size,
+  // How many turns and wrong roundings came before it.
+  old_turns: Size,
+  led_astray: Size,
+  // The farthest gate that the boat has been due to cross.
+  gate: Size,
+  way: List<Waypoint> = [],
+}
 
-    // It never aims at an earlier waypoint again, which could lead it back around a buoy.
-    behind = farthest_in_sight(way, here, course) else panic("a new way starts in sight")
-    way.remove_range(0, behind)
-    aim = way[0]
-    if track.moves.is_empty() { track = Track(course, starting_tack(course, aim.at)) }
-    if not track.follow(next_order(track, aim)) { break }
+fn Stage.new(voyage: Voyage) -> Stage {
+  Stage {
+    points_left: voyage.points_left().size,
+    old_turns: voyage.track.turns().size,
+    led_astray: voyage.track.boat.progress.to_unwind,
+    gate: voyage.track.boat.progress.passed,
+  }
+}
+
+// Returns where to steer for, or none if there's no way on.
+fn Stage.next_aim(edit self, voyage: Voyage) -> Waypoint? {
+  course = voyage.track.course
+  here = Waypoint.of(voyage.track.boat)
+  if here.progress.passed > @gate or farthest_in_sight(@way, here, course) is none {
+    @gate = max(@gate, here.progress.passed)
+    @way = try waterway.find(course, here, @goal(voyage), progress => {
+      progress.passed >= voyage.buoys_to_keep() and progress.is_worth_exploring(@led_astray)
+    })
   }
 
-  track
+  // It never aims at an earlier waypoint again, which could lead it back around a buoy.
+  behind = farthest_in_sight(@way, here, course) else panic("a new way starts in sight")
+  @way.remove_range(0, behind)
+  @way[0]
+}
+
+fn Stage.goal(self, voyage: Voyage) -> Goal {
+  point = voyage.points_left().first() else return :gate(@gate)
+  if point.buoys_before <= @gate { :point(point) } else { :gate(@gate) }
+}
+
+pub fn race(course: Course) -> Track { sail(course, []).track }
+
+// Sails until the boat finishes, runs out of time or sees no way on.
+pub fn sail(course: Course, points: [PlanPoint]) -> Voyage {
+  var voyage = Voyage(course, points, :starboard), stage = Stage(voyage)
+  while not voyage.track.boat.has_finished(course) {
+    if voyage.points_left().size != stage.points_left { stage = Stage(voyage) }
+    aim = stage.next_aim(voyage) else break
+    if voyage.track.moves.is_empty() {
+      voyage = Voyage(course, points, starting_tack(course, aim.at))
+    }
+
+    if not voyage.follow(next_order(voyage, aim, stage.old_turns)) { break }
+  }
+
+  voyage
 }
 
 fn farthest_in_sight(way: [Waypoint], here: Waypoint, course: Course) -> Int? {
@@ -49,22 +91,23 @@ fn starting_tack(course: Course, aim: Point) -> Tack {
   if off_the_wind > 0.0 { :port } else { :starboard }
 }
 
-fn next_order(track: Track, aim: Waypoint) -> Order {
+fn next_order(voyage: Voyage, aim: Waypoint, old_turns: Size) -> Order {
+  track = voyage.track
   boat = track.boat
   course = track.course
-  holding = best_choice(boat, aim, course)
-  if is_time_to_turn(track, holding, aim) { return :turn }
+  holding = best_choice(boat, aim, voyage)
+  if is_time_to_turn(voyage, holding, aim, old_turns) { return :turn }
 
   held = holding else return :anchor(seconds_per_move)
-  other = best_choice(Boat { ..boat, tack: boat.tack.other() }, aim, course) else return held.order
+  other = best_choice(Boat { ..boat, tack: boat.tack.other() }, aim, voyage) else return held.order
   if loses_ground(held) and loses_ground(other) { return :anchor(seconds_per_move) }
 
   // If the aim is far over on the other tack but it's too soon to turn, it stands on as it was.
   // Steering for the aim would only zigzag.
   is_on_wrong_tack = loses_ground(held) or (held.error > 60.0 and other.error < fetching_error)
   if is_on_wrong_tack and track.moves.last()?.order is some(:sail(angle, _)) {
-    steady = boat.sail_to_gate(angle, seconds_per_move, course, boat.weather(course))
-    if steady is some((order, next)) and not undoes_a_rounding(boat, next, aim) { return order }
+    steady = sail_on(boat, angle, seconds_per_move, voyage, boat.weather(course))
+    if steady is some((order, next)) and not is_a_setback(boat, next, aim, voyage) { return order }
   }
 
   held.order
@@ -74,17 +117,22 @@ fn loses_ground(choice: Choice) -> Bool { choice.error >= 90.0 and not choice.is
 
 // A boat drifts as it turns, so one that turns too eagerly can lose all that it gained, and go on
 // doing so forever. So each reason to turn is judged from where the turn would end.
-fn is_time_to_turn(track: Track, holding: Choice?, aim: Waypoint) -> Bool {
-  boat = track.boat
-  course = track.course
-  turned = boat.after(:turn, course, boat.weather(course)) else return false
-  other = best_choice(turned, aim, course) else return false
+fn is_time_to_turn(voyage: Voyage, holding: Choice?, aim: Waypoint, old_turns: Size) -> Bool {
+  boat = voyage.track.boat
+  course = voyage.track.course
+
+  // Where its plan forbids the drift, it only turns if it's trapped.
+  may_drift = voyage.may_drift()
+  if not may_drift and holding is not none { return false }
+  turned = boat.after(:turn, course, boat.weather(course), may_drift) else return false
+  other = best_choice(turned, aim, voyage) else return false
   held = holding else return true
   if held.error < tolerable_error { return false }
 
-  // It doesn't make the same turn twice, since that would mean that it's going in circles.
-  turns = track.turns()
-  if turns.any(turn => is_much_the_same(turn.from, boat)) { return false }
+  // It doesn't make the same turn twice, since that would mean that it's going in circles. But
+  // a plan may come back the same way for another point.
+  turns = voyage.track.turns()
+  if turns[old_turns..].any(turn => is_much_the_same(turn.from, boat)) { return false }
 
   seconds_on_tack = boat.second - (turns.last()?.to.second else 0)
 
@@ -106,7 +154,8 @@ fn is_much_the_same(a: Boat, b: Boat) -> Bool {
 }
 
 // Returns the order on this tack whose path over the ground points most nearly at the aim.
-fn best_choice(boat: Boat, aim: Waypoint, course: Course) -> Choice? {
+fn best_choice(boat: Boat, aim: Waypoint, voyage: Voyage) -> Choice? {
+  course = voyage.track.course
   weather = boat.weather(course)
   wanted = bearing_of(boat.at.vector_to(aim.at))
   var options = List<(F64, Angle, MoveSeconds)>()
@@ -123,13 +172,52 @@ fn best_choice(boat: Boat, aim: Waypoint, course: Course) -> Choice? {
   options.sort_by(((error, _, _)) => error)
   var last_resort: Choice? = none
   for rank, (error, angle, seconds) in options {
-    (order, next) = boat.sail_to_gate(angle, seconds, course, weather) else continue
+    (order, next) = sail_on(boat, angle, seconds, voyage, weather) else continue
     choice = Choice { order, error, is_pinned: rank > 0 }
-    if not undoes_a_rounding(boat, next, aim) { return choice }
+    if not is_a_setback(boat, next, aim, voyage) { return choice }
     if last_resort is none { last_resort = choice }
   }
 
   last_resort
+}
+
+// Sails for `seconds`, but stops at a gate or at the first whole second after it reaches a point.
+// It's none if the boat can't, or its plan forbids it.
+fn sail_on(
+  boat: Boat,
+  angle: Angle,
+  seconds: MoveSeconds,
+  voyage: Voyage,
+  weather: Weather,
+) -> (Order, Boat)? {
+  course = voyage.track.course
+  var until = seconds
+  if not voyage.points_left().is_empty() {
+    for shorter in 1..seconds {
+      sooner = boat.reckoned_to_gate(angle, shorter, course, weather) else continue
+      if voyage.reaches_a_point(boat, sooner) {
+        until = shorter
+        break
+      }
+    }
+  }
+
+  (order, next) = try boat.sail_to_gate(angle, until, course, weather)
+  if voyage.allows(boat, next) { (order, next) } else { none }
+}
+
+fn is_a_setback(boat: Boat, next: Boat, aim: Waypoint, voyage: Voyage) -> Bool {
+  undoes_a_rounding(boat, next, aim) or strays_from_its_point(boat, next, aim, voyage)
+}
+
+// A point can lie behind the last buoy's gate. A boat that strays across that gate again can't come
+// back without undoing the rounding, so it would have to circle the buoy once more.
+fn strays_from_its_point(boat: Boat, next: Boat, aim: Waypoint, voyage: Voyage) -> Bool {
+  point = voyage.points_left().first() else return false
+  gate = voyage.track.course.gates.get(boat.progress.passed - 1) else return false
+  point.buoys_before <= boat.progress.passed
+    and gate.crossing(Segment { from: boat.at, to: next.at }) is :right_way
+    and gate.crossing(Segment { from: boat.at, to: aim.at }) is not :right_way
 }
 
 // It doesn't count if the way itself leads back past the buoy.

@@ -2,8 +2,7 @@ import random
 import ./race as contest
 import ./report
 import ./referee { expect_fair }
-import ./rounding { Side }
-import ./samples { Harbor, Sample, Spot, harbor, steady_current, steady_wind }
+import ./samples { Harbor, Sample, drawn_harbor, harbor, steady_current, steady_wind }
 
 // Races, and returns the finishing time and the number of turns.
 fn result_of(sample: Sample) -> (Int, Int)? {
@@ -55,11 +54,7 @@ test "it finishes in each of 200 harbors" {
   set_time_limit(120s)
   var rng = random.new(1)
   for _ in 0..200 {
-    var buoys: [(Spot, Side); 2] = [(0, :port); 2], islands: [Spot; 3] = [0; 3]
-    for edit buoy in buoys { buoy = (rng.below(16), Side.all[rng.below(2)]) }
-    for edit island in islands { island = rng.below(16) }
-    wind = (u8(rng.below(256)), i8(rng.below(256) - 128))
-    drawn = harbor(buoys, islands, wind, u8(rng.below(256)), u8(rng.below(90)))
+    drawn = drawn_harbor(edit rng)
     expect result_of(drawn.sample()) is not none
   }
 }

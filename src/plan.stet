@@ -75,6 +75,10 @@ fn PlanPoint.first_reached(self, earliest: Part, from: Boat, to: Boat, gates: [G
   if @is_near_at(part, path) and not is_finished { part } else { none }
 }
 
+pub fn PlanPoint.is_near(self, place: Point) -> Bool {
+  @is_near_at(0, Segment { from: place, to: place })
+}
+
 fn PlanPoint.is_near_at(self, part: Int, path: Segment) -> Bool {
   east = i128(path.from.x - @at.x) * i128(whole - part) + i128(path.to.x - @at.x) * i128(part)
   north = i128(path.from.y - @at.y) * i128(whole - part) + i128(path.to.y - @at.y) * i128(part)

@@ -129,8 +129,10 @@ pub fn gates(start: Point, buoys: [Buoy], finish: Segment) -> List<Gate> {
 pub data Progress { passed: Size = 0, to_unwind: Size = 0 }
 
 // Land can force a boat to go behind a buoy the wrong way once. A search that let it go on circling
-// would never run out of places to try.
-pub fn Progress.is_worth_exploring(self) -> Bool { @to_unwind <= 1 }
+// would never run out of places to try. A plan's points may have led it around some times already.
+pub fn Progress.is_worth_exploring(self, led_astray: Size = 0) -> Bool {
+  @to_unwind <= led_astray + 1
+}
 
 // How many net crossings of a buoy's gate this much progress stands for.
 pub spec fn credit_for(gate: Int, progress: Progress) -> Int {

@@ -120,6 +120,14 @@ pub fn harbor(
   }
 }
 
+pub fn drawn_harbor(edit rng: random.Rng) -> Harbor {
+  var buoys: [(Spot, Side); 2] = [(0, :port); 2], islands: [Spot; 3] = [0; 3]
+  for edit buoy in buoys { buoy = (rng.below(16), Side.all[rng.below(2)]) }
+  for edit island in islands { island = rng.below(16) }
+  wind = (u8(rng.below(256)), i8(rng.below(256) - 128))
+  harbor(buoys, islands, wind, u8(rng.below(256)), u8(rng.below(90)))
+}
+
 // Weather to generate, which changes each minute and between two stations that are 150 m apart. It
 // has calms, winds that reverse, and currents that are faster than the boat.
 pub data Squall { winds: [[(u8, u8); 5]; 2], currents: [[(u8, u8); 5]; 2], turn_seconds: u8 }

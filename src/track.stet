@@ -49,9 +49,9 @@ pub fn Track.new(course: Course, tack: Tack) -> Track {
 }
 
 // Returns false, and changes nothing, if the boat can't carry out the order.
-pub fn Track.follow(edit self, order: Order) -> Bool {
+pub fn Track.follow(edit self, order: Order, may_drift: Bool = true) -> Bool {
   weather = @boat.weather(@course)
-  next = @boat.after(order, @course, weather) else return false
+  next = @boat.after(order, @course, weather, may_drift) else return false
   proof stays_afloat(Segment { from: @boat.at, to: next.at }, @course.land)
 
   if next.progress.passed > @roundings.size {

@@ -44,27 +44,39 @@ pub fn Voyage.new(course: Course, points: [PlanPoint], tack: Tack) -> Voyage {
 
 pub fn Voyage.points_left(self) -> [PlanPoint] { @points[@visits.size..] }
 
-// Whether the move would finish with a point left.
-pub fn Voyage.cuts_short(self, from: Boat, to: Boat) -> Bool {
-  to.has_finished(@track.course)
-    and reached_in(@points_left(), from, to, @track.course.gates).size < @points_left().size
+// Returns how many buoys have to stay rounded, for the points behind the boat to count.
+pub fn Voyage.buoys_to_keep(self) -> Size {
+  @points[..@visits.size].map(point => point.buoys_before).max() else 0
+}
+
+pub fn Voyage.reaches_a_point(self, from: Boat, to: Boat) -> Bool {
+  not reached_in(@points_left().first_items(1), from, to, @track.course.gates).is_empty()
+}
+
+// A move mustn't finish with a point left, or undo a buoy that a point behind the boat came after.
+pub fn Voyage.allows(self, from: Boat, to: Boat) -> Bool {
+  course = @track.course
+  if to.progress.passed < @buoys_to_keep() { return false }
+  not to.has_finished(course)
+    or reached_in(@points_left(), from, to, course.gates).size == @points_left().size
+}
+
+// Whether a turn from here may drift. If not, the boat holds its place, as it would by a shore.
+pub fn Voyage.may_drift(self) -> Bool {
+  boat = @track.boat
+  adrift = boat.after(:turn, @track.course, boat.weather(@track.course)) else return true
+  @allows(boat, adrift)
 }
 
 // Returns false, and changes nothing, if the boat can't or mustn't carry out the order.
 pub fn Voyage.follow(edit self, order: Order) -> Bool {
   from = @track.boat
-  to = from.after(order, @track.course, from.weather(@track.course)) else return false
-  if @cuts_short(from, to) or not @track.follow(order) { return false }
+  may_drift = @may_drift()
+  to = from.after(order, @track.course, from.weather(@track.course), may_drift) else return false
+  if not @allows(from, to) { return false }
 
-  // A point only counts after the buoys before its leg, so it's lost with the rounding of one.
-  if @points[..@visits.size].find_where(point => point.buoys_before > to.progress.passed)
-      is some(lost) {
-    @visits.truncate(lost)
-  }
-
-  for part in reached_in(@points[@visits.size..], from, to, @track.course.gates) {
-    @visits.push(Visit { moves: @track.moves.size, part })
-  }
-
+  parts = reached_in(@points_left(), from, to, @track.course.gates)
+  if not @track.follow(order, may_drift) { return false }
+  @visits.append(parts.map(part => Visit { moves: @track.moves.size, part }))
   true
 }

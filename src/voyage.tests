@@ -46,10 +46,21 @@ test "a point only counts after the buoys before its leg, even within one move" 
   expect left_after(around_a_buoy([point_on(1, 1087, 200, 2)]), orders) == 0
 }
 
-test "going back around a buoy loses the points of later legs, and no others" {
-  course = around_a_buoy([point_on(1, 1087, 200, 2), point_on(2, 1090, 200, 2)])
-  expect left_after(course, [eastward, eastward, eastward]) == 0
-  expect left_after(course, [eastward, eastward, eastward, :turn, :sail(90, 10)]) == 1
+test "it can go back around a buoy, unless it has reached a point of a later leg" {
+  leg = each(1, 2)
+  course = around_a_buoy([point_on(leg, 1087, 200, 2)])
+  var voyage = Voyage(course, course.plans[0].points, :port)
+  for order in [eastward, eastward, eastward, :turn] { expect voyage.follow(order) }
+  expect voyage.follow(:sail(90, 10)) == (leg == 1)
+}
+
+test "a turn holds its place if its drift would finish with a point left" {
+  sample = Sample { start: "[1000, 1690]", current: steady_current(0, 2) }
+  for (y, end) in [(1500, 169_000), (1695, 171_058)] {
+    course = course_with(sample, [point_on(1, 1000, y, 1)])
+    var voyage = Voyage(course, course.plans[0].points, :port)
+    expect voyage.follow(:turn) and voyage.track.boat.at.y == end
+  }
 }
 
 test "it can finish in the move that reaches its last point, but only if that comes first" {

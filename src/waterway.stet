@@ -1,9 +1,10 @@
-// Finds a short way by water to a mark, with no thought for wind or current.
+// Finds a short way by water to a mark or a plan's point, with no thought for wind or current.
 import vectors { vec2 }
 import ./boat { Boat }
 import ./course { Course }
 import ./geometry { Point, Segment }
 import ./grid { Grid }
+import ./plan { PlanPoint }
 import ./rounding { Progress }
 
 // Beside a shore, the chart's cells are halved until they're this many times smaller.
@@ -30,10 +31,46 @@ pub fn Waypoint.can_see(self, other: Waypoint, course: Course) -> Bool {
   @straight_to(other.at, course) == other
 }
 
-// A buoy and the width of its circle, or the finish line and its length, in centimeters.
+// A way leads just past the gate with this index, or near enough to this point.
+pub type Goal = gate(Size) | point(PlanPoint)
+
+fn Waypoint.is_at(self, goal: Goal) -> Bool {
+  match goal {
+    :gate(gate) => @progress.passed > gate
+    :point(point) => @progress.passed >= point.buoys_before and point.is_near(@at)
+  }
+}
+
+// On the way to a point, the finish line is in the way as land is.
+fn Waypoint.step_to(self, place: Point, goal: Goal, course: Course) -> Waypoint? {
+  next = try @straight_to(place, course)
+  if goal is :point(_) and next.progress.passed == course.gates.size { none } else { next }
+}
+
+// Heads straight for the point. If something is in the way, it may still get near enough, and then
+// it aims well inside the circle, so that the boat doesn't just miss it.
+fn Waypoint.approach(self, point: PlanPoint, course: Course) -> Waypoint? {
+  outward = point.at.vector_to(@at).normalize_or_zero()
+  var deepest: Waypoint? = none, depth = 2
+  loop {
+    place = point.at.moved(outward.scale(F64(point.within - depth)))
+    next = @step_to(place, :point(point), course) else return deepest
+    if not next.is_at(:point(point)) { return deepest }
+    if depth == point.within { return next }
+    deepest = next
+    depth = min(2 * depth, point.within)
+  }
+}
+
+// A buoy or a point and the width of its circle, or the finish line and its length, in centimeters.
 data Mark { at: Point, width: F64 }
 
-fn mark_of(gate: Size, course: Course) -> Mark {
+fn mark_of(goal: Goal, course: Course) -> Mark {
+  gate = match goal {
+    :gate(index) => index
+    :point(point) => return Mark { at: point.at, width: F64(2 * point.within) }
+  }
+
   if course.buoys.get(gate) is some(buoy) {
     return Mark { at: buoy.at, width: F64(2 * course.buoy_room) }
   }
@@ -47,20 +84,25 @@ fn mark_of(gate: Size, course: Course) -> Mark {
 
 // Returns the steps to the cells around, and what each costs. A gap or a mark can fall between the
 // chart's cells, so where there may be one, it tries smaller cells as well.
-fn Waypoint.steps(self, mark: Mark, course: Course) -> List<(Waypoint, F64)> {
+fn Waypoint.steps(self, goal: Goal, mark: Mark, course: Course) -> List<(Waypoint, F64)> {
   usual_side = Grid.over(course.chart).side
   var steps = List<(Waypoint, F64)>(), side = usual_side
 
   // A way from cell to cell might only graze the end of the finish line, and the boat would miss
   // it.
-  if @straight_to(mark.at, course) is some(next) { steps.push((next, @at.distance_to(next.at))) }
+  last_step = match goal {
+    :gate(_) => @straight_to(mark.at, course)
+    :point(point) => @approach(point, course)
+  }
+
+  if last_step is some(next) { steps.push((next, @at.distance_to(next.at))) }
 
   loop {
     cells = Grid.with_side(course.chart, side)
     weight = if side == usual_side { 1.0 } else { fine_step_cost }
     var is_blocked = false
     for cell in cells.cell_at(@at).neighborhood() {
-      match @straight_to(cells.center(cell), course) {
+      match @step_to(cells.center(cell), goal, course) {
         some(next) => steps.push((next, @at.distance_to(next.at) * weight))
         none => is_blocked = true
       }
@@ -79,9 +121,14 @@ data Candidate { waypoint: Waypoint, previous: Waypoint?, length: F64, estimate:
 
 fn is_more_promising(a: Candidate, b: Candidate) -> Bool { a.estimate < b.estimate }
 
-// Returns waypoints from `start` to just past the gate with this index, by an A* search.
-pub fn find(course: Course, start: Waypoint, gate: Size) -> List<Waypoint>? {
-  mark = mark_of(gate, course)
+// Returns waypoints from `start` to the goal, by an A* search. Each one's progress is allowed.
+pub fn find(
+  course: Course,
+  start: Waypoint,
+  goal: Goal,
+  is_allowed: fn(Progress) -> Bool,
+) -> List<Waypoint>? {
+  mark = mark_of(goal, course)
   var reached_from = Map<Waypoint, Waypoint?>(), queue = Heap<Candidate>()
   queue.push(
     Candidate { waypoint: start, previous: none, length: 0.0, estimate: 0.0 },
@@ -92,10 +139,10 @@ pub fn find(course: Course, start: Waypoint, gate: Size) -> List<Waypoint>? {
     here = candidate.waypoint
     if reached_from.has(here) { continue }
     reached_from[here] = candidate.previous
-    if here.progress.passed > gate { return trace_back(reached_from, here) }
+    if here.is_at(goal) { return trace_back(reached_from, here) }
 
-    for (next, cost) in here.steps(mark, course) {
-      if not next.progress.is_worth_exploring() or reached_from.has(next) { continue }
+    for (next, cost) in here.steps(goal, mark, course) {
+      if not is_allowed(next.progress) or reached_from.has(next) { continue }
       length = candidate.length + cost
       estimate = length + next.at.distance_to(mark.at)
       queue.push(Candidate { waypoint: next, previous: here, length, estimate }, is_more_promising)

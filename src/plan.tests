@@ -1,0 +1,192 @@
+import random
+import ./course { Course }
+import ./direct
+import ./referee { expect_fair, points_reached }
+import ./samples {
+  Harbor, Sample, drawn_harbor, harbor, plan_of, point_on, steady_current, steady_wind,
+}
+import ./track { Track }
+
+fn course_with(sample: Sample, points: [Text]) -> Course {
+  Sample { ..sample, plans: [plan_of("Plan", points)] }.course()
+}
+
+// Sails the course's first plan, and has the referee judge it.
+fn sailed(course: Course) -> Track {
+  points = course.plans[0].points
+  track = direct.sail(course, points).track
+  expect_fair(track)
+  if track.finish_second() is not none { expect points_reached(track, points) == points.size }
+  track
+}
+
+// Returns the finishing time and the number of turns.
+fn result_of(sample: Sample, points: [Text]) -> (Int, Int)? {
+  course = course_with(sample, points)
+  track = sailed(course)
+  (try track.finish_second(), track.turns().size)
+}
+
+// It's 1,500 m due north at 6 knots, which takes 486 seconds.
+fn reach() -> Sample { Sample { wind: steady_wind(90, 10) } }
+
+// Out and back across the wind, to a buoy whose gate runs due north.
+fn out_and_back() -> Sample {
+  Sample {
+    ..reach(),
+    buoys: `[{"name": "A", "at": [1000, 900], "side": "port"}]`,
+    finish: "[[900, 200], [1100, 200]]",
+  }
+}
+
+test "it heads on from the first whole second after it reaches a point" {
+  // The point's circle is 480 m away, which takes 155.5 seconds.
+  course = course_with(reach(), [point_on(1, 700, 600)])
+  track = sailed(course)
+  last_westward = try track.moves.last_where(move => move.to.at.x < move.from.at.x)
+  expect last_westward.to.second == 156
+}
+
+test "it starts on the tack for its first aim, past any point that it's already near" {
+  (x, tack) = each((1500, boat.Tack.port), (500, boat.Tack.starboard))
+  course = course_with(Sample {}, [point_on(1, 2000 - x, 300, 600), point_on(1, x, 600)])
+  expect sailed(course).moves[0].from.tack == tack and sailed(course).moves[0].order is :sail(_, _)
+}
+
+test "a point that's listed twice is reached once, however small" {
+  point = point_on(1, 700, each(600..610), 1)
+  expect result_of(reach(), [point, point]) is some(result)
+    and result == result_of(reach(), [point])
+}
+
+test "it goes around land to a point, and doesn't finish if there's no way" {
+  wall = "[[[300, 900], [2100, 900], [2100, 901], [300, 901]]]"
+  expect result_of(Sample { ..reach(), land: wall }, [point_on(1, 1000, 1000)]) is not none
+
+  // The corner is walled off, but a wide enough point reaches across the wall.
+  corner = Sample { ..reach(), land: "[[[-1, 300], [300, -1], [301, -1], [-1, 301]]]" }
+  expect result_of(corner, [point_on(1, 100, 100, 70)]) is none
+  expect result_of(corner, [point_on(1, 100, 100, 72)]) is not none
+}
+
+test "a point on a buoy can be reached if it's wider than the buoy's room" {
+  leg = each(1, 2)
+  expect result_of(out_and_back(), [point_on(leg, 1000, 900, each(16, 20))]) is not none
+  expect result_of(out_and_back(), [point_on(leg, 1000, 900, 14)]) is none
+}
+
+test "a buoy that's rounded on the way to a point counts" {
+  course = course_with(out_and_back(), [point_on(1, 1100, 1000), point_on(1, 700, 1000)])
+  track = sailed(course)
+
+  // It's 262, 123 and 296 seconds from place to place, and one gybe.
+  expect track.finish_second() == 701
+  expect track.at_gates()[0].at.y > 97_000
+}
+
+test "it unwinds each time that its points led it around a buoy the wrong way" {
+  laps = each(1..=3)
+  circle = [point_on(1, 900, 1000), point_on(1, 1100, 1000), point_on(1, 1000, 700)]
+  course = course_with(out_and_back(), List.filled(laps, circle).flat_map(points => points))
+  track = sailed(course)
+  expect track.finish_second() is not none
+  expect track.moves.map(move => move.to.progress.to_unwind).max() == laps
+}
+
+test "it rounds a buoy again if its points led it back around" {
+  points = [point_on(1, 1100, 1000), point_on(1, 900, 1000), point_on(1, 1100, 1000)]
+  course = course_with(out_and_back(), points)
+  track = sailed(course)
+  expect track.finish_second() is not none
+  expect track.moves.count(move => move.to.progress.passed < move.from.progress.passed) == 1
+}
+
+test "it keeps its rounding on the way to a later leg's point that's back behind the buoy" {
+  course = course_with(out_and_back(), [point_on(2, 1200, 1000)])
+  track = sailed(course)
+  expect track.finish_second() is not none
+  expect track.moves.all(move => move.to.progress.passed >= move.from.progress.passed)
+}
+
+test "it goes around the end of the finish line to a point beyond it" {
+  current = each("[]", steady_current(0, 2))
+  course = course_with(Sample { wind: steady_wind(each(0, 90, 180), 10), current }, [
+    point_on(1, 1000, 1800),
+  ])
+  track = sailed(course)
+  expect track.finish_second() is not none
+  expect track.moves.any(move => (move.to.at.x - 100_000).abs() > 5_000)
+
+  // There's no way around a line from shore to shore.
+  expect result_of(Sample { ..reach(), finish: "[[0, 1700], [2000, 1700]]" }, [
+    point_on(1, 1000, 1800),
+  ]) is none
+}
+
+test "a point that's on the line, or reaches across it, is no detour" {
+  point = each(point_on(1, 1000, 1700, 1), point_on(1, 1000, 1715))
+  expect result_of(reach(), [point]) is some((486..=487, 0))
+}
+
+test "it turns again in the same place when its plan comes back there" {
+  there_and_back = [point_on(1, 1000, 600), point_on(1, 1000, 300)]
+  expect result_of(Sample {}, List.filled(4, there_and_back).flat_map(points => points)) is not none
+}
+
+test "points that it's always near don't change the direct boat's track" (generated: Harbor) {
+  set_time_limit(240s)
+  everywhere = [point_on(1, 0, 0, 9_000), point_on(1, 2000, 0, 9_000)]
+  course = course_with(generated.sample(), everywhere)
+  expect sailed(course).moves.map(move => move.to) == direct.race(course).moves.map(move => move.to)
+}
+
+// The places are clear of a harbor's islands, but some are on its buoys or its finish line.
+fn points_in_harbor(drawn: [(u8, u8, u8, u8)]) -> List<Text> {
+  drawn.sorted_by(((leg, _, _, _)) => leg % 3).map(((leg, x, y, size)) => {
+    within = [1, 5, 20, 20, 60, 300][size % 6]
+    point_on(1 + leg % 3, 10 + Int(x) % 5 * 400 + Int(x) / 5, Int(y) % 20 * 100, within)
+  })
+}
+
+test "it sails fairly to any points in any harbor" (
+  generated: Harbor,
+  drawn: [(u8, u8, u8, u8); 3],
+) {
+  set_time_limit(240s)
+  course = course_with(generated.sample(), points_in_harbor(drawn))
+  _ = sailed(course)
+}
+
+test "it finishes each of 100 drawn plans" {
+  set_time_limit(240s)
+  var rng = random.new(1), failures = List<Int>()
+  for index in 0..100 {
+    drawn = drawn_harbor(edit rng)
+    points = List.filled_by(
+      3,
+      _ => (u8(rng.below(256)), u8(rng.below(256)), u8(rng.below(256)), u8(rng.below(256))),
+    )
+    if result_of(drawn.sample(), points_in_harbor(points)) is none { failures.push(index) }
+  }
+
+  expect failures == []
+}
+
+test "it finishes where it once went back for a point forever, or was trapped against the line" {
+  (tricky, points) = each(
+    (
+      harbor([(9, :port), (13, :port)], [4, 5, 13], (128, -55), 108, 4),
+      [point_on(1, 59, 1500, 5), point_on(1, 1250, 1200), point_on(2, 33, 700, 300)],
+    ),
+    (
+      harbor([(5, :starboard), (15, :starboard)], [2, 7, 15], (4, 85), 137, 32),
+      [point_on(1, 1657, 300, 1), point_on(2, 1616, 600), point_on(2, 54, 1000, 1)],
+    ),
+    (
+      harbor([(15, :port), (7, :port)], [12, 12, 9], (77, 107), 170, 70),
+      [point_on(1, 1216, 0, 300), point_on(3, 1216, 200, 60), point_on(3, 429, 200, 300)],
+    ),
+  )
+
+  expect result_of(tricky.sample(), points) is not none
+}
