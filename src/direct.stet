@@ -67,6 +67,8 @@ pub fn race(course: Course) -> Track { sail(course, []).track }
 
 // Sails until the boat finishes, runs out of time or sees no way on.
 pub fn sail(course: Course, points: [PlanPoint]) -> Voyage {
+  claim result.points == points
+
   var voyage = Voyage(course, points, :starboard), stage = Stage(voyage)
   while not voyage.track.boat.has_finished(course) {
     if voyage.points_left().size != stage.points_left { stage = Stage(voyage) }

@@ -1,6 +1,6 @@
 // These tests run the real main on a simulated machine.
 import server/scenarios { CommandResult, read_file, run_command }
-import ./samples { Sample, steady_wind }
+import ./samples { Sample, plan_of, point_on, steady_wind }
 
 // Runs a test's commands on a machine that has this course in course.json.
 fn with_course(sample: Sample, scene: fn()) {
@@ -118,6 +118,133 @@ test "a boat holds its course close-hauled, dead downwind, or through a harmless
       Meters sailed              182     182
 
       No quicker route was found.
+
+      """,
+  })
+}
+
+// Races plans on a chart of 600 by 600 m, in a boat that makes 6 knots at any angle from 45
+// degrees.
+fn run_plans(wind_from: Int, fields: Str, plans: [Text], expected: CommandResult) {
+  source = """
+    \{
+      "width": 600, "height": 600, {fields},
+      "wind": {steady_wind(wind_from, 10)}, "plans": [{plans.join(", ")}],
+      "boat": \{
+        "turn_seconds": 15, "wind_knots": [10],
+        "speeds": [\{"angle": 45, "knots": [6]}, \{"angle": 180, "knots": [6]}]
+      }
+    }
+    """
+
+  scenarios.run(main, autostart: false, files: [("course.json", source)], () => {
+    expect run_command("course.json race.svg") == expected
+  })
+}
+
+const northward = `"start": [300, 100], "finish": [[200, 500], [400, 500]]`
+
+fn go_left() -> Text { plan_of("Go left", [point_on(1, 140, 280)]) }
+
+test "each plan has a column and a closing line" with scenarios {
+  zigzag = plan_of("Zigzag", [point_on(1, 250, 220, 5), point_on(1, 350, 400, 40)])
+  run_plans(90, northward, [go_left(), zigzag, plan_of("Rhumb", [])], CommandResult {
+    stdout: """
+                              Routed  Direct  Go left  Zigzag  Rhumb
+      Finish                    2:10    2:10     2:42    2:21   2:10
+      Turns through the wind       0       0        0       0      0
+      Time spent turning        0:00    0:00     0:00    0:00   0:00
+      Meters sailed              401     401      500     435    401
+
+      Direct is level with the routed boat.
+      Go left is 0:32 behind the routed boat.
+      Zigzag is 0:11 behind the routed boat.
+      Rhumb is level with the routed boat.
+
+      """,
+  })
+}
+
+test "a plan pays for its turns" with scenarios {
+  run_plans(180, northward, [go_left()], CommandResult {
+    stdout: """
+                              Routed  Direct  Go left
+      Finish                    2:10    2:10     2:57
+      Turns through the wind       0       0        1
+      Time spent turning        0:00    0:00     0:15
+      Meters sailed              401     401      500
+
+      Direct is level with the routed boat.
+      Go left is 0:47 behind the routed boat.
+
+      """,
+  })
+}
+
+test "a plan doesn't finish with a point left" with scenarios {
+  fields = `"start": [300, 200], "finish": [[200, 380], [400, 380]], "time_limit_minutes": 1`
+  plans = [
+    plan_of("Too far", [point_on(1, 50, 50)]),
+    plan_of("Past the line", [point_on(1, 300, 420, 5)]),
+  ]
+  run_plans(90, fields, plans, CommandResult {
+    stdout: """
+                              Routed  Direct  Too far  Past the line
+      Finish                    0:59    0:59        -              -
+      Turns through the wind       0       0        0              0
+      Time spent turning        0:00    0:00     0:00           0:00
+      Meters sailed              182     182      185            185
+
+      Direct is level with the routed boat.
+      Too far doesn't finish.
+      Past the line doesn't finish.
+
+      """,
+  })
+}
+
+test "a point that's already near is reached at once" with scenarios {
+  fields = """
+    "start": [300, 100], "finish": [[250, 100], [350, 100]],
+    "buoys": [\{"name": "Top", "at": [300, 400], "side": "port"}]
+    """
+
+  plan = plan_of("Already there", [point_on(1, 310, 100), point_on(2, 300, 400, 100)])
+  run_plans(0, fields, [plan], CommandResult {
+    stdout: """
+                              Routed  Direct  Already there
+      Top                       2:49    2:49           2:49
+      Finish                    4:36    4:51           4:51
+      Turns through the wind       1       2              2
+      Time spent turning        0:15    0:30           0:30
+      Meters sailed              806     806            806
+
+      Direct is 0:15 behind the routed boat.
+      Already there is 0:15 behind the routed boat.
+
+      """,
+  })
+}
+
+test "there's a race when only a plan finds the way" with scenarios {
+  fields = """
+    "start": [300, 100], "finish": [[160, 500], [240, 500]], "time_limit_minutes": 5,
+    "land": [
+      [[-10, 200], [299.8, 200], [299.8, 240], [-10, 240]],
+      [[300.2, 200], [610, 200], [610, 240], [300.2, 240]]
+    ]
+    """
+
+  run_plans(93, fields, [plan_of("The slit", [point_on(1, 300, 301)])], CommandResult {
+    stdout: """
+                              Routed  Direct  The slit
+      Finish                    2:17       -      2:17
+      Turns through the wind       0       0         0
+      Time spent turning        0:00    0:00      0:00
+      Meters sailed              423       0       423
+
+      Direct doesn't finish.
+      The slit is level with the routed boat.
 
       """,
   })

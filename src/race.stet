@@ -1,26 +1,45 @@
-// Races the quickest route that the search finds against the boat that heads for the next buoy.
+// Races the quickest route that the search finds against the boat that heads for the next buoy,
+// and against the coach's plans.
 import ./boat { Boat, Tack }
 import ./course { Course }
 import ./direct
 import ./grid { Grid, usual_cells }
 import ./search { Search }
 import ./track { Track }
+import ./voyage { Voyage }
 
-pub type Race { pub readonly routed: Track, pub readonly direct: Track }
+// `plans` has a voyage for each of the course's plans, in order.
+pub type Race {
+  pub readonly routed: Track,
+  pub readonly direct: Track,
+  pub readonly plans: List<Voyage>,
+}
   claim @routed.finish_second() is not none
   // The routed boat never loses.
   claim if @direct.finish_second() is some(second) { @routed.boat.second <= second }
-
-// Returns none if neither boat finishes.
-pub fn run(course: Course, cells: Int = usual_cells) -> Race? {
-  straight = direct.race(course)
-  if searched_route(course, cells) is some(route) and is_quicker(route, straight) {
-    return Race { routed: route, direct: straight }
+  claim every plan in @plans {
+    if plan.track.finish_second() is some(second) { @routed.boat.second <= second }
   }
 
-  // The direct boat steers more finely than the search, so on a simple course it can be the best.
-  if straight.finish_second() is none { return none }
-  Race { routed: straight, direct: straight }
+// Returns none if no boat finishes.
+pub fn run(course: Course, cells: Int = usual_cells) -> Race? {
+  claim if result is some(race) {
+    race.plans.size == course.plans.size
+      and every i, plan in race.plans { plan.points == course.plans[i].points }
+  }
+
+  straight = direct.race(course)
+  plans = course.plans.map(plan => direct.sail(course, plan.points))
+
+  // The others steer more finely than the search, so on a simple course they can be the best.
+  var routed = straight
+  if searched_route(course, cells) is some(route) and is_quicker(route, routed) { routed = route }
+  for plan in plans {
+    if is_quicker(plan.track, routed) { routed = plan.track }
+  }
+
+  if routed.finish_second() is none { return none }
+  Race { routed, direct: straight, plans }
 }
 
 fn is_quicker(track: Track, rival: Track) -> Bool {

@@ -1,6 +1,7 @@
 import ./referee { expect_fair }
 import ./samples {
-  Harbor, Sample, Squall, club_course, harbor, steady_current, steady_wind, swinging_wind,
+  Harbor, Sample, Squall, club_course, harbor, plan_of, point_on, steady_current, steady_wind,
+  swinging_wind,
 }
 
 // A coarser grid than the program's keeps these tests quick, and can only make the routes worse.
@@ -277,4 +278,53 @@ test "no boat is ever farther on than the weather could have taken it" (drawn: D
   for move in route.moves + direct.race(course).moves {
     expect F64(move.to.at.y - course.start.y) <= drawn.most_centimeters(move.to.second)
   }
+}
+
+fn boats_along(track: Track) -> List<Boat> { track.moves.map(move => move.to) }
+
+// A wall lies across the run. Its ends are far away, and only a boat that's aimed at one of its
+// two slits gets through it. They're alike, and the way through either takes as long.
+fn through_slits(take plans: List<Text>) -> Course {
+  Sample {
+    meters_square: 1200,
+    start: "[600, 100]",
+    finish: "[[500, 700], [700, 700]]",
+    wind: steady_wind(180, 10),
+    land: """
+      [[[100, 400], [562.9, 400], [558.0, 440], [100, 440]],
+       [[563.5, 400], [636.5, 400], [641.4, 440], [558.6, 440]],
+       [[637.1, 400], [1100, 400], [1100, 440], [642.0, 440]]]
+      """,
+    turn_seconds: 0,
+    plans,
+  }.course()
+}
+
+test "the routed boat takes the track of the quickest plan, or the first of equals" {
+  (first, second) = each((551, 649), (649, 551))
+  plans = [
+    plan_of("Slow", [point_on(1, 551, 500), point_on(1, 500, 550)]),
+    plan_of("First", [point_on(1, first, 500)]),
+    plan_of("Second", [point_on(1, second, 500)]),
+  ]
+
+  (course, unplanned) = (through_slits(plans), through_slits([]))
+  race = run(course, 400) else panic("no route")
+  before = run(unplanned, 400) else panic("no route")
+  [slow, quick, equal] = race.plans.map(plan => plan.track.finish_second() else panic("no finish"))
+    else panic("not three plans")
+  expect quick == equal < slow < before.routed.boat.second
+  expect boats_along(race.routed) == boats_along(race.plans[1].track)
+  expect boats_along(race.direct) == boats_along(before.direct)
+}
+
+test "a plan that's no quicker changes no other boat" {
+  sample = Sample { wind: steady_wind(each(0, 90), 10) }
+  plans = [plan_of("Wide", [point_on(1, 1900, 900)]), plan_of("Rhumb", [])]
+  (course, unplanned) = (Sample { ..sample, plans }.course(), sample.course())
+  race = run(course, 1_500) else panic("no route")
+  before = run(unplanned, 1_500) else panic("no route")
+  expect boats_along(race.routed) == boats_along(before.routed)
+  expect boats_along(race.direct) == boats_along(before.direct)
+  expect boats_along(race.plans[1].track) == boats_along(before.direct)
 }
