@@ -37,6 +37,7 @@
 - A buoy that's rounded on the way to a point counts. A plan's boat has to put right each time that its points led it past a buoy on the wrong side, or back around one.
 - With a point left, a plan's boat goes around the finish line's end. If it's trapped against the line, it holds its place as it turns. It may cross the line backward, or with a buoy still to round, as any boat may.
 - If a plan finishes sooner than the routed boat would, the routed boat takes the track of the quickest, or the first of equals. Otherwise a plan changes no other boat.
+- A refusal names every plan that's at fault, with the first problem of each.
 - Plans' names are compared exactly, so `direct` is allowed. A plan may leave out `points`.
 - Boats that share a track each stay visible. The play lasts until the last boat is done, even one that doesn't finish.
 - The routed and the direct boat each have their own frontier: everywhere it could have reached since its last buoy. Frontiers go around land, but not around buoys.

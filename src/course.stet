@@ -166,26 +166,34 @@ fn read_flow<T>(name: Str, entries: [StationEntry<T>], read: fn(T) -> Reading) -
   Flow { stations }
 }
 
+// A refusal names every plan that's at fault, with the first problem of each.
 fn read_plans(entries: [PlanEntry], legs: Int, chart: Bounds, land: [List<Point>]) -> List<Plan> {
-  var plans = List<Plan>()
+  var plans = List<Plan>(), problems = List<Text>()
   for index, entry in entries {
-    name = entry.name
-    if name.is_empty() {
-      fail Invalid { message: "plans[{index}]: the name is empty" }
+    {
+      check_name(entry.name, entries[..index])
+      plans.push(Plan { name: entry.name, points: read_points(entry, legs, chart, land) })
+    } catch e {
+      problems.push(e.message)
     }
-
-    if index >= most_plans {
-      fail Invalid { message: "plan {name}: there can be at most {most_plans} plans" }
-    }
-
-    if name == "Routed" or name == "Direct" or plans.any(earlier => earlier.name == name) {
-      fail Invalid { message: "plan {name}: another boat has that name" }
-    }
-
-    plans.push(Plan { name, points: read_points(entry, legs, chart, land) })
   }
 
+  if not problems.is_empty() { fail Invalid { message: problems.join("; ") } }
   plans
+}
+
+fn check_name(name: Str, earlier: [PlanEntry]) {
+  if name.is_empty() {
+    fail Invalid { message: "plans[{earlier.size}]: the name is empty" }
+  }
+
+  if earlier.size >= most_plans {
+    fail Invalid { message: "plan {name}: there can be at most {most_plans} plans" }
+  }
+
+  if name == "Routed" or name == "Direct" or earlier.any(entry => entry.name == name) {
+    fail Invalid { message: "plan {name}: another boat has that name" }
+  }
 }
 
 fn read_points(entry: PlanEntry, legs: Int, chart: Bounds, land: [List<Point>]) -> List<PlanPoint> {

@@ -249,3 +249,22 @@ test "there's a race when only a plan finds the way" with scenarios {
       """,
   })
 }
+
+test "plans that make no sense exit with 2, and are all named" with scenarios {
+  island = northward + `, "land": [[[50, 250], [150, 250], [150, 350], [50, 350]]]`
+  run_plans(90, island, [go_left(), plan_of("Inshore", [point_on(1, 100, 300)])], CommandResult {
+    exit_code: 2,
+    stderr: "windshift: plan Go left: point 1 is on land; plan Inshore: point 1 is on land\n",
+  })
+
+  run_plans(90, northward, [plan_of("Late", [point_on(2, 200, 300)])], CommandResult {
+    exit_code: 2,
+    stderr: "windshift: plan Late: point 1 is on leg 2, which the course doesn't have\n",
+  })
+
+  twins = [plan_of("Twin", []), plan_of("Twin", [point_on(1, 200, 300)])]
+  run_plans(90, northward, twins, CommandResult {
+    exit_code: 2,
+    stderr: "windshift: plan Twin: another boat has that name\n",
+  })
+}
