@@ -17,9 +17,9 @@ const heading_height = 64.0
 const scoreboard_height = 132.0
 const bar_length = 700.0
 
-table Entrant | title: Str                | row: F64 {
-  direct      | "Heads for the next buoy" | 64.0
-  routed      | "Routed"                  | 30.0
+table Entrant | title: Str                | row: F64 | layer: Size {
+  direct      | "Heads for the next buoy" | 64.0     | 1
+  routed      | "Routed"                  | 30.0     | 0
 }
 
 fn Entrant.track(self, race: Race) -> read Track {
@@ -65,9 +65,10 @@ pub fn svg(race: Race, play_seconds: Int) -> Text {
 }
 
 fn on_the_water(entrant: Entrant, track: Track, view: View, timeline: Timeline) -> Html {
-  wake = racer.wake(track, view, timeline)
-  rings = racer.turn_rings(track, view, timeline)
-  "<g id='{entrant.name}' class='{entrant.name}'>{wake}{rings}{racer.boat(track, view, timeline)}</g>\n"
+  wake = racer.wake(track, entrant.layer, view, timeline)
+  rings = racer.turn_rings(track, entrant.layer, view, timeline)
+  boat = racer.boat(track, entrant.layer, view, timeline)
+  "<g id='{entrant.name}' class='{entrant.name}'>{wake}{rings}{boat}</g>\n"
 }
 
 fn minute_counter(timeline: Timeline) -> List<Html> {

@@ -14,10 +14,15 @@ const hull = "M0,-13C5,-7 5.5,3 4,11H-4C-5.5,3 -5,-7 0,-13Z"
 // judged. This many decimals give a thousandth of a centimeter, even on the largest chart.
 const track_decimals = 8
 
+// Boats lie in layers, counted down from 0 at the top. So that none is hidden on a shared track,
+// each layer's wake, rings and hull stick out this many pixels from under those of the one above.
+const wake_rim = 1.25
+pub const rim = 2.5
+
 // How the boat looks at one second. Both are in degrees clockwise.
 data Pose { second: F64, heading: F64, boom: F64 }
 
-pub fn wake(track: Track, view: View, timeline: Timeline) -> Html {
+pub fn wake(track: Track, layer: Size, view: View, timeline: Timeline) -> Html {
   points = [track.course.start] + track.moves.map(move => move.to.at)
   var keys: List<Key> = [Key { second: 0.0, value: 0.0 }], length = 0.0
   for move in track.moves {
@@ -28,23 +33,24 @@ pub fn wake(track: Track, view: View, timeline: Timeline) -> Html {
   // The wake is one dash as long as the track, which slides into view.
   for edit key in keys { key.value = length - key.value }
   """
-    <path class='wake' d='{view.line(points)}' stroke-dasharray='{number(length)} {number(length + 9.0)}'>
+    <path class='wake' d='{view.line(points)}' stroke-width='{number(2.5 + 2.0 * wake_rim * F64(layer))}' stroke-dasharray='{number(length)} {number(length + 9.0)}'>
     {timeline.animate(:dash_offset, keys)}</path>
 
     """
 }
 
-pub fn turn_rings(track: Track, view: View, timeline: Timeline) -> List<Html> {
+pub fn turn_rings(track: Track, layer: Size, view: View, timeline: Timeline) -> List<Html> {
   claim result.size == track.turns().size
 
+  radius = number(5.0 + rim * F64(layer))
   track.turns().map(turn => {
     place = view.pixel(turn.from.at)
-    ring: Html = "<circle class='turn' cx='{number(place.x)}' cy='{number(place.y)}' r='5'/>"
+    ring: Html = "<circle class='turn' cx='{number(place.x)}' cy='{number(place.y)}' r='{radius}'/>"
     timeline.show(ring, turn.from.second)
   })
 }
 
-pub fn boat(track: Track, view: View, timeline: Timeline) -> Html {
+pub fn boat(track: Track, layer: Size, view: View, timeline: Timeline) -> Html {
   boats = track.moves.map(move => move.from) + [track.boat]
   places = boats.map(boat => {
     Key { second: F64(boat.second), value: view.pixel(boat.at).x, y: view.pixel(boat.at).y }
@@ -57,6 +63,7 @@ pub fn boat(track: Track, view: View, timeline: Timeline) -> Html {
   """
     <g class='boat' transform='translate({view.place(track.boat.at)})'>{timeline.animate(:translate, places, track_decimals)}
     <g transform='rotate({number(last.heading)})'>{timeline.animate(:rotate, headings)}
+    <path class='rim' d='{hull}' stroke-width='{number(2.0 * rim * F64(layer))}'/>
     <path class='hull' d='{hull}'/><g transform='translate(0,-4)'>
     <path class='boom' d='M0,0V15' transform='rotate({number(last.boom)})'>{timeline.animate(:rotate, booms)}</path>
     </g></g></g>

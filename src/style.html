@@ -18,7 +18,7 @@ path { fill: none; stroke-linejoin: round }
 .buoy path { stroke: currentColor; stroke-width: 1.5 }
 .frontier path { fill: currentColor; fill-rule: evenodd; fill-opacity: 0; stroke: currentColor; stroke-opacity: 0; stroke-width: 1.3 }
 .direct.frontier path { stroke-dasharray: 5 4; stroke-width: 1.8 }
-.wake { stroke: currentColor; stroke-width: 2.5 }
+.wake, .rim { stroke: currentColor }
 .turn { fill: #081723; stroke: currentColor; stroke-width: 2 }
 .hull { fill: currentColor; stroke: #081723; stroke-width: 1.2 }
 .boom { stroke: #fff; stroke-width: 2.5; stroke-linecap: round }

@@ -48,3 +48,7 @@ assert result.direct.finish is not None
 result = race(time_limit_minutes=9)
 assert result.direct.finish is None and result.direct.splits[0] is not None
 assert result.printed.endswith("Only the routed boat finishes.\n")
+
+# In a tie, both boats sail one track.
+result = race(land=[], buoys=[], current=[], start=[450, 600], wind=station("from", (0, 90, 10)))
+assert result.routed.track == result.direct.track

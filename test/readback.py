@@ -79,6 +79,10 @@ class Boat:
         self.turns, self.turning_seconds, self.meters = int(column[-3]), seconds(column[-2]), int(column[-1])
 
         racer = race.svg.find(f".//*[@id='{name}']")
+        self.drawn_order = list(race.svg.iter()).index(racer)
+        self.wake_width = float(racer.find("*[@class='wake']").get("stroke-width"))
+        self.rim_width = float(racer.find(".//*[@class='rim']").get("stroke-width"))
+        self.ring_radii = [float(ring.get("r")) for ring in racer.findall("*/*[@class='turn']")]
         self.score = race.svg.find(f".//*[@id='{name}-score']")
         self.track = race.keys(racer.find("*[@class='boat']/*[@type='translate']"), race.place)
         self.hull = race.keys(racer.find(".//*[@class='hull']/../*[@type='rotate']"))

@@ -1,5 +1,6 @@
 """Judges a race from only the course file, the printed results and the picture."""
 import cmath
+import itertools
 import math
 
 from readback import Race, place, value_at
@@ -11,6 +12,7 @@ def judge(course):
     """Races the course, checks every rule for both boats, and returns the race."""
     race = Race(course)
     check_picture(race)
+    check_layers([race.routed, race.direct])
     assert race.direct.finish is None or race.routed.finish <= race.direct.finish == race.seconds
     for boat in [race.routed, race.direct]:
         for check in [check_water, check_roundings, check_turns, check_headway, check_speed, check_scores]:
@@ -67,6 +69,13 @@ def check_picture(race):
         pixel, mirror = mark.get("transform").removeprefix("translate(").split(") ")
         assert is_drawn_at(race, race.place(pixel), place(buoy["at"]))
         assert mirror == {"port": "scale(-1,1)", "starboard": "scale(1,1)"}[buoy["side"]]
+
+
+def check_layers(boats):
+    """Were any two on one track, the wake, hull and rings that are drawn first would show around the others."""
+    for under, over in itertools.combinations(sorted(boats, key=lambda boat: boat.drawn_order), 2):
+        assert under.wake_width >= over.wake_width + 2 and under.rim_width >= over.rim_width + 4
+        assert all(big >= small + 2 for big in under.ring_radii for small in over.ring_radii)
 
 
 def is_drawn_at(race, drawn, at):
