@@ -1,8 +1,10 @@
 // Lays out the race as one animated SVG: a heading, the chart, and a scoreboard below it.
 import markup
+import unicode
 import ./animation { Key, Timeline, number }
 import ./arrows { Arrows, Kind }
 import ./chart { View }
+import ./plan { PlanPoint }
 import ./ripples
 import ./race { Race }
 import ./racer
@@ -14,34 +16,68 @@ const style: Html = embed "style.html"
 // In pixels.
 const width = 1200.0
 const heading_height = 64.0
-const scoreboard_height = 132.0
 const bar_length = 700.0
+const name_length = 220.0
+const row_height = 34.0
+const line_height = 24.0
 
-table Entrant | title: Str                | row: F64 | layer: Size {
-  direct      | "Heads for the next buoy" | 64.0     | 1
-  routed      | "Routed"                  | 30.0     | 0
-}
+// `name` is its id and its class. `rank` is its row on the scoreboard, and its layer on the water.
+data Entrant { name: Text, title: Str, rank: Size, track: read Track, points: [PlanPoint] }
 
-fn Entrant.track(self, race: Race) -> read Track {
-  if self is :routed { race.routed } else { race.direct }
+// Returns the boats in the order that they're drawn, which ends with the top layer.
+fn entrants_of(race: Race) -> List<Entrant> {
+  var entrants: List<Entrant> = [
+    Entrant { name: "routed", title: "Routed", rank: 0, track: race.routed, points: [] },
+    Entrant {
+      name: "direct",
+      title: "Heads for the next buoy",
+      rank: 1,
+      track: race.direct,
+      points: [],
+    },
+  ]
+
+  for index, plan in race.routed.course.plans {
+    entrants.push(Entrant {
+      name: "plan{index + 1}",
+      title: plan.name,
+      rank: index + 2,
+      track: race.plans[index].track,
+      points: plan.points,
+    })
+  }
+
+  entrants.reverse()
+  entrants
 }
 
 pub fn svg(race: Race, play_seconds: Int) -> Text {
   course = race.routed.course
   view = View.of(course)
-  race_seconds = max(max(race.routed.boat.second, race.direct.boat.second), 1)
+  entrants = entrants_of(race)
+  var race_seconds = 1
+  for entrant in entrants { race_seconds = max(race_seconds, entrant.track.boat.second) }
   timeline = Timeline { race_seconds, play_seconds }
-  height = number(heading_height + view.height + scoreboard_height)
+
+  // One closing line fits beside the legend. Several go below it, since a name may be long.
+  lines = report.closing_lines(race)
+  legend_y = 35.0 + row_height * F64(entrants.size)
+  last_line_y = legend_y + 5.0 + if lines.size > 1 { line_height * F64(lines.size) } else { 0.0 }
+  height = number(heading_height + view.height + last_line_y + line_height)
 
   flows = Kind.all.filter_map(kind => (kind, try arrows.of(kind, course, view, timeline)))
   weather: List<Html> = flows.map(((kind, field)) => "<g class='{kind.name}'>{field.drawing}</g>\n")
-  frontiers: List<Html> = Entrant.all.map(entrant => {
-    "<g class='{entrant.name} frontier'>{ripples.of(entrant.track(race), view, timeline)}</g>\n"
+
+  // The plans have no frontier.
+  frontiers: List<Html> = entrants.last_items(2).map(entrant => {
+    "<g class='{entrant.name} frontier'>{ripples.of(entrant.track, view, timeline)}</g>\n"
   })
 
-  boats = Entrant.all.map(entrant => on_the_water(entrant, entrant.track(race), view, timeline))
-  scores = Entrant.all.map(entrant => score(entrant, entrant.track(race), timeline))
-  verdict: Html = "<text class='verdict' x='1180' y='108'>{report.verdict(race)}</text>"
+  circles = entrants.flat_map(entrant => point_circles(entrant, view))
+  boats = entrants.map(entrant => on_the_water(entrant, view, timeline))
+  pins = entrants.flat_map(entrant => point_pins(entrant, view))
+  scores = entrants.map(entrant => score(entrant, timeline))
+  closing = timeline.show(closing_lines(lines, last_line_y), race_seconds)
   picture: Html = """
     <svg xmlns='http://www.w3.org/2000/svg' viewBox='0 0 {width} {height}' width='{width}' height='{height}'>
     <title>{course.title}</title>{style}
@@ -51,11 +87,11 @@ pub fn svg(race: Race, play_seconds: Int) -> Text {
     <g transform='translate({number((width - view.width) / 2.0)},{heading_height})'>
     <svg width='{number(view.width)}' height='{number(view.height)}'>
     <rect class='water' width='100%' height='100%'/>
-    {weather}{frontiers}{chart.land(course, view)}</svg>
-    {boats}{chart.marks(course, view)}
+    {weather}{frontiers}{chart.land(course, view)}{circles}</svg>
+    {boats}{pins}{chart.marks(course, view)}
     </g>
     <g transform='translate(0,{number(heading_height + view.height)})'>
-    {scores}{legend(course.turn_seconds, flows)}{timeline.show(verdict, race_seconds)}
+    {scores}{legend(course.turn_seconds, flows, legend_y)}{closing}
     </g>
     </svg>
 
@@ -64,11 +100,48 @@ pub fn svg(race: Race, play_seconds: Int) -> Text {
   picture.xml()
 }
 
-fn on_the_water(entrant: Entrant, track: Track, view: View, timeline: Timeline) -> Html {
-  wake = racer.wake(track, entrant.layer, view, timeline)
-  rings = racer.turn_rings(track, entrant.layer, view, timeline)
-  boat = racer.boat(track, entrant.layer, view, timeline)
+fn on_the_water(entrant: Entrant, view: View, timeline: Timeline) -> Html {
+  wake = racer.wake(entrant.track, entrant.rank, view, timeline)
+  rings = racer.turn_rings(entrant.track, entrant.rank, view, timeline)
+  boat = racer.boat(entrant.track, entrant.rank, view, timeline)
   "<g id='{entrant.name}' class='{entrant.name}'>{wake}{rings}{boat}</g>\n"
+}
+
+// Shows how near the boat has to come to each of its points.
+fn point_circles(entrant: Entrant, view: View) -> List<Html> {
+  entrant.points.map(point => {
+    radius = number(F64(point.within) * view.pixels_per_centimeter)
+    "<circle class='{entrant.name} within' transform='translate({view.place(point.at)})' r='{radius}'/>\n"
+  })
+}
+
+// A diamond is larger in a lower layer, so that plans can share a point.
+fn point_pins(entrant: Entrant, view: View) -> List<Html> {
+  size = number(racer.rim * F64(entrant.rank) * 1.5)
+  entrant.points.map(point => {
+    """
+      <path class='{entrant.name} point' transform='translate({view.place(point.at)})' d='M{size},0 0,{size} -{size},0 0,-{size}Z'/>
+
+      """
+  })
+}
+
+fn closing_lines(lines: [Text], last_y: F64) -> Html {
+  texts: List<Html> = List.filled_by(lines.size, index => {
+    y = last_y - line_height * F64(lines.size - 1 - index)
+    fitted("verdict", lines[index], 1180.0, y, width - 40.0)
+  })
+
+  "{texts}"
+}
+
+// Squeezes a text that looks too long for its room. A bold letter is about 9.5 pixels wide.
+fn fitted(class: Str, text: Str, x: F64, y: F64, room: F64) -> Html {
+  if 9.5 * F64(unicode.display_width(text)) <= room {
+    return "<text class='{class}' x='{x}' y='{y}'>{text}</text>"
+  }
+
+  "<text class='{class}' x='{x}' y='{y}' textLength='{room}' lengthAdjust='spacingAndGlyphs'>{text}</text>"
 }
 
 fn minute_counter(timeline: Timeline) -> List<Html> {
@@ -80,7 +153,8 @@ fn minute_counter(timeline: Timeline) -> List<Html> {
 }
 
 // A bar grows with the boat's time. It has a gap for each turn's penalty, and a dot for each buoy.
-fn score(entrant: Entrant, track: Track, timeline: Timeline) -> Html {
+fn score(entrant: Entrant, timeline: Timeline) -> Html {
+  track = entrant.track
   per_second = bar_length / F64(timeline.race_seconds)
   end = track.boat.second
   length = F64(end) * per_second
@@ -100,8 +174,8 @@ fn score(entrant: Entrant, track: Track, timeline: Timeline) -> Html {
   result = if track.finish_second() is some(second) { clock(second) } else { "No finish" }
   time: Html = "<text class='time' x='1180' y='6'>{result}</text>"
   """
-    <g id='{entrant.name}-score' class='{entrant.name}' transform='translate(0,{entrant.row})'>
-    <text class='name' x='20' y='6'>{entrant.title}</text>
+    <g id='{entrant.name}-score' class='{entrant.name}' transform='translate(0,{30.0 + row_height * F64(entrant.rank)})'>
+    {fitted("name", entrant.title, 20.0, 6.0, name_length)}
     <g transform='translate(250,0)'><path class='lane' d='M0,0h{bar_length}'/>
     <path class='bar' d='M0,0h{number(length)}' stroke-dasharray='{number(length)} {bar_length}'>
     {timeline.animate(:dash_offset, growth)}</path>{gaps}{dots}</g>
@@ -119,7 +193,7 @@ fn turn_counter(track: Track, timeline: Timeline) -> List<Html> {
   })
 }
 
-fn legend(turn_seconds: Int, flows: [(Kind, Arrows)]) -> Html {
+fn legend(turn_seconds: Int, flows: [(Kind, Arrows)], y: F64) -> Html {
   var items: List<Html> = [
     "<circle class='turn' cx='6' r='5'/><text x='18' y='5'>turn through the wind, {turn_seconds} s</text>",
     "<path d='M200,6q14,-14 28,0'/><text x='236' y='5'>reachable since its last buoy</text>",
@@ -133,5 +207,5 @@ fn legend(turn_seconds: Int, flows: [(Kind, Arrows)]) -> Html {
       """)
   }
 
-  "<g class='legend' transform='translate(20,103)'>{items}</g>"
+  "<g class='legend' transform='translate(20,{y})'>{items}</g>"
 }

@@ -3,6 +3,10 @@ text { font: 16px "Helvetica Neue", Helvetica, Arial, sans-serif; fill: #e8f1f5 
 path { fill: none; stroke-linejoin: round }
 .routed { color: #ffd04a }
 .direct { color: #ff7eb0 }
+.plan1 { color: #5ee6e0 }
+.plan2 { color: #a98bff }
+.plan3 { color: #b9f05c }
+.plan4 { color: #ff9440 }
 .port { color: #ff5c4d }
 .starboard { color: #4fe08b }
 .page { fill: #081723 }
@@ -20,6 +24,8 @@ path { fill: none; stroke-linejoin: round }
 .direct.frontier path { stroke-dasharray: 5 4; stroke-width: 1.8 }
 .wake, .rim { stroke: currentColor }
 .turn { fill: #081723; stroke: currentColor; stroke-width: 2 }
+.within { fill: none; stroke: currentColor; stroke-dasharray: 3 3 }
+.point { stroke: currentColor; stroke-width: 2 }
 .hull { fill: currentColor; stroke: #081723; stroke-width: 1.2 }
 .boom { stroke: #fff; stroke-width: 2.5; stroke-linecap: round }
 .name, .time { fill: currentColor; font-weight: bold }

@@ -50,12 +50,17 @@ class Race:
         self.pixels_per_meter = float(chart.get(side)) / course[side]
 
         # The direct boat may have no time, so the routed boat's sets the clock.
-        rows = [line.split()[-2:] for line in self.printed.splitlines()[1:-2]]
+        plans = course.get("plans", [])
+        table, closing = self.printed.split("\n\n")
+        rows = [line.split()[-2 - len(plans) :] for line in table.splitlines()[1:]]
+        self.closing_lines = closing.splitlines()
         glide = self.svg.find(".//*[@id='routed']/*[@class='boat']/*[@type='translate']")
         last_key = float(glide.get("keyTimes").split(";")[-2])
         self.seconds = round(seconds(rows[-4][0]) / last_key * PLAY_SECONDS / LOOP_SECONDS)
         self.routed = Boat(self, "routed", [row[0] for row in rows])
         self.direct = Boat(self, "direct", [row[1] for row in rows])
+        self.plans = [Boat(self, f"plan{i + 1}", [row[i + 2] for row in rows]) for i in range(len(plans))]
+        self.boats = [self.routed, self.direct, *self.plans]
 
     def keys(self, animation, read=float):
         """Returns each key's second of the race and its value, without the padding at both ends."""

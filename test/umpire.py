@@ -2,6 +2,7 @@
 import cmath
 import itertools
 import math
+import re
 
 from readback import Race, place, value_at
 
@@ -9,12 +10,14 @@ KNOT = 185_200 / 3600
 
 
 def judge(course):
-    """Races the course, checks every rule for both boats, and returns the race."""
+    """Races the course, checks every rule for each boat, and returns the race."""
     race = Race(course)
     check_picture(race)
-    check_layers([race.routed, race.direct])
-    assert race.direct.finish is None or race.routed.finish <= race.direct.finish == race.seconds
-    for boat in [race.routed, race.direct]:
+    check_layers(race.boats)
+    check_ending(race)
+    for boat, plan in zip(race.plans, course.get("plans", []), strict=True):
+        check_points(race, boat, plan)
+    for boat in race.boats:
         for check in [check_water, check_roundings, check_turns, check_headway, check_speed, check_scores]:
             check(race, boat)
     return race
@@ -57,6 +60,11 @@ def check_picture(race):
         assert times == sorted(times) and times[0] == 0 and times[-1] == 1
         assert len(times) == len(animation.get("values").split(";"))
 
+    style = race.svg.find("{*}style").text
+    assert len({re.search(rf"\.{boat.name} {{ color: (#\w+)", style)[1] for boat in race.boats}) == len(race.boats)
+    frontiers = [group.get("class") for group in race.svg.iter() if "frontier" in group.get("class", "")]
+    assert frontiers == ["direct frontier", "routed frontier"]
+
     for minute, group in enumerate(race.svg.findall("*/*[@class='clock']/..")):
         assert group[0].text == f"Minute {minute}" and race.shown_from(group) == minute * 60
 
@@ -69,6 +77,39 @@ def check_picture(race):
         pixel, mirror = mark.get("transform").removeprefix("translate(").split(") ")
         assert is_drawn_at(race, race.place(pixel), place(buoy["at"]))
         assert mirror == {"port": "scale(-1,1)", "starboard": "scale(1,1)"}[buoy["side"]]
+
+
+def check_ending(race):
+    """The routed boat never loses. The play lasts until the last boat is done, and ends with the printed lines."""
+    assert all(boat.finish is None or race.routed.finish <= boat.finish for boat in race.boats)
+    assert race.seconds == max(boat.track[-1][0] for boat in race.boats)
+
+    ending = race.svg.find(".//*[@class='verdict']/..")
+    assert [text.text for text in ending[:-1]] == race.closing_lines
+    assert race.keys(ending[-1]) == [(0, 0), (race.seconds, 1)]
+
+
+def check_points(race, boat, plan):
+    """Its points are drawn. If it finishes, it came near each in order, after the buoys before its leg."""
+    assert boat.score.find("*[@class='name']").text == plan["name"]
+    pins, circles = (race.svg.findall(f".//*[@class='{boat.name} {kind}']") for kind in ["point", "within"])
+    for point, pin, circle in zip(plan["points"], pins, circles, strict=True):
+        assert abs(float(circle.get("r")) - point.get("within", 20) * race.pixels_per_meter) <= 0.01
+        for drawn in [pin, circle]:
+            assert is_drawn_at(race, race.place(drawn.get("transform")[len("translate(") : -1]), place(point["at"]))
+
+    if boat.finish is None:
+        return
+
+    # The places are a hundredth of a move apart. A buoy is rounded during the move that ends at its time.
+    path = [(move.end, move.a + (move.b - move.a) * i / 100, abs(move.b - move.a) / 200) for move in boat.moves for i in range(101)]
+    index = 0
+    for point in plan["points"]:
+        earliest = ([0] + boat.splits)[point["leg"] - 1]
+        center, radius = place(point["at"]), point.get("within", 20) * 100
+        while path[index][0] < earliest or abs(path[index][1] - center) > radius + path[index][2]:
+            index += 1
+            assert index < len(path), f"{plan['name']} finished without reaching {point}"
 
 
 def check_layers(boats):

@@ -1,0 +1,45 @@
+#!/usr/bin/env python3
+"""Judges races with the coach's plans. Each also checks that its odd thing really happened."""
+from readback import EXAMPLE
+from umpire import judge
+
+
+def plan(name, *points):
+    return {"name": name, "points": [{"leg": leg, "at": at, "within": within} for leg, at, within in points]}
+
+
+def race(*plans, **changes):
+    """By default it's a beat around a rock to a buoy that's left to port, and a run back."""
+    return judge({
+        "width": 900, "height": 700, "start": [450, 100], "finish": [[350, 80], [550, 80]],
+        "land": [[[400, 300], [520, 280], [540, 390], [420, 400]]],
+        "buoys": [{"name": "Top", "at": [450, 600], "side": "port"}],
+        "wind": [{"readings": [{"minute": 0, "from": 350, "knots": 10}, {"minute": 6, "from": 20, "knots": 12}]}],
+        "current": [{"readings": [{"minute": 0, "toward": 90, "knots": 0.5}]}],
+        "boat": EXAMPLE["boat"], "plans": plans, **changes,
+    })
+
+
+# Four plans, which finish after the direct boat or with it. Their names are only ever text.
+result = race(
+    plan("routed", (1, [300, 650], 20), (1, [600, 650], 5)),
+    plan("<g id='direct'>&", (1, [470, 430], 1), (2, [700, 640], 20)),
+    plan("A name that is far too long for its place on the scoreboard", (2, [450, 30], 10)),
+    plan("Rhumb"),
+)
+assert all(boat.finish > result.direct.finish for boat in result.plans[:3])
+assert result.plans[3].track == result.direct.track
+
+# One plan runs out of time, and one finds no way into the buoy's room.
+result = race(plan("Tour", *[(1, at, 20) for at in [[50, 650], [850, 50]] * 3]), plan("Ram", (1, [450, 600], 5)), time_limit_minutes=15)
+assert result.closing_lines[1:] == ["Tour doesn't finish.", "Ram doesn't finish."]
+assert result.direct.finish < 890 < result.seconds
+
+# Only a plan gets through the wall, so the routed boat takes its track.
+result = race(
+    plan("The slit", (1, [300, 301], 20)),
+    land=[[[-10, 200], [299.8, 200], [299.8, 240], [-10, 240]], [[300.2, 200], [610, 200], [610, 240], [300.2, 240]]],
+    width=600, height=600, start=[300, 100], buoys=[], current=[], finish=[[160, 500], [240, 500]], time_limit_minutes=5,
+    wind=[{"readings": [{"minute": 0, "from": 93, "knots": 10}]}],
+)
+assert result.direct.finish is None and result.routed.track == result.plans[0].track
