@@ -48,7 +48,7 @@ fn Stage.next_aim(edit self, voyage: Voyage) -> Waypoint? {
   if here.progress.passed > @gate or farthest_in_sight(@way, here, course) is none {
     @gate = max(@gate, here.progress.passed)
     @way = try waterway.find(course, here, @goal(voyage), progress => {
-      progress.passed >= voyage.buoys_to_keep() and progress.is_worth_exploring(@led_astray)
+      progress.passed >= voyage.buoys_to_keep and progress.is_worth_exploring(@led_astray)
     })
   }
 

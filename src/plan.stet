@@ -63,16 +63,22 @@ fn PlanPoint.first_reached(self, earliest: Part, from: Boat, to: Boat, gates: [G
   if to.progress.passed < @buoys_before { return none }
   path = Segment { from: from.at, to: to.at }
 
+  // The gate that this move has to cross first, if any.
+  gate: Gate? = if from.progress.passed < @buoys_before { gates[@buoys_before - 1] } else { none }
+
   // Once the boat is moving away, it gets no nearer. So there's just one place to try.
   part = whole.partition_point(part => {
-    part < earliest
-      or (from.progress.passed < @buoys_before
-        and side_at(part, path, gates[@buoys_before - 1]) < 0)
+    is_too_soon(part, earliest, path, gate)
       or (not @is_near_at(part, path) and @is_ahead_at(part, path))
   })
 
+  if is_too_soon(part, earliest, path, gate) or not @is_near_at(part, path) { return none }
   is_finished = to.progress.passed >= gates.size and side_at(part, path, gates[gates.size - 1]) > 0
-  if @is_near_at(part, path) and not is_finished { part } else { none }
+  if is_finished { none } else { part }
+}
+
+fn is_too_soon(part: Int, earliest: Part, path: Segment, first_gate: Gate?) -> Bool {
+  part < earliest or (first_gate is some(gate) and side_at(part, path, gate) < 0)
 }
 
 pub fn PlanPoint.is_near(self, place: Point) -> Bool {

@@ -8,9 +8,16 @@ import ./track { Track }
 // 0, it was reached at the start.
 data Visit { moves: Size, part: Part }
 
-// `visits` has an entry for each point that's behind the boat.
-pub type Voyage { pub readonly points: [PlanPoint], pub readonly track: Track, visits: List<Visit> }
+// `visits` has an entry for each point that's behind the boat. For those to count, the first
+// `buoys_to_keep` have to stay rounded.
+pub type Voyage {
+  pub readonly points: [PlanPoint],
+  pub readonly track: Track,
+  pub readonly buoys_to_keep: Size = 0,
+  visits: List<Visit>,
+}
   claim @visits.size <= @points.size
+  claim every i in 0..@visits.size { @points[i].buoys_before <= @buoys_to_keep }
   // A finisher has reached all of its points.
   claim if @track.boat.progress.passed >= @track.course.gates.size { @visits.size == @points.size }
   claim every i, visit in @visits { is_visit_to(@points[i], visit, @track) }
@@ -44,11 +51,6 @@ pub fn Voyage.new(course: Course, points: [PlanPoint], tack: Tack) -> Voyage {
 
 pub fn Voyage.points_left(self) -> [PlanPoint] { @points[@visits.size..] }
 
-// Returns how many buoys have to stay rounded, for the points behind the boat to count.
-pub fn Voyage.buoys_to_keep(self) -> Size {
-  @points[..@visits.size].map(point => point.buoys_before).max() else 0
-}
-
 pub fn Voyage.reaches_a_point(self, from: Boat, to: Boat) -> Bool {
   not reached_in(@points_left().first_items(1), from, to, @track.course.gates).is_empty()
 }
@@ -56,7 +58,7 @@ pub fn Voyage.reaches_a_point(self, from: Boat, to: Boat) -> Bool {
 // A move mustn't finish with a point left, or undo a buoy that a point behind the boat came after.
 pub fn Voyage.allows(self, from: Boat, to: Boat) -> Bool {
   course = @track.course
-  if to.progress.passed < @buoys_to_keep() { return false }
+  if to.progress.passed < @buoys_to_keep { return false }
   not to.has_finished(course)
     or reached_in(@points_left(), from, to, course.gates).size == @points_left().size
 }
@@ -77,6 +79,10 @@ pub fn Voyage.follow(edit self, order: Order) -> Bool {
 
   parts = reached_in(@points_left(), from, to, @track.course.gates)
   if not @track.follow(order, may_drift) { return false }
-  @visits.append(parts.map(part => Visit { moves: @track.moves.size, part }))
+  for part in parts {
+    @buoys_to_keep = max(@buoys_to_keep, @points[@visits.size].buoys_before)
+    @visits.push(Visit { moves: @track.moves.size, part })
+  }
+
   true
 }
