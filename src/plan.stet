@@ -25,6 +25,7 @@ pub spec fn is_reached_at(
   to: Boat,
   gates: [Gate],
 ) -> Bool {
+  opaque
   east = (from.at.x - point.at.x) * (whole - part) + (to.at.x - point.at.x) * part
   north = (from.at.y - point.at.y) * (whole - part) + (to.at.y - point.at.y) * part
   is_near = east * east + north * north <= (point.within * whole) * (point.within * whole)

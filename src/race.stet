@@ -34,7 +34,10 @@ pub fn run(course: Course, cells: Int = usual_cells) -> Race? {
   // The others steer more finely than the search, so on a simple course they can be the best.
   var routed = straight
   if searched_route(course, cells) is some(route) and is_quicker(route, routed) { routed = route }
-  for plan in plans {
+  for index, plan in plans {
+    invariant not is_quicker(straight, routed)
+    invariant every i in 0..index { not is_quicker(plans[i].track, routed) }
+
     if is_quicker(plan.track, routed) { routed = plan.track }
   }
 

@@ -50,6 +50,15 @@ pub fn Track.new(course: Course, tack: Tack) -> Track {
 
 // Returns false, and changes nothing, if the boat can't carry out the order.
 pub fn Track.follow(edit self, order: Order, may_drift: Bool = true) -> Bool {
+  claim identical(@course, old @course)
+  claim if not result { identical(self, old self) }
+  claim if result {
+    (old @boat).after(order, @course, (old @boat).weather(@course), may_drift) == @boat
+      and @moves.size == (old @moves).size + 1
+      and @moves[@moves.size - 1].from == old @boat
+      and every i, move in old @moves { identical(@moves[i], move) }
+  }
+
   weather = @boat.weather(@course)
   next = @boat.after(order, @course, weather, may_drift) else return false
   proof stays_afloat(Segment { from: @boat.at, to: next.at }, @course.land)

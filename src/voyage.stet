@@ -19,7 +19,7 @@ pub type Voyage {
   claim @visits.size <= @points.size
   claim every i in 0..@visits.size { @points[i].buoys_before <= @buoys_to_keep }
   // A finisher has reached all of its points.
-  claim if @track.boat.progress.passed >= @track.course.gates.size { @visits.size == @points.size }
+  claim if @track.finish_second() is not none { @visits.size == @points.size }
   claim every i, visit in @visits { is_visit_to(@points[i], visit, @track) }
   // It reached them in order, even within one move.
   claim every i in 1..@visits.size {
@@ -79,7 +79,13 @@ pub fn Voyage.follow(edit self, order: Order) -> Bool {
 
   parts = reached_in(@points_left(), from, to, @track.course.gates)
   if not @track.follow(order, may_drift) { return false }
-  for part in parts {
+  prove every i, visit in @visits { is_visit_to(@points[i], visit, @track) }
+
+  first = @visits.size
+  for index, part in parts {
+    invariant @visits.size == first + index
+    invariant every i, visit in @visits { is_visit_to(@points[i], visit, @track) }
+
     @buoys_to_keep = max(@buoys_to_keep, @points[@visits.size].buoys_before)
     @visits.push(Visit { moves: @track.moves.size, part })
   }
