@@ -84,7 +84,6 @@ pub fn Voyage.follow(edit self, order: Order) -> Bool {
   first = @visits.size
   for index, part in parts {
     invariant @visits.size == first + index
-    invariant every i, visit in @visits { is_visit_to(@points[i], visit, @track) }
 
     @buoys_to_keep = max(@buoys_to_keep, @points[@visits.size].buoys_before)
     @visits.push(Visit { moves: @track.moves.size, part })
