@@ -2,6 +2,7 @@
 
 ## Open questions about the spec
 - **Does a point count while a buoy before its leg is undone?** Taken as no, so that the printed time at a buoy is never after a point of a later leg. If such a point lies back behind the buoy, the boat goes on around the buoy to get there. Once it has reached one, it never undoes the buoys before that leg, and holds its place in a turn that it can't avoid and whose drift would. Where land leaves no way that keeps the rounding, it doesn't finish.
+- **Is a buoy rounded if the boat then finishes far from the line's middle?** Taken as yes, once it has crossed the buoy's gate. With the last buoy close to a long line, the string to the line's middle can then fall short of half a circle, against rule 3.
 
 ## Rules that must always hold
 1. No boat crosses land.

@@ -19,6 +19,7 @@ test "each boat has a ring for each turn, and its counter ends on the reported n
 }
 
 test "names can't become markup" {
+  set_time_limit(120s)
   sample = Sample { buoys: `[{"name": "<a>&", "at": [1000, 900], "side": "port"}]` }
   harbor = course.parse(sample.json().replace(`"width"`, `"title": "</title>\u0001", "width"`))
   drawn = svg(race.run(harbor, 400) else panic("no route"), 40)

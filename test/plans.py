@@ -1,5 +1,7 @@
 #!/usr/bin/env python3
 """Judges races with the coach's plans. Each also checks that its odd thing really happened."""
+import random
+
 from readback import EXAMPLE
 from umpire import judge
 
@@ -43,3 +45,9 @@ result = race(
     wind=[{"readings": [{"minute": 0, "from": 93, "knots": 10}]}],
 )
 assert result.direct.finish is None and result.routed.track == result.plans[0].track
+
+# Four long tours.
+draw = random.Random(1).randrange
+tours = [plan(name, *[(1, [draw(901), 450 + draw(251)], 40) for _ in range(200)]) for name in "ABCD"]
+result = race(*tours, time_limit_minutes=2000)
+assert all(boat.finish is not None for boat in result.plans)
