@@ -204,6 +204,7 @@ test "a plan doesn't finish with a point left" with scenarios {
 }
 
 test "a point that's already near is reached at once" with scenarios {
+  set_time_limit(120s)
   fields = """
     "start": [300, 100], "finish": [[250, 100], [350, 100]],
     "buoys": [\{"name": "Top", "at": [300, 400], "side": "port"}]
