@@ -1,8 +1,8 @@
 # Notes
 
 ## Open questions about the spec
-- **Does a point count while a buoy before its leg is undone?** Taken as no, so that the printed time at a buoy is never after a point of a later leg. If such a point lies back behind the buoy, the boat goes on around the buoy to get there. Once it has reached one, it never undoes the buoys before that leg, and holds its place in a turn that it can't avoid and whose drift would. Where land leaves no way that keeps the rounding, it doesn't finish.
-- **Is a buoy rounded if the boat then finishes far from the line's middle?** Taken as yes, once it has crossed the buoy's gate. With the last buoy close to a long line, the string to the line's middle can then fall short of half a circle, against rule 3.
+- **What if the current would carry a late boat where no boat may go?** Rules 1, 7 and 9 outrank the drift. So it's carried for as many whole seconds as it can be, and then holds its place, as at anchor, short of the shore, a buoy's room or the chart's edge. It also does so rather than finish with a point left, or undo a buoy that came before a point that it has reached. It tries the current again every ten seconds.
+- **Can a late boat round a buoy, or finish, while it drifts?** Taken as yes, as a turning boat can. A drift past a buoy on the wrong side has to be put right.
 
 ## Rules that must always hold
 1. No boat crosses land.
@@ -15,14 +15,15 @@
 8. A move under sail has the table's speed for the weather where it begins, and lasts at most ten seconds.
 9. A plan's boat that finishes has reached all of its points in order, each after the buoys before its leg.
 10. A plan's boat keeps all of these rules, as the other two do.
+11. A late boat doesn't sail until its seconds are up. Until then it only goes with the current, taken afresh at least every ten seconds, or holds its place.
 
 ## Other rules
 - A gybe is a turn through the wind. Tacks and gybes are counted together, and pay the same penalty.
-- Rounding is the racing rules' string test: the track, pulled tight from mark to mark, has to catch on each buoy. The last mark is the middle of the finish line. So a buoy that is left to port where the course bends to starboard takes a full loop.
+- Rounding is the racing rules' string test: the track, pulled tight from mark to mark, has to catch on each buoy. At the finish, the string may end at the line's middle or where the boat crosses. A buoy that is left to port where the course bends to starboard takes a full loop.
 - A boat sets its heading and its speed by the weather where a move begins, and holds them until it ends, so it can coast for up to ten seconds into a lull or a foul tide. The move ends sooner if a shift would break rule 2 or 4, and the boat then changes course, turns or anchors.
 - Those rules go by the boat's way through the water, less the current at that place and second. The boats keep their bows to them too, and use only 1.9 of the 2 degrees, or half of the table's closest angle if that's less.
 - No angle applies in a flat calm, at anchor, in a turn, or to a boat that only drifts, to the nearest centimeter.
-- A drawn hull shows the heading that was steered for the whole of a move. It swings only in a turn or at anchor, and otherwise flips at once, as it does in a turn with no penalty. Places are whole centimeters, so in a move of only a few, the hull can be a little off the way that rule 2 judges.
+- A drawn hull shows the heading that was steered for the whole of a move. It swings only in a turn, at anchor or before a late start, and otherwise flips at once, as it does in a turn with no penalty. Places are whole centimeters, so in a move of only a few, the hull can be a little off the way that rule 2 judges.
 - A buoy's room is a circle, which a boat or the start may touch.
 - Any boat may start on either tack, and may anchor.
 - A turning boat drifts with the current where the turn begins, for the whole penalty. If that would put it ashore, on a buoy or off the chart, it holds its place.
@@ -33,7 +34,10 @@
 - The finish is crossed from the side of the last buoy, or of the start if there's none. Times are rounded up to a whole second.
 - The direct boat goes the shortest way around land, allows for the current that it's in, tacks to stay near the straight line, and anchors when neither tack gains ground. It aims for the middle of the finish line, and may take some turns to line up with a narrow gap. It doesn't see one that's under about 2 m, or a tenth of one of the search's cells. It has no foresight, so a tight slalom in a cross current can defeat it. Then the race plays on to the time limit, and it's shown as not finishing.
 - A plan's boat steers as the direct boat does, and has the same limits. It starts on the tack for its first aim.
+- A late boat sets off just as one would that started there and then. So its time on its first tack counts from then, and if the current or a shore makes it turn at once, it pays for that turn.
+- A late boat is drawn close-hauled on the tack that it will set off on, with its boom shaking while it drifts.
 - A point is reached when the track comes `within` of it, or exactly that near, even by drifting in a turn. The boat heads on from the next whole second, or from the end of the turn. A point that's already so near when its time comes is reached at once.
+- A point doesn't count while a buoy before its leg is undone. If it lies back behind the buoy, the boat goes on around the buoy to get there. Once it has reached one, it never undoes the buoys before that leg, and holds its place in a turn that it can't avoid and whose drift would. Where land leaves no way that keeps the rounding, it doesn't finish.
 - A point has no side and no room. It may be inside a buoy's room or across a wall, and is then reached from whatever water is near enough.
 - A buoy that's rounded on the way to a point counts. A plan's boat has to put right each time that its points led it past a buoy on the wrong side, or back around one.
 - With a point left, a plan's boat goes around the finish line's end. If it's trapped against the line, it holds its place as it turns. It may cross the line backward, or with a buoy still to round, as any boat may.
