@@ -89,6 +89,18 @@ test "on club courses with two buoys or three, it keeps up with the direct boat"
   expect against_the_direct_boat(3) is (0..=102, 0..=98)
 }
 
+test "a buoy that's close to a long line is rounded by finishing just beyond it" {
+  expect searched(
+    Sample {
+      meters_square: 400,
+      start: "[30, 280]",
+      buoys: `[{"name": "A", "at": [84, 274], "side": "starboard"}]`,
+      finish: "[[396, 355], [2, 227]]",
+    },
+    1_500,
+  ) is not none
+}
+
 test "it keeps moving in a wind so light that a minute doesn't cross a cell" {
   // 1,500 m at 0.6 knots takes 4,860 seconds, or 4,855 with each move rounded up to 309 cm.
   expect searched(Sample { wind: steady_wind(90, 1) }, 1_500) is some((4855..=4957, 0))

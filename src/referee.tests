@@ -145,7 +145,8 @@ fn expect_sailable_at_each_second(move: Move, course: Course) {
 }
 
 // The string test. Seen from a buoy, a string from the mark before, along the two legs, and on to
-// the mark after has to sweep at least half a circle the required way.
+// the mark after has to sweep at least half a circle the required way. At the finish, it may end at
+// the line's middle or where the boat crosses.
 fn expect_buoys_rounded(track: Track) {
   course = track.course
   seconds = [0] + track.at_gates().map(boat => Int(boat.second))
@@ -160,9 +161,17 @@ fn expect_buoys_rounded(track: Track) {
       from = move.to.at
     }
 
-    swept += sweep(buoy.at, from, marks[i + 2])
-    expect (if buoy.side is :port { swept } else { -swept }) >= pi - 1e-9
+    var ends: List<Point> = [marks[i + 2]]
+    if i == course.buoys.size - 1 { ends.push(place_of_finish(track)) }
+    sign = if buoy.side is :port { 1.0 } else { -1.0 }
+    expect ends.any(end => sign * (swept + sweep(buoy.at, from, end)) >= pi - 1e-9)
   }
+}
+
+fn place_of_finish(track: Track) -> Point {
+  time = time_of_gate(track, track.course.buoys.size) else panic("it didn't finish")
+  last = track.moves[track.moves.size - 1]
+  last.from.at.moved(last.from.at.vector_to(last.to.at).scale(time - F64(track.moves.size - 1)))
 }
 
 // Counts the points that the track reaches in order, each after the printed times of the buoys

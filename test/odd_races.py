@@ -1,7 +1,7 @@
 #!/usr/bin/env python3
 """Judges races that the example doesn't cover. Each also checks that its odd thing really happened."""
-from readback import EXAMPLE
-from umpire import judge
+from readback import EXAMPLE, place
+from umpire import judge, swept_on_legs
 
 
 def station(bearing, *readings):
@@ -52,3 +52,10 @@ assert result.printed.endswith("Only the routed boat finishes.\n")
 # In a tie, both boats sail one track.
 result = race(land=[], buoys=[], current=[], start=[450, 600], wind=station("from", (0, 90, 10)))
 assert result.routed.track == result.direct.track
+
+# The buoy is close to a long line, so only the string to where the boat crosses catches on it.
+result = race(
+    width=400, height=400, land=[], current=[], start=[30, 280], finish=[[396, 355], [2, 227]],
+    buoys=[{"name": "Near", "at": [84, 274], "side": "starboard"}],
+)
+assert swept_on_legs(result, result.routed, 0, [place([30, 280])], [place([199, 291])]) < 180

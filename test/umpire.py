@@ -158,13 +158,18 @@ def check_roundings(race, boat):
 
     line = [place(end) for end in course["finish"]]
     marks = [place(course["start"]), *(place(buoy["at"]) for buoy in course.get("buoys", [])), sum(line) / 2]
-    for index in range(len(splits) - 1):
-        assert swept_on_legs(race, boat, index, [marks[index]], [marks[index + 2]]) >= 180 - 1e-6
-
+    ends = [[mark] for mark in marks]
     if boat.finish is not None:
         last = boat.moves[-1]
         assert last.end == boat.finish and touches(last.a, last.b, *line)
         assert cross(line[1] - line[0], last.a - line[0]) * cross(line[1] - line[0], marks[-2] - line[0]) > 0
+
+        # At the finish, the string may also end where the boat crosses.
+        share = cross(line[1] - line[0], line[0] - last.a) / cross(line[1] - line[0], last.b - last.a)
+        ends[-1].append(last.a + (last.b - last.a) * share)
+
+    for index in range(len(splits) - 1):
+        assert any(swept_on_legs(race, boat, index, [marks[index]], [end]) >= 180 - 1e-6 for end in ends[index + 2])
 
 
 def check_turns(race, boat):
