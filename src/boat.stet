@@ -28,8 +28,9 @@ pub type MoveSeconds = Int where 1 <= it <= seconds_per_move
 // A boat can reckon ahead, or lie at anchor, for up to a minute at a time.
 pub type Seconds = Int where 1 <= it <= 60
 
-// The angle is to the wind where the move begins. The boat then holds that heading.
-pub type Order = turn | sail(Angle, MoveSeconds) | anchor(Seconds)
+// The angle is to the wind where the move begins. The boat then holds that heading. A boat that
+// drifts has its sails flapping, so it has no heading to hold.
+pub type Order = turn | sail(Angle, MoveSeconds) | anchor(Seconds) | drift(MoveSeconds)
 
 pub data Boat { at: Point, second: Size, tack: Tack, progress: Progress }
 
@@ -111,6 +112,7 @@ pub fn Boat.after(
       @moved_to(@turned(course, weather, may_drift), course.turn_seconds, @tack.other(), course)
     :sail(angle, seconds) => @reckoned(angle, seconds, course, weather)
     :anchor(seconds) => @moved_to(@at, seconds, @tack, course)
+    :drift(seconds) => @moved_to(@drifted(seconds, weather), seconds, @tack, course)
   }
 
   if order is :sail(_, _) and first_foul(self, next, course, weather) is not none { return none }
@@ -149,6 +151,9 @@ pub spec fn is_fair(from: Boat, order: Order, to: Boat, course: Course, weather:
       and keeps_to_the_table(path, from.tack, angle, seconds, course.polar, weather)
     :anchor(seconds) =>
       to.tack == from.tack and to.second == from.second + seconds and to.at == from.at
+    :drift(seconds) => to.tack == from.tack
+      and to.second == from.second + seconds
+      and only_drifts(path, seconds, weather)
   }
 
   passed = from.progress.passed
@@ -158,7 +163,7 @@ pub spec fn is_fair(from: Boat, order: Order, to: Boat, course: Course, weather:
       or to.progress.passed == passed + 1 and course.gates[passed].crossing(path) is :right_way)
 
   heeds_the_wind = order is not :sail(_, _) or is_fair_headway(from, to, course)
-  has_fresh_weather = order is not :sail(_, _) or to.second - from.second <= 10
+  has_fresh_weather = order is :turn | :anchor(_) or to.second - from.second <= 10
   stays_off_land
     and stays_on_the_chart
     and keeps_off_buoys

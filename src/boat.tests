@@ -22,6 +22,7 @@ test "the current carries a boat that's sailing, stalled or turning, but not one
   sample = Sample { current: steady_current(90, 2) }
   expect outcome(sample, :port, :sail(90, 10), times: 6) == (246, 0, 60)
   expect outcome(sample, :port, :sail(each(0, 44), 10), times: 6) == (61, 0, 60)
+  expect outcome(sample, each(Tack.all), :drift(10), times: 6) == (61, 0, 60)
   expect outcome(sample, :port, :turn) == (20, 0, 20)
   expect outcome(sample, :port, :anchor(60)) == (0, 0, 60)
 }
@@ -31,6 +32,13 @@ test "a boat can't jump a thin wall, drift onto it in a turn, or go past the tim
   expect outcome(Sample { land: wall }, :port, :sail(90, 10)) is none
   expect outcome(Sample { land: wall, current: steady_current(90, 2) }, :port, :turn) == (0, 0, 20)
   expect outcome(Sample { time_limit_minutes: 1, turn_seconds: 61 }, :port, :turn) is none
+}
+
+test "a boat can't drift onto a wall" {
+  wall = "[[[1010, 0], [1010.01, 0], [1010.01, 900], [1010, 900]]]"
+  sample = Sample { land: wall, current: steady_current(90, 2) }
+  expect outcome(sample, :port, :drift(9)) == (9, 0, 9)
+  expect outcome(sample, :port, :drift(10)) is none
 }
 
 test "a boat stops in the second that it finishes" {

@@ -127,6 +127,13 @@ fn expect_sailable_at_each_second(move: Move, course: Course) {
     return
   }
 
+  if move.order is :drift(_) {
+    error = way_of(move, course)
+    expect max(error.x.abs(), error.y.abs()) <= 0.5 + 1e-6
+    expect move.to.second - move.from.second <= 10
+    return
+  }
+
   seconds = F64(move.to.second - move.from.second)
   path = move.from.at.vector_to(move.to.at)
   over_ground = path.scale(1.0 / seconds)
