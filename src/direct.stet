@@ -1,10 +1,10 @@
 // The boat that simply heads for the next buoy. It allows for the current that it's in, goes around
 // land and beats when it has to, but it never looks for better wind or water. A plan's boat
-// steers in the same way, but heads for each leg's points first.
+// steers in the same way, but heads for each leg's points first, and may start late.
 import ./boat { Boat, MoveSeconds, Order, Tack, Weather, seconds_per_move }
 import ./course { Course }
 import ./geometry { Point, Segment, bearing_of, turn_between }
-import ./plan { PlanPoint }
+import ./plan { Lateness, PlanPoint }
 import ./polar { Angle }
 import ./track { Track }
 import ./voyage { Voyage }
@@ -66,15 +66,19 @@ fn Stage.goal(self, voyage: Voyage) -> Goal {
 pub fn race(course: Course) -> Track { sail(course, []).track }
 
 // Sails until the boat finishes, runs out of time or sees no way on.
-pub fn sail(course: Course, points: [PlanPoint]) -> Voyage {
+pub fn sail(course: Course, points: [PlanPoint], late_seconds: Lateness = 0) -> Voyage {
   claim result.points == points
 
-  var voyage = Voyage(course, points, :starboard), stage = Stage(voyage)
+  var voyage = stall(course, points, :starboard, late_seconds), stage = Stage(voyage)
+  var is_setting_off = true
   while not voyage.track.boat.has_finished(course) {
     if voyage.points_left().size != stage.points_left { stage = Stage(voyage) }
     aim = stage.next_aim(voyage) else break
-    if voyage.track.moves.is_empty() {
-      voyage = Voyage(course, points, starting_tack(course, aim.at))
+
+    // A boat drifts alike on either tack, so it can lie on the one that it will set off on.
+    if is_setting_off {
+      voyage = stall(course, points, starting_tack(voyage.track, aim.at), late_seconds)
+      is_setting_off = false
     }
 
     if not voyage.follow(next_order(voyage, aim, stage.old_turns)) { break }
@@ -83,13 +87,41 @@ pub fn sail(course: Course, points: [PlanPoint]) -> Voyage {
   voyage
 }
 
+// Returns the voyage once its late seconds are up, or its race is over.
+fn stall(course: Course, points: [PlanPoint], tack: Tack, late_seconds: Lateness) -> Voyage {
+  var voyage = Voyage(course, points, tack, late_seconds)
+  end = min(late_seconds, course.time_limit_seconds)
+  while MoveSeconds.of(min(end - voyage.track.boat.second, seconds_per_move)) is some(seconds) {
+    if not voyage.follow(drift_on(voyage, seconds)) { break }
+  }
+
+  voyage
+}
+
+// Drifts for up to `seconds`, but stops at the first whole second after a gate or a point, and at
+// the last one before anything that's in the way. If it can't drift at all, it holds its place.
+fn drift_on(voyage: Voyage, seconds: MoveSeconds) -> Order {
+  boat = voyage.track.boat
+  course = voyage.track.course
+  weather = boat.weather(course)
+  var order = Order.anchor(seconds)
+  for elapsed in 1..=seconds {
+    next = boat.after(:drift(elapsed), course, weather) else break
+    if not voyage.allows(boat, next) { break }
+    order = :drift(elapsed)
+    if next.progress != boat.progress or voyage.reaches_a_point(boat, next) { break }
+  }
+
+  order
+}
+
 fn farthest_in_sight(way: [Waypoint], here: Waypoint, course: Course) -> Int? {
   way.find_last_where(ahead => ahead != here and here.can_see(ahead, course))
 }
 
-fn starting_tack(course: Course, aim: Point) -> Tack {
-  wind_from = Boat.at_start(course, :port).weather(course).wind_from
-  off_the_wind = turn_between(wind_from, bearing_of(course.start.vector_to(aim)))
+fn starting_tack(track: Track, aim: Point) -> Tack {
+  wind_from = track.boat.weather(track.course).wind_from
+  off_the_wind = turn_between(wind_from, bearing_of(track.boat.at.vector_to(aim)))
   if off_the_wind > 0.0 { :port } else { :starboard }
 }
 
@@ -136,7 +168,7 @@ fn is_time_to_turn(voyage: Voyage, holding: Choice?, aim: Waypoint, old_turns: S
   turns = voyage.track.turns()
   if turns[old_turns..].any(turn => is_much_the_same(turn.from, boat)) { return false }
 
-  seconds_on_tack = boat.second - (turns.last()?.to.second else 0)
+  seconds_on_tack = boat.second - (turns.last()?.to.second else voyage.late_seconds)
 
   if held.is_pinned and held.error >= 90.0 and other.error < held.error {
     return seconds_on_tack > 0

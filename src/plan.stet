@@ -10,6 +10,9 @@ pub const most_plans = 4
 // A place to pass `within` this many centimeters of, once the first `buoys_before` are rounded.
 pub data PlanPoint { buoys_before: Size, at: Point, within: Room }
 
+// For how many seconds after the gun a plan's boat only drifts.
+pub type Lateness = Int where 0 <= it <= 3600
+
 pub data Plan { name: Text, points: List<PlanPoint> }
 
 // Places along a straight move are counted in millionths of it, so that they have an exact order.

@@ -1,9 +1,9 @@
 import random
 import ./course { Course }
 import ./direct
-import ./referee { expect_fair, points_reached }
+import ./referee { expect_fair, expect_late, points_reached }
 import ./samples {
-  Harbor, Sample, drawn_harbor, harbor, plan_of, point_on, steady_current, steady_wind,
+  Harbor, Sample, Squall, drawn_harbor, harbor, plan_of, point_on, steady_current, steady_wind,
 }
 import ./track { Track }
 
@@ -12,10 +12,11 @@ fn course_with(sample: Sample, points: [Text]) -> Course {
 }
 
 // Sails the course's first plan, and has the referee judge it.
-fn sailed(course: Course) -> Track {
+fn sailed(course: Course, late_seconds: Lateness = 0) -> Track {
   points = course.plans[0].points
-  track = direct.sail(course, points).track
+  track = direct.sail(course, points, late_seconds).track
   expect_fair(track)
+  expect_late(track, late_seconds)
   if track.finish_second() is not none { expect points_reached(track, points) == points.size }
   track
 }
@@ -189,4 +190,129 @@ test "it finishes where it once went back for a point forever, or was trapped ag
   )
 
   expect result_of(tricky.sample(), points) is not none
+}
+
+// Returns where a late boat is when its seconds are up, in whole meters.
+fn setting_off(track: Track, late_seconds: Int) -> (Int, Int)? {
+  move = try track.moves.first_where(move => move.from.second == late_seconds)
+  (move.from.at.x / 100, move.from.at.y / 100)
+}
+
+test "in slack water and a steady wind, a late start costs just its seconds" (
+  generated: Harbor,
+  late_seconds: Lateness,
+) {
+  set_time_limit(240s)
+  sample = Harbor { ..generated, wind_shift: 0 }.sample()
+  course = course_with(Sample { ..sample, current: "[]", time_limit_minutes: 600 }, [])
+  under_way = sailed(course, late_seconds).moves.filter(move => move.from.second >= late_seconds)
+  expect under_way.map(move => boat.Boat { ..move.to, second: move.to.second - late_seconds })
+    == sailed(course).moves.map(move => move.to)
+}
+
+test "in open water, a late boat goes with the current wherever it is" (squall: Squall, late: u8) {
+  set_time_limit(120s)
+  course = course_with(Sample { ..squall.sample(), finish: "[[950, 1990], [1050, 1990]]" }, [])
+  adrift = sailed(course, late).moves.filter(move => move.from.second < late)
+  expect adrift.all(move => move.order is :drift(_))
+  expect (adrift.last()?.to.second else 0) == late
+}
+
+test "it sets off on the tack for its first aim from where it has drifted to" {
+  // The current takes it 103 m east, from one side of the point to the other.
+  sample = Sample { current: steady_current(90, 1) }
+  course = course_with(sample, [point_on(1, 1050, 600)])
+  expect sailed(course).moves[0].from.tack == :port
+  first = try sailed(course, 200).moves.first_where(move => move.from.second == 200)
+  expect first.from.tack == :starboard and first.order is :sail(_, _)
+}
+
+test "a late boat is carried up to a shore, a buoy's room or the chart's edge, and sails on" {
+  // The current takes it 1.03 m west each second.
+  sample = Sample { current: steady_current(270, 2), wind: steady_wind(each(0, 90, 180), 10) }
+  (blocked, x) = each(
+    (Sample { ..sample, land: "[[[900, 100], [955, 100], [955, 300], [900, 300]]]" }, 955),
+    (Sample { ..sample, buoys: `[{"name": "A", "at": [940, 200], "side": "starboard"}]` }, 955),
+    (Sample { ..sample, start: "[45, 200]" }, 0),
+  )
+
+  course = course_with(blocked, [])
+  track = sailed(course, 125)
+  expect setting_off(track, 125) == (x, 200) and track.finish_second() is not none
+}
+
+test "a late boat drifts off a shore when the tide turns" {
+  tide = `[{"readings": [{"minute": 1, "toward": 180, "knots": 2}, {"minute": 2, "toward": 0, "knots": 2}]}]`
+  course = course_with(Sample { ..reach(), start: "[1000, 10]", current: tide }, [])
+
+  // It gains 10 m as the tide builds, and 62 m in the minute after.
+  expect setting_off(sailed(course, 180), 180) == (1000, 72)
+}
+
+test "a late boat can drift across the finish, but not with a point left" {
+  sample = Sample { ..reach(), start: "[1000, 1655]", current: steady_current(0, 2) }
+  over = course_with(sample, [point_on(1, 1000, 1698, 1)])
+  expect sailed(over, 100).finish_second() == 44
+
+  aside = course_with(sample, [point_on(1, 1200, 1600)])
+  track = sailed(aside, 100)
+  expect setting_off(track, 100) == (1000, 1699) and track.finish_second() is not none
+}
+
+const buoy_to_port = `[{"name": "A", "at": [1000, 900], "side": "port"}]`
+
+test "a buoy counts from the second that a late boat drifts past it" {
+  // The buoy is on the straight line to the finish, and its gate is 65 m north of the start.
+  sample = Sample {
+    start: "[1030, 855]",
+    buoys: buoy_to_port,
+    finish: "[[650, 1350], [750, 1350]]",
+    current: steady_current(0, 2),
+  }
+
+  course = course_with(sample, [])
+  expect sailed(course, 100).at_gates().map(boat => boat.second) is [64, _]
+}
+
+test "a late boat that drifts the wrong way around a buoy unwinds it" {
+  // The buoy takes a loop, and its gate runs due south.
+  sample = Sample {
+    start: "[1045, 950]",
+    buoys: buoy_to_port,
+    finish: "[[505, 1350], [595, 1450]]",
+    current: steady_current(205, 2),
+  }
+
+  course = course_with(sample, [])
+  track = sailed(course, 150)
+  expect track.moves.any(move => move.order is :drift(_) and move.to.progress.to_unwind == 1)
+  expect track.finish_second() is not none
+}
+
+test "a boat that's later than the time limit drifts until then" {
+  sample = Sample { current: steady_current(90, 1), time_limit_minutes: each(0, 3) }
+  course = course_with(sample, [point_on(1, 1002, 200, 1)])
+  expect sailed(course, 3600).boat.second == course.time_limit_seconds
+}
+
+test "a late boat sails fairly to any points in any harbor" (
+  generated: Harbor,
+  drawn: [(u8, u8, u8, u8); 2],
+  late_seconds: Lateness,
+) {
+  set_time_limit(240s)
+  course = course_with(generated.sample(), points_in_harbor(drawn))
+  track = sailed(course, late_seconds)
+  expect track.boat.second >= late_seconds or track.finish_second() is not none
+}
+
+test "a late boat finishes in each of 100 drawn harbors" {
+  set_time_limit(240s)
+  var rng = random.new(2), failures = List<Int>()
+  for index in 0..100 {
+    course = course_with(drawn_harbor(edit rng).sample(), [])
+    if sailed(course, rng.below(3601)).finish_second() is none { failures.push(index) }
+  }
+
+  expect failures == []
 }

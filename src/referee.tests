@@ -25,6 +25,21 @@ pub fn expect_fair(track: Track) {
   if track.finish_second() is not none { expect_buoys_rounded(track) }
 }
 
+// Until its seconds are up, it keeps its tack and goes only with the current, if at all.
+pub fn expect_late(track: Track, late_seconds: Int) {
+  for move in track.moves {
+    if move.from.second >= late_seconds { break }
+    expect move.to.second <= min(late_seconds, move.from.second + 10)
+    expect move.to.tack == move.from.tack
+    expect move.to.at == move.from.at or only_drifts(move, track.course)
+  }
+}
+
+fn only_drifts(move: Move, course: Course) -> Bool {
+  way = way_of(move, course)
+  max(way.x.abs(), way.y.abs()) <= 0.5 + 1e-6
+}
+
 // The direction from one point to another, in radians counterclockwise from east.
 fn direction(from: Point, to: Point) -> F64 { F64(to.y - from.y).atan2(F64(to.x - from.x)) }
 
@@ -128,9 +143,7 @@ fn expect_sailable_at_each_second(move: Move, course: Course) {
   }
 
   if move.order is :drift(_) {
-    error = way_of(move, course)
-    expect max(error.x.abs(), error.y.abs()) <= 0.5 + 1e-6
-    expect move.to.second - move.from.second <= 10
+    expect only_drifts(move, course) and move.to.second - move.from.second <= 10
     return
   }
 

@@ -1,7 +1,8 @@
-// A track that's sailed to a plan. Whoever steers it, it can't finish with a point left.
+// A track that's sailed to a plan. Whoever steers it, it can't sail before its time, or finish with
+// a point left.
 import ./boat { Boat, Order, Tack }
 import ./course { Course }
-import ./plan { Part, PlanPoint, is_reached_at, reached_in }
+import ./plan { Lateness, Part, PlanPoint, is_reached_at, reached_in }
 import ./track { Track }
 
 // A point was reached this far through the move that brought the track to `moves` moves. If that's
@@ -12,6 +13,7 @@ data Visit { moves: Size, part: Part }
 // `buoys_to_keep` have to stay rounded.
 pub type Voyage {
   pub readonly points: [PlanPoint],
+  pub readonly late_seconds: Lateness,
   pub readonly track: Track,
   pub readonly buoys_to_keep: Size = 0,
   visits: List<Visit>,
@@ -43,10 +45,15 @@ spec fn is_visit_to(point: PlanPoint, visit: Visit, track: Track) -> Bool {
     }
 }
 
-pub fn Voyage.new(course: Course, points: [PlanPoint], tack: Tack) -> Voyage {
+pub fn Voyage.new(
+  course: Course,
+  points: [PlanPoint],
+  tack: Tack,
+  late_seconds: Lateness = 0,
+) -> Voyage {
   track = Track(course, tack)
   parts = reached_in(points, track.boat, track.boat, course.gates)
-  Voyage { points, track, visits: parts.map(part => Visit { moves: 0, part }) }
+  Voyage { points, late_seconds, track, visits: parts.map(part => Visit { moves: 0, part }) }
 }
 
 pub fn Voyage.points_left(self) -> [PlanPoint] { @points[@visits.size..] }
@@ -70,8 +77,19 @@ pub fn Voyage.may_drift(self) -> Bool {
   @allows(boat, adrift)
 }
 
+// Until its seconds are up, a late boat can only drift or hold its place.
+fn Voyage.is_time_for(self, order: Order) -> Bool {
+  seconds_left = @late_seconds - @track.boat.second
+  match order {
+    :sail(_, _) | :turn => seconds_left <= 0
+    :drift(seconds) => seconds <= seconds_left
+    :anchor(seconds) => seconds_left <= 0 or seconds <= seconds_left
+  }
+}
+
 // Returns false, and changes nothing, if the boat can't or mustn't carry out the order.
 pub fn Voyage.follow(edit self, order: Order) -> Bool {
+  if not @is_time_for(order) { return false }
   from = @track.boat
   may_drift = @may_drift()
   to = from.after(order, @track.course, from.weather(@track.course), may_drift) else return false

@@ -90,3 +90,13 @@ test "whatever its orders and the weather, it counts the points that the referee
     <= voyage.visits.size
     <= points_reached(voyage.track, voyage.points)
 }
+
+test "a late boat can't sail or turn until its seconds are up, and then can't drift" {
+  course = Sample { current: steady_current(90, 1) }.course()
+  var voyage = Voyage(course, [], :port, late_seconds: 13)
+  expect voyage.follow(:drift(10))
+  for order in [eastward, :turn, :drift(4), :anchor(4)] { expect not voyage.follow(order) }
+  expect voyage.follow(each(Order.drift(3), Order.anchor(3)))
+  expect not voyage.follow(:drift(1))
+  expect voyage.follow(each(eastward, Order.turn, Order.anchor(60)))
+}
