@@ -3,7 +3,7 @@ import json { Json }
 import ./flow { Flow, Reading, Station }
 import ./geometry { Bounds, Point, Segment, outline, toward }
 import ./land { is_afloat, is_ashore }
-import ./plan { Plan, PlanPoint, most_plans }
+import ./plan { Lateness, Plan, PlanPoint, most_plans }
 import ./polar { Knots, Polar }
 import ./room { Room, is_too_near }
 import ./rounding { Buoy, Gate, Side }
@@ -43,9 +43,9 @@ StationEntry<T: Json> is Json
 data WindEntry is Json { minute: Minute, from: Bearing, knots: Knots }
 data CurrentEntry is Json { minute: Minute, toward: Bearing, knots: Knots }
 data BoatEntry is Json { turn_seconds: Penalty, wind_knots: List<Knots>, speeds: List<polar.Row> }
-data PlanEntry is Json { name: Text, points: List<PointEntry> = [] }
 
-// The leg and the place are checked later, so that a refusal can name the plan.
+// The late seconds, the leg and the place are checked later, so that a refusal can name the plan.
+data PlanEntry is Json { name: Text, late_seconds: F64 = 0.0, points: List<PointEntry> = [] }
 data PointEntry is Json { leg: Int, at: (F64, F64), within: Length = 20.0 }
 
 pub data Invalid { message: Text }
@@ -172,7 +172,9 @@ fn read_plans(entries: [PlanEntry], legs: Int, chart: Bounds, land: [List<Point>
   for index, entry in entries {
     {
       check_name(entry.name, entries[..index])
-      plans.push(Plan { name: entry.name, points: read_points(entry, legs, chart, land) })
+      late_seconds = read_lateness(entry)
+      points = read_points(entry, legs, chart, land)
+      plans.push(Plan { name: entry.name, late_seconds, points })
     } catch e {
       problems.push(e.message)
     }
@@ -194,6 +196,16 @@ fn check_name(name: Str, earlier: [PlanEntry]) {
   if name == "Routed" or name == "Direct" or earlier.any(entry => entry.name == name) {
     fail Invalid { message: "plan {name}: another boat has that name" }
   }
+}
+
+fn read_lateness(entry: PlanEntry) -> Lateness {
+  if entry.late_seconds.to_int() is some(whole)
+      and F64(whole) == entry.late_seconds
+      and Lateness.of(whole) is some(seconds) {
+    return seconds
+  }
+
+  fail Invalid { message: "plan {entry.name}: late_seconds must be a whole number from 0 to 3600" }
 }
 
 fn read_points(entry: PlanEntry, legs: Int, chart: Bounds, land: [List<Point>]) -> List<PlanPoint> {

@@ -1,5 +1,5 @@
 import tasks
-import ./samples { Sample, plan_of, point_on, steady_current }
+import ./samples { Sample, late_plan, plan_of, point_on, steady_current }
 
 const island = "[[[400, 400], [600, 400], [600, 600], [400, 600]]]"
 
@@ -117,6 +117,21 @@ test "a point that makes no sense is refused, with its plan's name" {
 test "a point's width has the range of a buoy's room" {
   sample = with_plans([plan_of("Go", [point_on(1, 9, 9, each(0, 1_000_001))])])
   expect refusal(sample.json()).contains("plans[0].points[0].within")
+}
+
+test "a plan may be late by a whole number of seconds, up to an hour" {
+  plans = [plan_of("A", []), late_plan("B", "0"), late_plan("C", "45.0"), late_plan("D", "3600")]
+  expect with_plans(plans).course().plans.map(plan => plan.late_seconds) == [0, 0, 45, 3600]
+
+  number = each("-1", "-0.5", "2.5", "3600.5", "3601", "1e300")
+  problem = "late_seconds must be a whole number from 0 to 3600"
+  expect refusal(with_plans([late_plan("A", number), late_plan("B", number)]).json())
+    == "plan A: {problem}; plan B: {problem}"
+}
+
+test "late seconds that aren't a number are refused by name" {
+  sample = with_plans([late_plan("A", each(`"45"`, "null", "true", "[45]", "1e999"))])
+  expect refusal(sample.json()).contains("late_seconds")
 }
 
 fn refusal_of_names(names: [Str]) -> Text {

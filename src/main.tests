@@ -1,6 +1,6 @@
 // These tests run the real main on a simulated machine.
 import server/scenarios { CommandResult, read_file, run_command }
-import ./samples { Sample, plan_of, point_on, steady_wind }
+import ./samples { Sample, late_plan, plan_of, point_on, steady_wind }
 
 // Runs a test's commands on a machine that has this course in course.json.
 fn with_course(sample: Sample, scene: fn()) {
@@ -126,10 +126,14 @@ test "a boat holds its course close-hauled, dead downwind, or through a harmless
 // Races plans on a chart of 600 by 600 m, in a boat that makes 6 knots at any angle from 45
 // degrees.
 fn run_plans(wind_from: Int, fields: Str, plans: [Text], expected: CommandResult) {
+  run_plans_in(steady_wind(wind_from, 10), fields, plans, expected)
+}
+
+fn run_plans_in(wind: Str, fields: Str, plans: [Text], expected: CommandResult) {
   source = """
     \{
       "width": 600, "height": 600, {fields},
-      "wind": {steady_wind(wind_from, 10)}, "plans": [{plans.join(", ")}],
+      "wind": {wind}, "plans": [{plans.join(", ")}],
       "boat": \{
         "turn_seconds": 15, "wind_knots": [10],
         "speeds": [\{"angle": 45, "knots": [6]}, \{"angle": 180, "knots": [6]}]
@@ -267,5 +271,117 @@ test "plans that make no sense exit with 2, and are all named" with scenarios {
   run_plans(90, northward, twins, CommandResult {
     exit_code: 2,
     stderr: "windshift: plan Twin: another boat has that name\n",
+  })
+}
+
+test "a late plan's times count from the gun" with scenarios {
+  plans = [
+    late_plan("On time", "0"),
+    late_plan("Stalled", "37"),
+    late_plan("Late and left", "45", [point_on(1, 140, 280)]),
+  ]
+
+  run_plans(90, northward, plans, CommandResult {
+    stdout: """
+                              Routed  Direct  On time  Stalled  Late and left
+      Finish                    2:10    2:10     2:10     2:47           3:27
+      Turns through the wind       0       0        0        0              0
+      Time spent turning        0:00    0:00     0:00     0:00           0:00
+      Meters sailed              401     401      401      401            500
+
+      Direct is level with the routed boat.
+      On time is level with the routed boat.
+      Stalled is 0:37 behind the routed boat.
+      Late and left is 1:17 behind the routed boat.
+
+      """,
+  })
+}
+
+// The current is half a meter a second.
+fn northward_in_a_current(toward: Int) -> Text {
+  "{northward}, \"current\": [\{\"readings\": [\{\"minute\": 0, \"toward\": {toward}, \"knots\": 0.972}]}]"
+}
+
+test "a foul current makes a late start cost more than its seconds" with scenarios {
+  run_plans(90, northward_in_a_current(180), [late_plan("Swept back", "60")], CommandResult {
+    stdout: """
+                              Routed  Direct  Swept back
+      Finish                    2:35    2:35        3:47
+      Turns through the wind       0       0           0
+      Time spent turning        0:00    0:00        0:00
+      Meters sailed              401     401         462
+
+      Direct is level with the routed boat.
+      Swept back is 1:12 behind the routed boat.
+
+      """,
+  })
+}
+
+test "a late boat's drift counts in its meters, and can reach a point" with scenarios {
+  plans = [late_plan("Carried", "60"), late_plan("Over a point", "60", [point_on(1, 300, 115, 5)])]
+  run_plans(90, northward_in_a_current(0), plans, CommandResult {
+    stdout: """
+                              Routed  Direct  Carried  Over a point
+      Finish                    1:52    1:52     2:44          2:44
+      Turns through the wind       0       0        0             0
+      Time spent turning        0:00    0:00     0:00          0:00
+      Meters sailed              402     402      403           403
+
+      Direct is level with the routed boat.
+      Carried is 0:52 behind the routed boat.
+      Over a point is 0:52 behind the routed boat.
+
+      """,
+  })
+}
+
+test "a late boat sets off in the wind as it is then, with no turn" with scenarios {
+  wind = """
+    [\{"readings": [
+      \{"minute": 0, "from": 90, "knots": 10}, \{"minute": 1, "from": 180, "knots": 10},
+      \{"minute": 2, "from": 270, "knots": 10}
+    ]}]
+    """
+
+  run_plans_in(wind, northward, [late_plan("New breeze", "125")], CommandResult {
+    stdout: """
+                              Routed  Direct  New breeze
+      Finish                    2:44    2:46        4:15
+      Turns through the wind       1       1           0
+      Time spent turning        0:15    0:15        0:00
+      Meters sailed              403     403         401
+
+      Direct is 0:02 behind the routed boat.
+      New breeze is 1:31 behind the routed boat.
+
+      """,
+  })
+}
+
+test "a late plan's time limit counts from the gun" with scenarios {
+  plans = [late_plan("Just in", "50"), late_plan("Just out", "60"), late_plan("Asleep", "3600")]
+  run_plans(90, northward + `, "time_limit_minutes": 3`, plans, CommandResult {
+    stdout: """
+                              Routed  Direct  Just in  Just out  Asleep
+      Finish                    2:10    2:10     3:00         -       -
+      Turns through the wind       0       0        0         0       0
+      Time spent turning        0:00    0:00     0:00      0:00    0:00
+      Meters sailed              401     401      401       370       0
+
+      Direct is level with the routed boat.
+      Just in is 0:50 behind the routed boat.
+      Just out doesn't finish.
+      Asleep doesn't finish.
+
+      """,
+  })
+}
+
+test "late seconds that make no sense exit with 2" with scenarios {
+  run_plans(90, northward, [late_plan("Odd", each("-1", "3601", "2.5"))], CommandResult {
+    exit_code: 2,
+    stderr: "windshift: plan Odd: late_seconds must be a whole number from 0 to 3600\n",
   })
 }

@@ -13,7 +13,7 @@ pub data PlanPoint { buoys_before: Size, at: Point, within: Room }
 // For how many seconds after the gun a plan's boat only drifts.
 pub type Lateness = Int where 0 <= it <= 3600
 
-pub data Plan { name: Text, points: List<PlanPoint> }
+pub data Plan { name: Text, late_seconds: Lateness = 0, points: List<PlanPoint> }
 
 // Places along a straight move are counted in millionths of it, so that they have an exact order.
 pub const whole = 1_000_000

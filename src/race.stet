@@ -29,7 +29,7 @@ pub fn run(course: Course, cells: Int = usual_cells) -> Race? {
   }
 
   straight = direct.race(course)
-  plans = course.plans.map(plan => direct.sail(course, plan.points))
+  plans = course.plans.map(plan => direct.sail(course, plan.points, plan.late_seconds))
 
   // The others steer more finely than the search, so on a simple course they can be the best.
   var routed = straight

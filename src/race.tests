@@ -1,7 +1,7 @@
 import ./referee { expect_fair }
 import ./samples {
-  Harbor, Sample, Squall, club_course, harbor, plan_of, point_on, steady_current, steady_wind,
-  swinging_wind,
+  Harbor, Sample, Squall, club_course, harbor, late_plan, plan_of, point_on, steady_current,
+  steady_wind, swinging_wind,
 }
 
 // A coarser grid than the program's keeps these tests quick, and can only make the routes worse.
@@ -332,7 +332,11 @@ test "the routed boat takes the track of the quickest plan, or the first of equa
 
 test "a plan that's no quicker changes no other boat" {
   sample = Sample { wind: steady_wind(each(0, 90), 10) }
-  plans = [plan_of("Wide", [point_on(1, 1900, 900)]), plan_of("Rhumb", [])]
+  plans = [
+    plan_of("Wide", [point_on(1, 1900, 900)]),
+    plan_of("Rhumb", []),
+    late_plan("Stalled", "45"),
+  ]
   (course, unplanned) = (Sample { ..sample, plans }.course(), sample.course())
   race = run(course, 1_500) else panic("no route")
   before = run(unplanned, 1_500) else panic("no route")

@@ -21,6 +21,10 @@ pub fn plan_of(name: Str, points: [Text]) -> Text {
   "\{\"name\": \"{name}\", \"points\": [{points.join(", ")}]}"
 }
 
+pub fn late_plan(name: Str, late_seconds: Str, points: [Text] = []) -> Text {
+  "\{\"name\": \"{name}\", \"late_seconds\": {late_seconds}, \"points\": [{points.join(", ")}]}"
+}
+
 pub fn point_on(leg: Int, x: Int, y: Int, within: Int? = none) -> Text {
   more = if within is some(meters) { ", \"within\": {meters}" } else { "" }
   "\{\"leg\": {leg}, \"at\": [{x}, {y}]{more}}"
