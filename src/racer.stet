@@ -72,8 +72,8 @@ pub fn boat(track: Track, layer: Size, view: View, timeline: Timeline) -> Html {
 }
 
 // A boat under sail shows the heading that was judged, for the whole move. So it only swings at
-// anchor or in a turn, and otherwise flips at once. It goes the short way, which in a turn takes it
-// through the wind, by the bow or by the stern.
+// anchor, adrift or in a turn, and otherwise flips at once. It goes the short way, which in a turn
+// takes it through the wind, by the bow or by the stern.
 fn poses_of(track: Track) -> List<Pose> {
   closest = track.course.polar.closest
   var poses = List<Pose>()
@@ -101,6 +101,9 @@ fn poses_of(track: Track) -> List<Pose> {
     for second in [start + swing, end - swing] {
       poses.push(pose_at(second, move.from.tack, angle, move.weather))
     }
+
+    // A flapping boom stays on its side, or it would look like a turn.
+    if move.order is :drift(_) { poses[poses.size - 1].boom /= 4.0 }
   }
 
   if poses.is_empty() {

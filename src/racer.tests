@@ -78,3 +78,11 @@ test "a boat under sail shows each heading for the whole of its move" {
   expect poses_of(track).map(pose => (pose.second, pose.heading.round().floor_mod(360.0)))
     == [(0.0, 45.0), (10.0, 45.0), (10.0, 90.0), (15.0, 90.0)]
 }
+
+test "a late boat's boom shakes until it sets off, and stays on one side" {
+  course = Sample {}.course()
+  var track = Track(course, :starboard)
+  for order in [Order.drift(10), :drift(10), :sail(45, 10)] { expect track.follow(order) }
+  expect poses_of(track).map(pose => (pose.second, pose.boom.round()))
+    == [(2.5, 24.0), (7.5, 6.0), (12.5, 24.0), (17.5, 6.0), (20.0, 24.0), (30.0, 24.0)]
+}

@@ -6,8 +6,8 @@ from readback import EXAMPLE
 from umpire import judge
 
 
-def plan(name, *points):
-    return {"name": name, "points": [{"leg": leg, "at": at, "within": within} for leg, at, within in points]}
+def plan(name, *points, **more):
+    return {"name": name, "points": [{"leg": leg, "at": at, "within": within} for leg, at, within in points], **more}
 
 
 def race(*plans, **changes):
@@ -51,3 +51,25 @@ draw = random.Random(1).randrange
 tours = [plan(name, *[(1, [draw(901), 450 + draw(251)], 40) for _ in range(200)]) for name in "ABCD"]
 result = race(*tours, time_limit_minutes=2000)
 assert all(boat.finish is not None for boat in result.plans)
+
+# Late boats drift in a tide that turns and differs from place to place, while the wind goes all the way around.
+result = race(
+    *[plan(f"{late} late", late_seconds=late) for late in [1, 45, 333, 3600]],
+    wind=[{"readings": [{"minute": minute, "from": minute * 70 % 360, "knots": 10} for minute in range(6)]}],
+    current=[
+        {"at": at, "readings": [{"minute": 0, "toward": toward, "knots": 1.5}, {"minute": 9, "toward": 90, "knots": 1}]}
+        for at, toward in [([400, 100], 300), ([300, 200], 0)]
+    ],
+)
+assert all(boat.finish > boat.late_seconds for boat in result.plans)
+assert all(move.a != move.b for move in result.plans[2].moves if move.start < 333)
+assert result.plans[3].seconds_at_anchor() > 600
+
+# Only a boat that drifts gets through the wall, so the routed boat takes its track.
+result = race(
+    plan("Adrift", (1, [300.3, 220], 1), late_seconds=3600),
+    land=[[[-10, 200], [300.2, 200], [300.2, 240], [-10, 240]], [[300.4, 200], [610, 200], [610, 240], [300.4, 240]]],
+    width=600, height=600, start=[300.3, 100], buoys=[], finish=[[280, 300], [500, 300]], time_limit_minutes=10,
+    current=[{"readings": [{"minute": 0, "toward": 0, "knots": 2}]}],
+)
+assert result.direct.finish is None and result.routed.finish == result.plans[0].finish == 195

@@ -62,6 +62,12 @@ class Race:
         self.plans = [Boat(self, f"plan{i + 1}", [row[i + 2] for row in rows]) for i in range(len(plans))]
         self.boats = [self.routed, self.direct, *self.plans]
 
+        # The routed boat is late too if it has taken a late plan's track.
+        for boat, plan in zip(self.plans, plans):
+            boat.late_seconds = plan.get("late_seconds", 0)
+        self.direct.late_seconds = 0
+        self.routed.late_seconds = next((boat.late_seconds for boat in self.boats[1:] if boat.track == self.routed.track), 0)
+
     def keys(self, animation, read=float):
         """Returns each key's second of the race and its value, without the padding at both ends."""
         pairs = list(zip(animation.get("keyTimes").split(";"), animation.get("values").split(";")))
@@ -107,6 +113,9 @@ class Boat:
             if is_turn:
                 side, due = -side, due[1:]
         assert not due, f"{name} has a ring where no move begins"
+
+    def moves_under_sail(self):
+        return [move for move in self.moves if move.start >= self.late_seconds and not move.is_turn and move.a != move.b]
 
     def seconds_at_anchor(self):
         return sum(move.end - move.start for move in self.moves if move.a == move.b and not move.is_turn)

@@ -18,7 +18,7 @@ def judge(course):
     for boat, plan in zip(race.plans, course.get("plans", []), strict=True):
         check_points(race, boat, plan)
     for boat in race.boats:
-        for check in [check_water, check_roundings, check_turns, check_headway, check_speed, check_scores]:
+        for check in [check_water, check_roundings, check_turns, check_lateness, check_headway, check_speed, check_scores]:
             check(race, boat)
     return race
 
@@ -190,13 +190,20 @@ def is_within(error, centimeters):
     return max(abs(error.real), abs(error.imag)) <= centimeters + 1e-6
 
 
+def check_lateness(race, boat):
+    """Until its seconds are up, it goes only with the current, taken afresh every ten seconds, or holds its place."""
+    for move in boat.moves:
+        if move.start < boat.late_seconds:
+            assert not move.is_turn and move.end <= min(boat.late_seconds, move.start + 10), move
+            drift = flow(race.course.get("current", []), "toward", move.a, move.start) * (move.end - move.start)
+            assert move.a == move.b or is_within(move.b - move.a - drift, 0.5), move
+
+
 def check_headway(race, boat):
     """At each second, the wind there allows both its way through the water and the way that it points."""
     course = race.course
     closest = course["boat"]["speeds"][0]["angle"]
-    for move in boat.moves:
-        if move.is_turn or move.a == move.b:
-            continue
+    for move in boat.moves_under_sail():
         duration = move.end - move.start
         drift = flow(course.get("current", []), "toward", move.a, move.start) * duration
         only_drifts = is_within(move.b - move.a - drift, 0.5)
@@ -226,9 +233,7 @@ def table_speed(table, angle, wind):
 def check_speed(race, boat):
     """It goes the way that its hull points, at the table's speed in the weather where the move begins."""
     course = race.course
-    for move in boat.moves:
-        if move.is_turn or move.a == move.b:
-            continue
+    for move in boat.moves_under_sail():
         duration = move.end - move.start
         wind_from = flow(course["wind"], "from", move.a, move.start)
         wind_bearing = math.degrees(cmath.phase(wind_from))
