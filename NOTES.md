@@ -34,7 +34,7 @@
 - The finish is crossed from the side of the last buoy, or of the start if there's none. Times are rounded up to a whole second.
 - The direct boat goes the shortest way around land, allows for the current that it's in, tacks to stay near the straight line, and anchors when neither tack gains ground. It aims for the middle of the finish line, and may take some turns to line up with a narrow gap. It doesn't see one that's under about 2 m, or a tenth of one of the search's cells. It has no foresight, so a tight slalom in a cross current can defeat it. Then the race plays on to the time limit, and it's shown as not finishing.
 - A plan's boat steers as the direct boat does, and has the same limits. It starts on the tack for its first aim.
-- A late boat sets off just as one would that started there and then. So its time on its first tack counts from then, and if the current or a shore makes it turn at once, it pays for that turn.
+- A late boat steers as one would that started there and then, so its time on its first tack counts from then. But if the current or a shore would make it turn at once, it sets off on the other tack for free, unless it would turn at once from that one too. A boat that's on time pays for such a turn.
 - A late boat is drawn close-hauled on the tack that it will set off on, with its boom shaking while it drifts.
 - A point is reached when the track comes `within` of it, or exactly that near, even by drifting in a turn. The boat heads on from the next whole second, or from the end of the turn. A point that's already so near when its time comes is reached at once.
 - A point doesn't count while a buoy before its leg is undone. If it lies back behind the buoy, the boat goes on around the buoy to get there. Once it has reached one, it never undoes the buoys before that leg, and holds its place in a turn that it can't avoid and whose drift would. Where land leaves no way that keeps the rounding, it doesn't finish.

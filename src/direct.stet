@@ -3,7 +3,7 @@
 // steers in the same way, but heads for each leg's points first, and may start late.
 import ./boat { Boat, MoveSeconds, Order, Tack, Weather, seconds_per_move }
 import ./course { Course }
-import ./geometry { Point, Segment, bearing_of, turn_between }
+import ./geometry { Segment, bearing_of, turn_between }
 import ./plan { Lateness, PlanPoint }
 import ./polar { Angle }
 import ./track { Track }
@@ -77,7 +77,7 @@ pub fn sail(course: Course, points: [PlanPoint], late_seconds: Lateness = 0) -> 
 
     // A boat drifts alike on either tack, so it can lie on the one that it will set off on.
     if is_setting_off {
-      voyage = stall(course, points, starting_tack(voyage.track, aim.at), late_seconds)
+      voyage = stall(course, points, starting_tack(voyage, aim), late_seconds)
       is_setting_off = false
     }
 
@@ -119,10 +119,23 @@ fn farthest_in_sight(way: [Waypoint], here: Waypoint, course: Course) -> Int? {
   way.find_last_where(ahead => ahead != here and here.can_see(ahead, course))
 }
 
-fn starting_tack(track: Track, aim: Point) -> Tack {
-  wind_from = track.boat.weather(track.course).wind_from
-  off_the_wind = turn_between(wind_from, bearing_of(track.boat.at.vector_to(aim)))
-  if off_the_wind > 0.0 { :port } else { :starboard }
+fn starting_tack(voyage: Voyage, aim: Waypoint) -> Tack {
+  boat = voyage.track.boat
+  course = voyage.track.course
+  wind_from = boat.weather(course).wind_from
+  off_the_wind = turn_between(wind_from, bearing_of(boat.at.vector_to(aim.at)))
+  tack: Tack = if off_the_wind > 0.0 { :port } else { :starboard }
+
+  // Getting under way costs a late boat nothing, even if the current or a shore calls for the other
+  // tack.
+  needs_the_other = voyage.late_seconds > 0
+    and turns_at_once(voyage, tack, aim)
+    and not turns_at_once(voyage, tack.other(), aim)
+  if needs_the_other { tack.other() } else { tack }
+}
+
+fn turns_at_once(voyage: Voyage, tack: Tack, aim: Waypoint) -> Bool {
+  next_order(stall(voyage.track.course, voyage.points, tack, voyage.late_seconds), aim, 0) is :turn
 }
 
 fn next_order(voyage: Voyage, aim: Waypoint, old_turns: Size) -> Order {

@@ -205,9 +205,13 @@ test "in slack water and a steady wind, a late start costs just its seconds" (
   set_time_limit(240s)
   sample = Harbor { ..generated, wind_shift: 0 }.sample()
   course = course_with(Sample { ..sample, current: "[]", time_limit_minutes: 600 }, [])
+  on_time = sailed(course)
+
+  // Only a boat that's on time pays for a turn before it has sailed.
+  if on_time.moves.first()?.order == :turn { return }
   under_way = sailed(course, late_seconds).moves.filter(move => move.from.second >= late_seconds)
   expect under_way.map(move => boat.Boat { ..move.to, second: move.to.second - late_seconds })
-    == sailed(course).moves.map(move => move.to)
+    == on_time.moves.map(move => move.to)
 }
 
 test "in open water, a late boat goes with the current wherever it is" (squall: Squall, late: u8) {
@@ -225,6 +229,19 @@ test "it sets off on the tack for its first aim from where it has drifted to" {
   expect sailed(course).moves[0].from.tack == :port
   first = try sailed(course, 200).moves.first_where(move => move.from.second == 200)
   expect first.from.tack == :starboard and first.order is :sail(_, _)
+}
+
+test "getting under way is free when the current or the chart's edge calls for the other tack" {
+  sample = each(
+    // The finish is to leeward on starboard tack, but it has to steer well left of it.
+    Sample { wind: steady_wind(175, 10), current: steady_current(90, 2) },
+    // It's against the west edge, and the finish is to windward on starboard tack.
+    Sample { start: "[10, 200]", wind: steady_wind(40, 10), current: steady_current(270, 1) },
+  )
+
+  course = course_with(sample, [])
+  first = try sailed(course, 30).moves.first_where(move => move.from.second == 30)
+  expect first.order is :sail(_, _) and first.from.tack == :port
 }
 
 test "a late boat is carried up to a shore, a buoy's room or the chart's edge, and sails on" {
