@@ -176,7 +176,7 @@ pub spec fn is_fair(from: Boat, order: Order, to: Boat, course: Course, weather:
 
 // These two don't call the code that they judge, so that a slip in it can't be in both. The drift
 // and the headway are each rounded to a centimeter.
-spec fn only_drifts(path: Segment, seconds: Int, weather: Weather) -> Bool {
+pub spec fn only_drifts(path: Segment, seconds: Int, weather: Weather) -> Bool {
   per_knot = 185_200.0 / 3600.0 * F64(seconds)
   is_offset(path.from, path.to, weather.current.x * per_knot, weather.current.y * per_knot, 0.501)
 }

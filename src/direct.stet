@@ -67,7 +67,7 @@ pub fn race(course: Course) -> Track { sail(course, []).track }
 
 // Sails until the boat finishes, runs out of time or sees no way on.
 pub fn sail(course: Course, points: [PlanPoint], late_seconds: Lateness = 0) -> Voyage {
-  claim result.points == points
+  claim result.points == points and result.late_seconds == late_seconds
 
   var voyage = stall(course, points, :starboard, late_seconds), stage = Stage(voyage)
   var is_setting_off = true

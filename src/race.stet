@@ -24,8 +24,9 @@ pub type Race {
 // Returns none if no boat finishes.
 pub fn run(course: Course, cells: Int = usual_cells) -> Race? {
   claim if result is some(race) {
-    race.plans.size == course.plans.size
-      and every i, plan in race.plans { plan.points == course.plans[i].points }
+    race.plans.size == course.plans.size and every i, plan in race.plans {
+      plan.points == course.plans[i].points and plan.late_seconds == course.plans[i].late_seconds
+    }
   }
 
   straight = direct.race(course)

@@ -56,6 +56,7 @@ pub fn Track.follow(edit self, order: Order, may_drift: Bool = true) -> Bool {
     (old @boat).after(order, @course, (old @boat).weather(@course), may_drift) == @boat
       and @moves.size == (old @moves).size + 1
       and @moves[@moves.size - 1].from == old @boat
+      and @moves[@moves.size - 1].order == order
       and every i, move in old @moves { identical(@moves[i], move) }
   }
 

@@ -1,9 +1,9 @@
 // A track that's sailed to a plan. Whoever steers it, it can't sail before its time, or finish with
 // a point left.
-import ./boat { Boat, Order, Tack }
+import ./boat { Boat, Order, Tack, only_drifts }
 import ./course { Course }
 import ./plan { Lateness, Part, PlanPoint, is_reached_at, reached_in }
-import ./track { Track }
+import ./track { Move, Track }
 
 // A point was reached this far through the move that brought the track to `moves` moves. If that's
 // 0, it was reached at the start.
@@ -28,6 +28,26 @@ pub type Voyage {
     (earlier, later) = (@visits[i - 1], @visits[i])
     earlier.moves < later.moves or (earlier.moves == later.moves and earlier.part <= later.part)
   }
+  // A late boat doesn't sail until its seconds are up, and gains no ground but what the current
+  // gives it.
+  claim every move in @track.moves { is_timely(move, @late_seconds) }
+  claim every move in @track.moves {
+    if move.from.second < @late_seconds { is_only_carried(move) }
+  }
+
+spec fn is_timely(move: Move, late_seconds: Int) -> Bool {
+  if move.from.second < late_seconds {
+    move.order is :drift(_) | :anchor(_) and move.to.second <= late_seconds
+  } else {
+    move.order is not :drift(_)
+  }
+}
+
+spec fn is_only_carried(move: Move) -> Bool {
+  seconds = move.to.second - move.from.second
+  goes_with_the_current = seconds <= 10 and only_drifts(move.path(), seconds, move.weather)
+  move.to.tack == move.from.tack and (move.to.at == move.from.at or goes_with_the_current)
+}
 
 // The boat reached the point then, and the buoys before its leg have stayed rounded ever since.
 spec fn is_visit_to(point: PlanPoint, visit: Visit, track: Track) -> Bool {
