@@ -1,6 +1,6 @@
 // These tests run the real main on a simulated machine.
 import server/scenarios { CommandResult, read_file, run_command }
-import ./samples { Sample, late_plan, plan_of, point_on, steady_wind }
+import ./samples { Sample, bay, breakwater, cove, late_plan, plan_of, point_on, steady_wind }
 
 // Runs a test's commands on a machine that has this course in course.json.
 fn with_course(sample: Sample, scene: fn()) {
@@ -383,5 +383,17 @@ test "late seconds that make no sense exit with 2" with scenarios {
   run_plans(90, northward, [late_plan("Odd", each("-1", "3601", "2.5"))], CommandResult {
     exit_code: 2,
     stderr: "windshift: plan Odd: late_seconds must be a whole number from 0 to 3600\n",
+  })
+}
+
+test "land is no shortcut past a buoy, so these can't be finished in time" with scenarios {
+  set_time_limit(120s)
+  (sample, minutes) =
+    each((cove(:starboard), 25), (breakwater(), 6), (cove(:port), 25), (bay(999), 19))
+  with_course(Sample { ..sample, time_limit_minutes: minutes }, () => {
+    expect run_command("course.json race.svg") == CommandResult {
+      exit_code: 1,
+      stderr: "windshift: no route was found that finishes within the time limit of {minutes} minutes\n",
+    }
   })
 }

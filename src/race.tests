@@ -1,7 +1,7 @@
 import ./referee { expect_fair }
 import ./samples {
-  Harbor, Sample, Squall, club_course, harbor, late_plan, plan_of, point_on, steady_current,
-  steady_wind, swinging_wind,
+  Harbor, Sample, Squall, bay, breakwater, club_course, cove, harbor, late_plan, plan_of, point_on,
+  steady_current, steady_wind, swinging_wind,
 }
 
 // A coarser grid than the program's keeps these tests quick, and can only make the routes worse.
@@ -343,4 +343,32 @@ test "a plan that's no quicker changes no other boat" {
   expect boats_along(race.routed) == boats_along(before.routed)
   expect boats_along(race.direct) == boats_along(before.direct)
   expect boats_along(race.plans[1].track) == boats_along(before.direct)
+}
+
+// Returns both boats' times, once each has finished fairly and been within 50 m of the buoy.
+fn times_around_a_buoy(sample: Sample) -> (Int, Int)? {
+  course = sample.course()
+  race = try run(course, cells)
+  for track in [race.routed, race.direct] {
+    expect_fair(track)
+    expect track.at_gates().first() is some(boat)
+      and boat.at.distance_to(course.buoys[0].at) < 5_000.0
+  }
+
+  (race.routed.boat.second, try race.direct.finish_second())
+}
+
+test "both boats go around a buoy in a cove, on either side, in about 28 minutes" {
+  set_time_limit(120s)
+  expect times_around_a_buoy(cove(each(:starboard, :port))) is some((1620..=1740, 1620..=1770))
+}
+
+test "both boats go around a buoy behind a breakwater" {
+  set_time_limit(120s)
+  expect times_around_a_buoy(breakwater()) is some((420..=510, 420..=570))
+}
+
+test "one turn is enough for a buoy between two piers, whichever side of the straight line it's on" {
+  set_time_limit(120s)
+  expect times_around_a_buoy(bay(each(999, 1001))) is some((1280..=1320, 1280..=1350))
 }

@@ -6,6 +6,8 @@ import ./rounding { Side }
 // Each field is JSON. By default, it's a 1,500 m beat to a finish line in a steady north wind.
 pub data Sample {
   meters_square: Int = 2000,
+  // If it's given, the chart isn't square.
+  height: Int? = none,
   land: Text = "[]",
   start: Text = "[1000, 200]",
   buoys: Text = "[]",
@@ -13,6 +15,8 @@ pub data Sample {
   wind: Text = steady_wind(0, 10),
   current: Text = "[]",
   turn_seconds: Int = 20,
+  polar: Text =
+    `"wind_knots": [10], "speeds": [{"angle": 45, "knots": [5]}, {"angle": 90, "knots": [6]}]`,
   time_limit_minutes: Int = 90,
   plans: List<Text> = [],
 }
@@ -51,19 +55,84 @@ pub fn steady_current(toward: Int, knots: Int) -> Text {
 pub fn Sample.json(self) -> Text {
   """
     \{
-      "width": {@meters_square}, "height": {@meters_square}, "land": {@land},
+      "width": {@meters_square}, "height": {@height else @meters_square}, "land": {@land},
       "start": {@start}, "buoys": {@buoys}, "finish": {@finish},
       "wind": {@wind}, "current": {@current}, "time_limit_minutes": {@time_limit_minutes},
       "plans": [{@plans.join(", ")}],
-      "boat": \{
-        "turn_seconds": {@turn_seconds}, "wind_knots": [10],
-        "speeds": [\{"angle": 45, "knots": [5]}, \{"angle": 90, "knots": [6]}]
-      }
+      "boat": \{"turn_seconds": {@turn_seconds}, {@polar}}
     }
     """
 }
 
 pub fn Sample.course(self) -> Course { course.parse(@json()) }
+
+pub fn buoy_at(x: Int, y: Int, side: Side) -> Text {
+  "\{\"name\": \"A\", \"at\": [{x}, {y}], \"side\": \"{side.name}\"}"
+}
+
+pub fn rectangle(west: Int, south: Int, east: Int, north: Int) -> Text {
+  "[[{west}, {south}], [{east}, {south}], [{east}, {north}], [{west}, {north}]]"
+}
+
+// The boat in README.md.
+pub fn keelboat() -> Sample {
+  Sample {
+    turn_seconds: 15,
+    time_limit_minutes: 180,
+    polar: """
+      "wind_knots": [6, 12], "speeds": [
+        \{"angle": 45, "knots": [3.2, 5.1]}, \{"angle": 100, "knots": [4.3, 6.8]},
+        \{"angle": 180, "knots": [2.1, 4.3]}
+      ]
+      """,
+  }
+}
+
+// A boat that makes 6 knots at any angle from 45 degrees.
+pub fn dinghy() -> Sample {
+  Sample {
+    turn_seconds: 15,
+    polar: `"wind_knots": [10], "speeds": [{"angle": 45, "knots": [6]}, {"angle": 180, "knots": [6]}]`,
+  }
+}
+
+// The buoy is in a cove on the near side of a peninsula, and the finish is on the far side.
+pub fn cove(side: Side) -> Sample {
+  Sample {
+    ..keelboat(),
+    height: 1600,
+    start: "[300, 200]",
+    buoys: "[{buoy_at(900, 400, side)}]",
+    finish: "[[1600, 200], [1800, 200]]",
+    land: "[[[700, -10], [700, 300], [1000, 300], [1000, 500], [700, 500], [700, 1300], [1300, 1300], [1300, -10]]]",
+  }
+}
+
+// The buoy is on the near side of a breakwater, and the finish is on the far side.
+pub fn breakwater() -> Sample {
+  Sample {
+    ..dinghy(),
+    meters_square: 800,
+    height: 600,
+    start: "[100, 100]",
+    buoys: "[{buoy_at(340, 100, :starboard)}]",
+    finish: "[[700, 50], [700, 150]]",
+    land: "[{rectangle(390, -10, 410, 450)}]",
+  }
+}
+
+// The buoy is in a bay between two piers. The start and the finish are outside them, at x = 1000.
+pub fn bay(buoy_x: Int) -> Sample {
+  Sample {
+    ..keelboat(),
+    meters_square: 1500,
+    height: 2000,
+    buoys: "[{buoy_at(buoy_x, 1000, :port)}]",
+    finish: "[[900, 1800], [1100, 1800]]",
+    wind: steady_wind(270, 10),
+    land: "[{rectangle(500, 550, 1510, 700)}, {rectangle(500, 1300, 1510, 1450)}]",
+  }
+}
 
 pub type Spot = Int where 0 <= it < 16
 
