@@ -1,7 +1,8 @@
-import ./referee { expect_fair }
+import random
+import ./referee { degrees_around, expect_fair }
 import ./samples {
-  Harbor, Sample, Squall, bay, breakwater, club_course, cove, harbor, late_plan, plan_of, point_on,
-  steady_current, steady_wind, swinging_wind,
+  Harbor, Sample, Squall, bay, breakwater, club_course, cove, drawn_piers, harbor, late_plan,
+  plan_of, point_on, steady_current, steady_wind, swinging_wind,
 }
 
 // A coarser grid than the program's keeps these tests quick, and can only make the routes worse.
@@ -371,4 +372,17 @@ test "both boats go around a buoy behind a breakwater" {
 test "one turn is enough for a buoy between two piers, whichever side of the straight line it's on" {
   set_time_limit(120s)
   expect times_around_a_buoy(bay(each(999, 1001))) is some((1280..=1320, 1280..=1350))
+}
+
+test "among drawn piers, both boats finish, and go around each buoy once and only once" {
+  set_time_limit(240s)
+  var rng = random.new(each(24..36))
+  course = drawn_piers(edit rng).course()
+  for track in [searched_route(course, 900) else panic("no route"), direct.race(course)] {
+    expect_fair(track)
+    expect track.finish_second() is not none
+    for index in 0..course.buoys.size {
+      expect degrees_around(track, index) is some(degrees) and degrees <= 360.0
+    }
+  }
 }

@@ -3,14 +3,15 @@
 import math { pi, tau }
 import vectors { vec2 }
 import ./course { Course }
-import ./geometry { Point, Vector, bearing_of }
+import ./geometry { Point, Vector, bearing_of, toward }
 import ./plan { PlanPoint }
 import ./polar { Polar }
+import ./rounding { Buoy, Side }
 import ./track { Move, Track }
 
 pub fn expect_fair(track: Track) {
   for move in track.moves {
-    expect_afloat(move, track.course)
+    expect is_all_water(move.from.at, move.from.at.vector_to(move.to.at), track.course)
     expect_on_the_chart(move, track.course)
     expect_room_at_buoys(move, track.course)
     expect_speed_of_the_table(move, track.course)
@@ -40,26 +41,20 @@ fn only_drifts(move: Move, course: Course) -> Bool {
   max(way.x.abs(), way.y.abs()) <= 0.5 + 1e-6
 }
 
-// The direction from one point to another, in radians counterclockwise from east.
-fn direction(from: Point, to: Point) -> F64 { F64(to.y - from.y).atan2(F64(to.x - from.x)) }
-
-fn sweep(center: Point, from: Point, to: Point) -> F64 {
-  (direction(center, to) - direction(center, from) + pi).floor_mod(tau) - pi
-}
-
-// Solves for where the move's line meets the line of each edge of land.
-fn expect_afloat(move: Move, course: Course) {
-  path = move.from.at.vector_to(move.to.at)
+// Solves for where the path's line meets the line of each edge of land.
+fn is_all_water(from: Point, path: Vector, course: Course) -> Bool {
   for corners in course.land {
     for i, corner in corners {
       edge = corner.vector_to(corners[(i + 1) % corners.size])
-      gap = move.from.at.vector_to(corner)
+      gap = from.vector_to(corner)
       if path.cross(edge) == 0.0 { continue }
       along_path = gap.cross(edge) / path.cross(edge)
       along_edge = gap.cross(path) / path.cross(edge)
-      expect not (0.0 <= along_path <= 1.0 and 0.0 <= along_edge <= 1.0)
+      if 0.0 <= along_path <= 1.0 and 0.0 <= along_edge <= 1.0 { return false }
     }
   }
+
+  true
 }
 
 fn expect_on_the_chart(move: Move, course: Course) {
@@ -164,34 +159,155 @@ fn expect_sailable_at_each_second(move: Move, course: Course) {
   }
 }
 
-// The string test. Seen from a buoy, a string from the mark before, along the two legs, and on to
-// the mark after has to sweep at least half a circle the required way. At the finish, it may end at
-// the line's middle or where the boat crosses.
+// The string test. A boat passes each buoy with only water between them, and its track catches on
+// the buoy when it's pulled tight. Islands can leave several ways, of which only the shortest
+// decides the bend. So where one may have a say, it's enough to pass on the required side.
 fn expect_buoys_rounded(track: Track) {
   course = track.course
-  seconds = [0] + track.at_gates().map(boat => Int(boat.second))
-  marks = [course.start] + course.buoys.map(buoy => buoy.at) + [course.finish.middle()]
-  expect seconds.size == marks.size and seconds.is_sorted()
+  seconds = track.at_gates().map(boat => Int(boat.second))
+  expect seconds.size == course.buoys.size + 1 and seconds.is_sorted()
 
-  for i, buoy in course.buoys {
-    var swept = 0.0, from = marks[i]
-    for move in track.moves {
-      if not seconds[i] <= move.to.second <= seconds[i + 2] { continue }
-      swept += sweep(buoy.at, from, move.to.at)
-      from = move.to.at
-    }
-
-    var ends: List<Point> = [marks[i + 2]]
-    if i == course.buoys.size - 1 { ends.push(place_of_finish(track)) }
-    sign = if buoy.side is :port { 1.0 } else { -1.0 }
-    expect ends.any(end => sign * (swept + sweep(buoy.at, from, end)) >= pi - 1e-9)
+  has_island = course.land.any(corners => corners.all(corner => course.chart.has(corner)))
+  for index, buoy in course.buoys {
+    (move, place) = passing(track, index)
+    expect is_all_water(buoy.at, buoy.at.vector_to(move.from.at) + place, course)
+    expect move.from.at.vector_to(move.to.at).cross(move.from.at.vector_to(buoy.at))
+        * sign_of(buoy.side)
+      > 0.0
+    expect degrees_around(track, index) is not none or (has_island and land_has_a_say(track, index))
   }
 }
 
-fn place_of_finish(track: Track) -> Point {
-  time = time_of_gate(track, track.course.buoys.size) else panic("it didn't finish")
-  last = track.moves[track.moves.size - 1]
-  last.from.at.moved(last.from.at.vector_to(last.to.at).scale(time - F64(track.moves.size - 1)))
+fn sign_of(side: Side) -> F64 {
+  if side is :port { 1.0 } else { -1.0 }
+}
+
+// Returns the move that passed a buoy or the finish, and how far the boat had gone in it by then.
+fn passing(track: Track, gate: Int) -> (Move, Vector) {
+  time = time_of_gate(track, gate) else panic("it wasn't passed")
+  move = track.moves.first_where(move => move.to == track.at_gates()[gate]) else panic("no move")
+  (move, move.from.at.vector_to(move.to.at).scale(1.0 - (time.ceil() - time)))
+}
+
+// Returns how far a finisher's string bends around a buoy, or none if it doesn't catch on it.
+pub fn degrees_around(track: Track, index: Int) -> F64? {
+  strings_around(track, index)
+    .filter_map(bends => degrees_at(track.course.buoys[index], bends))
+    .min()
+}
+
+// Whether a string through these places catches on the buoy, when it's pulled tight in the water.
+pub fn catches(places: [Point], buoy: Buoy, course: Course) -> Bool {
+  string = places.map(place => buoy.at.vector_to(place))
+  degrees_at(buoy, pulled_tight(string, pegs_around(buoy.at, vec2(0.0, 0.0), course))) is not none
+}
+
+fn degrees_at(buoy: Buoy, bends: [Bend]) -> F64? {
+  bend = try bends.first_where(bend => bend.is_buoy and bend.way == sign_of(buoy.side))
+  (bend.leaving - bend.arriving).abs().to_degrees()
+}
+
+fn land_has_a_say(track: Track, index: Int) -> Bool {
+  at = track.course.buoys[index].at
+  marks = marks_of(track.course)
+  [marks[index], marks[index + 2]].any(
+    mark => not is_all_water(at, at.vector_to(mark), track.course)
+  ) or strings_around(track, index).any(bends => bends[1..].any(bend => not bend.is_buoy))
+}
+
+fn marks_of(course: Course) -> List<Point> {
+  [course.start] + course.buoys.map(buoy => buoy.at) + [course.finish.middle()]
+}
+
+// A string goes from the mark before a buoy, along the two legs, and on to the mark after. At the
+// finish, it may end at the line's middle or where the boat crosses. Places are from the buoy.
+fn strings_around(track: Track, index: Int) -> List<List<Bend>> {
+  course = track.course
+  (at, marks, after) = (course.buoys[index].at, marks_of(course), track.at_gates())
+  at_gate = List.filled_by(after.size, gate => {
+    (move, place) = passing(track, gate)
+    at.vector_to(move.from.at) + place
+  })
+
+  var places: List<Vector> = [at.vector_to(marks[index])]
+  if index > 0 { places.push(at_gate[index - 1]) }
+  first = if index == 0 { 0 } else { Int(after[index - 1].second) }
+  for move in track.moves {
+    if first <= move.to.second < after[index + 1].second { places.push(at.vector_to(move.to.at)) }
+  }
+
+  places.push(at_gate[index + 1])
+
+  // The buoy has a hair's width, so that a straight string touches it.
+  pegs = pegs_around(at, at_gate[index].normalize_or_zero().scale(0.01), course)
+  var strings: List<List<Bend>> = [pulled_tight(places + [at.vector_to(marks[index + 2])], pegs)]
+  if index == course.buoys.size - 1 { strings.push(pulled_tight(places, pegs)) }
+  strings
+}
+
+// Returns the buoy, and then the land's corners. They're nudged, so that no three are in line.
+fn pegs_around(buoy: Point, nudge: Vector, course: Course) -> List<Vector> {
+  var pegs: List<Vector> = [nudge]
+  for corner in course.land.flat_map(corners => corners) {
+    pegs.push(buoy.vector_to(corner) + toward(F64(pegs.size) * 137.5).scale(1e-4))
+  }
+
+  pegs
+}
+
+// A string comes to a peg in one direction, and leaves it in another. Both are in radians, and
+// `way` is 1 if it bends counterclockwise and -1 if not.
+data Bend { at: Vector, is_buoy: Bool, way: F64, arriving: F64, leaving: F64 }
+
+// Ties a string at the first place, and carries its other end through the rest, keeping it tight.
+// It catches on each peg that it swings into, and comes off again if it swings back. The first peg
+// is the buoy.
+fn pulled_tight(places: [Vector], pegs: [Vector]) -> List<Bend> {
+  var bends: List<Bend> = [
+    Bend { at: places[0], is_buoy: false, way: 0.0, arriving: 0.0, leaving: 0.0 },
+  ]
+  for i in 1..places.size {
+    (from, path) = (places[i - 1], places[i] - places[i - 1])
+    loop {
+      last = bends[bends.size - 1]
+      swing = radians_to(places[i] - last.at, last.leaving)
+      way = if swing > 0.0 { 1.0 } else { -1.0 }
+      slack = (last.leaving - last.arriving).abs()
+      comes_off = last.way == -way and slack < swing.abs()
+      var radians = if comes_off { slack } else { swing.abs() }, caught: Int? = none
+      for index, peg in pegs {
+        if peg == last.at or path.cross(peg - from) * path.cross(last.at - from) <= 0.0 { continue }
+        to_peg = way * radians_to(peg - last.at, last.leaving)
+        if 1e-13 < to_peg < radians {
+          radians = to_peg
+          caught = index
+        }
+      }
+
+      heading = last.leaving + way * radians
+      if caught is none and comes_off {
+        _ = bends.pop()
+        continue
+      }
+
+      bends[bends.size - 1].leaving = heading
+      peg = caught else break
+      bends.push(Bend {
+        at: pegs[peg],
+        is_buoy: peg == 0,
+        way,
+        arriving: heading,
+        leaving: heading,
+      })
+    }
+  }
+
+  bends
+}
+
+// Returns the shorter turn from a direction to an arrow. Both count counterclockwise from east.
+fn radians_to(arrow: Vector, direction: F64) -> F64 {
+  (arrow.y.atan2(arrow.x) - direction + pi).floor_mod(tau) - pi
 }
 
 // Counts the points that the track reaches in order, each after the printed times of the buoys

@@ -1,6 +1,7 @@
 // Course files for tests.
 import random
 import ./course { Course }
+import ./geometry { toward }
 import ./rounding { Side }
 
 // Each field is JSON. By default, it's a 1,500 m beat to a finish line in a steady north wind.
@@ -199,6 +200,42 @@ pub fn drawn_harbor(edit rng: random.Rng) -> Harbor {
   for edit island in islands { island = rng.below(16) }
   wind = (u8(rng.below(256)), i8(rng.below(256) - 128))
   harbor(buoys, islands, wind, u8(rng.below(256)), u8(rng.below(90)))
+}
+
+// Draws two buoys among piers that branch from the chart's edge. No pier runs into another, so
+// there's only one way by water from place to place. The marks are in the 16 squares between them.
+pub fn drawn_piers(edit rng: random.Rng) -> Sample {
+  var built = Set<(Int, Int)>(), piers = List<Text>()
+  for _ in 0..20 {
+    (x, y) = (1 + rng.below(3), 1 + rng.below(3))
+    (root_x, root_y) = [(x - 1, y), (x + 1, y), (x, y - 1), (x, y + 1)][rng.below(4)]
+    is_rooted = root_x % 4 == 0 or root_y % 4 == 0 or built.has((root_x, root_y))
+    if built.has((x, y)) or not is_rooted { continue }
+    _ = built.add((x, y))
+    (west, south) = (min(x, root_x) * 300, min(y, root_y) * 300)
+    piers.push(
+      rectangle(west - 10, south - 10, max(x, root_x) * 300 + 10, max(y, root_y) * 300 + 10)
+    )
+  }
+
+  var squares = List.filled_by(16, i => i)
+  rng.shuffle(edit squares)
+  marks =
+    squares[..4].map(i => (i % 4 * 300 + 80 + rng.below(141), i / 4 * 300 + 80 + rng.below(141)))
+  buoys = marks[1..3].map(((x, y)) => buoy_at(x, y, Side.all[rng.below(2)]))
+
+  // The finish is square to the straight line from the last buoy.
+  ((last_x, last_y), (end_x, end_y)) = (marks[2], marks[3])
+  across = toward(F64(end_x - last_x).atan2(F64(end_y - last_y)).to_degrees() + 90.0).scale(30.0)
+  Sample {
+    ..dinghy(),
+    meters_square: 1200,
+    land: "[{piers.join(", ")}]",
+    start: "[{marks[0].0}, {marks[0].1}]",
+    buoys: "[{buoys.join(", ")}]",
+    finish: "[[{F64(end_x) - across.x}, {F64(end_y) - across.y}], [{F64(end_x) + across.x}, {F64(end_y) + across.y}]]",
+    wind: steady_wind(rng.below(360), 10),
+  }
 }
 
 // Weather to generate, which changes each minute and between two stations that are 150 m apart. It

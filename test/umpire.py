@@ -142,16 +142,41 @@ def check_water(race, boat):
             assert abs(gap - path * share) >= course.get("buoy_room", 15) * 100 - 1e-6, move
 
 
+def places_on_legs(boat, index):
+    """Returns its places on the legs to a buoy and from it."""
+    first, _, last = ([0] + boat.splits)[index : index + 3]
+    return [at for second, at in boat.track if first <= second <= last]
+
+
 def swept_on_legs(race, boat, index, before=(), after=()):
     """Returns the degrees that it goes the required way around a buoy, on the legs to it and from it."""
     buoy = race.course["buoys"][index]
-    first, _, last = ([0] + boat.splits)[index : index + 3]
-    places = [at for second, at in boat.track if first <= second <= last]
-    return swept(place(buoy["at"]), [*before, *places, *after]) * (1 if buoy["side"] == "port" else -1)
+    return swept(place(buoy["at"]), [*before, *places_on_legs(boat, index), *after]) * (1 if buoy["side"] == "port" else -1)
+
+
+def pulled_tight(places, pegs):
+    """Carries a tight string's end through the places. Returns the pegs that hold it, with 1 for clockwise."""
+    held, heading = [(places[0], 0, 0)], 0
+    for a, b in zip(places, places[1:]):
+        while a != b:
+            last, last_way, arriving = held[-1]
+            ahead = cmath.rect(1, heading)
+            swing = cmath.phase((b - last) / ahead)
+            way, side = 1 if swing > 0 else -1, ((last - a) / (b - a)).imag
+            turns = [(way * cmath.phase((peg - last) / ahead), peg) for peg in pegs if peg != last and ((peg - a) / (b - a)).imag * side > 0]
+            turns = [turn for turn in turns if turn[0] > 1e-13] + [(abs(swing), "end")]
+            if last_way == -way:
+                turns.append((abs(heading - arriving), "off"))
+            radians, peg = min(turns, key=lambda turn: turn[0])
+            heading += way * radians
+            if peg == "end":
+                break
+            held = held[:-1] if peg == "off" else held + [(peg, way, heading)]
+    return [(peg, way) for peg, way, _ in held[1:]]
 
 
 def check_roundings(race, boat):
-    """A string from each mark, along the track and on to the mark after next catches on the one between."""
+    """It passes each buoy with only water between them, and its track catches on the buoy when it's pulled tight."""
     course = race.course
     splits = [split for split in boat.splits if split is not None]
     assert splits == sorted(splits) == boat.splits[: len(splits)]
@@ -168,8 +193,28 @@ def check_roundings(race, boat):
         share = cross(line[1] - line[0], line[0] - last.a) / cross(line[1] - line[0], last.b - last.a)
         ends[-1].append(last.a + (last.b - last.a) * share)
 
+    land = [[place(corner) for corner in corners] for corners in course.get("land", [])]
+    edges = [edge for corners in land for edge in zip(corners, corners[1:] + corners[:1])]
+    has_island = any(all(0 <= x <= course["width"] and 0 <= y <= course["height"] for x, y in corners) for corners in course.get("land", []))
+
+    def is_all_water(a, b):
+        return not any(touches(a, b, *edge) for edge in edges)
+
     for index in range(len(splits) - 1):
-        assert any(swept_on_legs(race, boat, index, [marks[index]], [end]) >= 180 - 1e-6 for end in ends[index + 2])
+        at, way = marks[index + 1], 1 if course["buoys"][index]["side"] == "starboard" else -1
+        move = next(move for move in boat.moves if move.end == splits[index])
+        assert way * cross(move.b - move.a, at - move.a) < 0, f"{boat.name} has buoy {index + 1} on the wrong side"
+        assert any(is_all_water(at, move.a + (move.b - move.a) * i / 10) for i in range(11)), f"{boat.name} is behind land"
+
+        # The buoy has a hair's width, so that a straight string touches it. No two corners are in line.
+        buoy = at + cmath.rect(0.01, cmath.phase(move.b - at))
+        pegs = [buoy] + [corner + cmath.rect(1e-4, 2.4 * i) for i, (corner, _) in enumerate(edges)]
+        strings = [pulled_tight([marks[index], *places_on_legs(boat, index), end], pegs) for end in ends[index + 2]]
+
+        # Islands can leave several ways, of which only the shortest decides the bend.
+        is_held = any(peg != buoy for string in strings for peg, _ in string)
+        land_has_a_say = is_held or not (is_all_water(marks[index], at) and is_all_water(at, marks[index + 2]))
+        assert any((buoy, way) in string for string in strings) or has_island and land_has_a_say, f"{boat.name} missed buoy {index + 1}"
 
 
 def check_turns(race, boat):
