@@ -71,7 +71,7 @@ pub type Course {
   claim @chart.low.x <= @start.x <= @chart.high.x and @chart.low.y <= @start.y <= @chart.high.y
   claim is_afloat(@start, @land)
   claim @gates.size == @buoys.size + 1
-  claim rounding.are_gates_of(@gates, @start, @buoys, @finish)
+  claim rounding.are_gates_of(@gates, @start, @buoys, @finish, @shore.edges)
   claim @chart.low.x == 0
     and @chart.high.x <= largest_chart
     and @chart.low.y == 0
@@ -112,15 +112,16 @@ pub fn parse(source: [u8]) -> Course {
 
   buoys = file.buoys.map(buoy => Buoy { name: buoy.name, at: point_at(buoy.at), side: buoy.side })
   finish = Segment { from: point_at(file.finish.0), to: point_at(file.finish.1) }
+  shore = Shore(land.flat_map(corners => outline(corners)))
   course = Course {
     title: file.title,
     chart,
     land,
-    shore: Shore(land.flat_map(corners => outline(corners))),
+    shore,
     start,
     buoys,
     finish,
-    gates: rounding.gates(start, buoys, finish),
+    gates: rounding.gates(start, buoys, finish, shore.edges),
     buoy_room: centimeters(file.buoy_room),
     wind,
     current,

@@ -10,6 +10,9 @@ pub data Point { x: Coordinate, y: Coordinate }
 
 pub data Segment { from: Point, to: Point }
 
+// How far along a segment a place is, for rules that have to cover every place.
+pub data Share { part: Int, whole: Int } where 0 <= part <= whole and whole > 0
+
 // A rectangle that includes its edges.
 pub data Bounds { low: Point, high: Point }
 

@@ -1,5 +1,5 @@
 // The circle around a buoy that boats keep out of.
-import ./geometry { Point, Segment, dot }
+import ./geometry { Point, Segment, Share, dot }
 
 part proofs/room
 
@@ -13,8 +13,6 @@ pub spec fn gives_room(path: Segment, buoy: Point, room: Int) -> Bool {
     squared_gap(path, share.part, share.whole, buoy) >= square(room * share.whole)
   }
 }
-
-data Share { part: Int, whole: Int } where 0 <= part <= whole and whole > 0
 
 // Measures from the buoy to the place that's `part / whole` of the way along. The distance is
 // multiplied by `whole`, so that it has no fractions.

@@ -1,10 +1,12 @@
 // Decides when a boat has rounded a buoy, or finished.
 //
-// Each buoy has a gate: a line from the buoy, away from the inside of the turn, and off the chart.
-// The buoy is rounded once the boat has crossed that line the right way more often than the wrong
-// way. So it's no use to poke past the buoy and come back, or to circle it backward.
+// Each buoy has a gate: a line from the buoy, away from the inside of the turn, to the first shore
+// or off the chart. The buoy is rounded once the boat has crossed that line the right way more
+// often than the wrong way. So it's no use to poke past the buoy and come back, or to circle it
+// backward.
 import json { Json }
 import ./geometry { Point, Segment, bearing_of, toward }
+import ./sight { Sight, lies_between }
 import ./taut_string { decides_the_string_test, is_well_placed }
 
 // A gate has to reach from any buoy to beyond the corner of the largest chart.
@@ -15,8 +17,9 @@ pub type Side is Json = port | starboard
 
 pub data Buoy { name: Text, at: Point, side: Side }
 
-// The right way across a gate is from the line's right to its left.
-pub data Gate { line: Segment }
+// The right way across a gate is from the line's right to its left. With a `sight`, only the part
+// of the line that's in sight of the buoy counts.
+pub data Gate { line: Segment, sight: Sight? = none }
 
 pub type Crossing = missed | right_way | wrong_way
 
@@ -25,6 +28,7 @@ pub fn Gate.crossing(self, path: Segment) -> Crossing {
   starts_over = @line.side_of(path.from) >= 0
   ends_over = @line.side_of(path.to) >= 0
   if starts_over == ends_over or not @line.touches(path) { return :missed }
+  if @sight is some(sight) and sight.is_hidden(@line, path) { return :missed }
   if ends_over { :right_way } else { :wrong_way }
 }
 
@@ -87,17 +91,45 @@ fn Buoy.turn(self, previous: Point, next: Point) -> F64 {
   if bends_away { 360.0 - bend } else { bend }
 }
 
-pub spec fn are_gates_of(gates: [Gate], start: Point, buoys: [Buoy], finish: Segment) -> Bool {
+pub spec fn are_gates_of(
+  gates: [Gate],
+  start: Point,
+  buoys: [Buoy],
+  finish: Segment,
+  shore: [Segment],
+) -> Bool {
   gates.size == buoys.size + 1
-    and (every i in 0..buoys.size { is_gate_at(i, gates[i], start, buoys, finish) })
+    and (every i in 0..buoys.size { is_gate_at(i, gates[i], start, buoys, finish, shore) })
     and is_finish_gate(gates[buoys.size], buoys.last()?.at else start, finish)
 }
 
-spec fn is_gate_at(index: Int, gate: Gate, start: Point, buoys: [Buoy], finish: Segment) -> Bool {
+spec fn is_gate_at(
+  index: Int,
+  gate: Gate,
+  start: Point,
+  buoys: [Buoy],
+  finish: Segment,
+  shore: [Segment],
+) -> Bool {
   buoy = buoys.get(index) else return false
   previous = if index == 0 { start } else { buoys[index - 1].at }
   next = if index == buoys.size - 1 { finish.middle() } else { buoys[index + 1].at }
-  is_gate_of(buoy, gate) and decides_the_string_test(gate, previous, buoy, next)
+  is_gate_of(buoy, gate)
+    and decides_the_string_test(Gate { line: gate.line }, previous, buoy, next)
+    and ends_at_the_shore(gate, buoy, shore)
+}
+
+// Whoever crosses the gate has only water between it and the buoy. And whoever crosses its line has
+// crossed the gate, unless it's past an edge of land that lies on that line.
+spec fn ends_at_the_shore(gate: Gate, buoy: Buoy, shore: [Segment]) -> Bool {
+  every path: Segment {
+    if gate.crossing(path) is :missed {
+      Gate { line: gate.line }.crossing(path) is :missed
+        or any edge in shore { lies_between(edge, buoy.at, gate.line, path) }
+    } else {
+      every edge in shore { not lies_between(edge, buoy.at, gate.line, path) }
+    }
+  }
 }
 
 // It's the finish line, whose right way leads away from the last mark.
@@ -107,15 +139,16 @@ spec fn is_finish_gate(gate: Gate, last_mark: Point, finish: Segment) -> Bool {
 }
 
 // Returns each buoy's gate, and then the finish, which is crossed coming from the last buoy.
-pub fn gates(start: Point, buoys: [Buoy], finish: Segment) -> List<Gate> {
-  claim are_gates_of(result, start, buoys, finish)
+pub fn gates(start: Point, buoys: [Buoy], finish: Segment, shore: [Segment]) -> List<Gate> {
+  claim are_gates_of(result, start, buoys, finish, shore)
 
   var all = List<Gate>(), previous = start
   for i, buoy in buoys {
     invariant all.size == i and previous == (buoys[..i].last()?.at else start)
-    invariant every j in 0..i { is_gate_at(j, all[j], start, buoys, finish) }
+    invariant every j in 0..i { is_gate_at(j, all[j], start, buoys, finish, shore) }
 
-    all.push(buoy.gate(previous, buoys.get(i + 1)?.at else finish.middle()))
+    line = buoy.gate(previous, buoys.get(i + 1)?.at else finish.middle()).line
+    all.push(Gate { line, sight: Sight.along(line, buoy.at, shore) })
     previous = buoy.at
   }
 

@@ -8,7 +8,7 @@ fn point(place: (Int, Int)) -> Point { Point { x: place.0, y: place.1 } }
 // The course starts at (0, 0), and has one buoy at (0, 100).
 fn gates_to(side: Side, finish_from: (Int, Int), finish_to: (Int, Int)) -> List<Gate> {
   buoy = Buoy { name: "A", at: point((0, 100)), side }
-  gates(point((0, 0)), [buoy], Segment { from: point(finish_from), to: point(finish_to) })
+  gates(point((0, 0)), [buoy], Segment { from: point(finish_from), to: point(finish_to) }, [])
 }
 
 fn out_and_back(side: Side) -> List<Gate> { gates_to(side, (-50, -10), (50, -10)) }
@@ -66,6 +66,22 @@ test "the finish counts between its ends, and from the last buoy's side" {
 test "a move across two gates at once has to be split" {
   straight = gates_to(:port, (-50, 200), (50, 200))
   expect passed(straight, [(10, 210)]) is none
+}
+
+test "a gate ends at the first shore, however thin, and whichever way its edges run" {
+  corners = each(
+    [(-30, 120), (30, 121), (-30, 121)],
+    [(0, 120), (30, 120), (30, 121)],
+    [(0, 120), (0, 121), (0, 120)],
+  ).map(point)
+
+  side = each(Side.all)
+  buoy = Buoy { name: "A", at: point((0, 100)), side }
+  finish = Segment { from: point((-50, -10)), to: point((50, -10)) }
+  shore = geometry.outline(each(corners, corners.reversed()))
+  gate = gates(point((0, 0)), [buoy], finish, shore)[0]
+  expect gate.crossing(Segment { from: point((-10, 119)), to: point((10, 120)) }) is not :missed
+  expect gate.crossing(Segment { from: point((-10, 122)), to: point((10, 122)) }) is :missed
 }
 
 // Wanders over the water from one place until it's in sight of the other, and then goes there.
