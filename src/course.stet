@@ -6,8 +6,9 @@ import ./land { is_afloat, is_ashore }
 import ./plan { Lateness, Plan, PlanPoint, most_plans }
 import ./polar { Knots, Polar }
 import ./room { Room, is_too_near }
-import ./rounding { Buoy, Gate, Side }
+import ./rounding { Bend, Buoy, Gate, Side }
 import ./shore { Shore }
+import ./shortest_way { Waters }
 import ./taut_string { largest_chart }
 
 // A thousand kilometers leaves room in a coordinate for the gates, which reach past the chart.
@@ -57,6 +58,7 @@ pub type Course {
   pub readonly shore: Shore,
   pub readonly start: Point,
   pub readonly buoys: List<Buoy>,
+  pub readonly bends: List<Bend>,
   pub readonly finish: Segment,
   pub readonly gates: List<Gate>,
   pub readonly buoy_room: Room,
@@ -71,7 +73,7 @@ pub type Course {
   claim @chart.low.x <= @start.x <= @chart.high.x and @chart.low.y <= @start.y <= @chart.high.y
   claim is_afloat(@start, @land)
   claim @gates.size == @buoys.size + 1
-  claim rounding.are_gates_of(@gates, @start, @buoys, @finish, @shore.edges)
+  claim rounding.are_gates_of(@gates, @start, @buoys, @bends, @finish, @shore.edges)
   claim @chart.low.x == 0
     and @chart.high.x <= largest_chart
     and @chart.low.y == 0
@@ -90,7 +92,7 @@ pub fn Course.is_land(self, point: Point) -> Bool { is_ashore(point, @land) }
 // crosses it.
 pub fn Course.without_marks(self) -> Course {
   finish = Segment { from: @start, to: @start }
-  Course { ..self, buoys: [], finish, gates: [Gate { line: finish }], plans: [] }
+  Course { ..self, buoys: [], bends: [], finish, gates: [Gate { line: finish }], plans: [] }
 }
 
 pub fn parse(source: [u8]) -> Course {
@@ -113,6 +115,7 @@ pub fn parse(source: [u8]) -> Course {
   buoys = file.buoys.map(buoy => Buoy { name: buoy.name, at: point_at(buoy.at), side: buoy.side })
   finish = Segment { from: point_at(file.finish.0), to: point_at(file.finish.1) }
   shore = Shore(land.flat_map(corners => outline(corners)))
+  bends = rounding.bends(start, buoys, finish, Waters(chart, land, shore))
   course = Course {
     title: file.title,
     chart,
@@ -120,8 +123,9 @@ pub fn parse(source: [u8]) -> Course {
     shore,
     start,
     buoys,
+    bends,
     finish,
-    gates: rounding.gates(start, buoys, finish, shore.edges),
+    gates: rounding.gates(start, buoys, bends, finish, shore.edges),
     buoy_room: centimeters(file.buoy_room),
     wind,
     current,

@@ -86,7 +86,7 @@ test "on club courses with no buoy or one, it keeps up with the direct boat" {
 
 test "on club courses with two buoys or three, it keeps up with the direct boat" {
   set_time_limit(480s)
-  expect against_the_direct_boat(2) is (0..=110, 0..=96)
+  expect against_the_direct_boat(2) is (0..=110, 0..=97)
   expect against_the_direct_boat(3) is (0..=102, 0..=98)
 }
 
@@ -371,7 +371,7 @@ test "both boats go around a buoy behind a breakwater" {
 
 test "one turn is enough for a buoy between two piers, whichever side of the straight line it's on" {
   set_time_limit(120s)
-  expect times_around_a_buoy(bay(each(999, 1001))) is some((1280..=1320, 1280..=1350))
+  expect times_around_a_buoy(bay(each(999, 1001))) is some((1280..=1330, 1280..=1330))
 }
 
 test "among drawn piers, both boats finish, and go around each buoy once and only once" {

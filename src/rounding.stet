@@ -6,6 +6,7 @@
 // backward.
 import json { Json }
 import ./geometry { Point, Segment, bearing_of, toward }
+import ./shortest_way { Waters }
 import ./sight { Sight, lies_between }
 import ./taut_string { decides_the_string_test, is_well_placed }
 
@@ -91,31 +92,41 @@ fn Buoy.turn(self, previous: Point, next: Point) -> F64 {
   if bends_away { 360.0 - bend } else { bend }
 }
 
+// The course comes straight to a buoy from `previous`, and leaves straight for `next`. Each is a
+// mark, or a corner of land that's on the shortest way by water to one.
+pub data Bend { previous: Point, next: Point }
+
+// Returns how the course bends at each buoy. Of ways that are equally short, it takes those that
+// ask for the least turn.
+pub fn bends(start: Point, buoys: [Buoy], finish: Segment, waters: Waters) -> List<Bend> {
+  List.filled_by(buoys.size, i => {
+    buoy = buoys[i]
+    ways_in = waters.last_corners(if i == 0 { start } else { buoys[i - 1].at }, buoy.at)
+    ways_out = waters.last_corners(buoys.get(i + 1)?.at else waters.middle_of(finish), buoy.at)
+    ways_in
+        .flat_map(previous => ways_out.map(next => Bend { previous, next }))
+        .min_by(bend => buoy.turn(bend.previous, bend.next))
+      else panic("there's always a way")
+  })
+}
+
 pub spec fn are_gates_of(
   gates: [Gate],
   start: Point,
   buoys: [Buoy],
+  bends: [Bend],
   finish: Segment,
   shore: [Segment],
 ) -> Bool {
   gates.size == buoys.size + 1
-    and (every i in 0..buoys.size { is_gate_at(i, gates[i], start, buoys, finish, shore) })
+    and bends.size == buoys.size
+    and (every i in 0..buoys.size { is_gate_at(buoys[i], bends[i], gates[i], shore) })
     and is_finish_gate(gates[buoys.size], buoys.last()?.at else start, finish)
 }
 
-spec fn is_gate_at(
-  index: Int,
-  gate: Gate,
-  start: Point,
-  buoys: [Buoy],
-  finish: Segment,
-  shore: [Segment],
-) -> Bool {
-  buoy = buoys.get(index) else return false
-  previous = if index == 0 { start } else { buoys[index - 1].at }
-  next = if index == buoys.size - 1 { finish.middle() } else { buoys[index + 1].at }
+spec fn is_gate_at(buoy: Buoy, bend: Bend, gate: Gate, shore: [Segment]) -> Bool {
   is_gate_of(buoy, gate)
-    and decides_the_string_test(Gate { line: gate.line }, previous, buoy, next)
+    and decides_the_string_test(Gate { line: gate.line }, bend.previous, buoy, bend.next)
     and ends_at_the_shore(gate, buoy, shore)
 }
 
@@ -139,15 +150,23 @@ spec fn is_finish_gate(gate: Gate, last_mark: Point, finish: Segment) -> Bool {
 }
 
 // Returns each buoy's gate, and then the finish, which is crossed coming from the last buoy.
-pub fn gates(start: Point, buoys: [Buoy], finish: Segment, shore: [Segment]) -> List<Gate> {
-  claim are_gates_of(result, start, buoys, finish, shore)
+pub fn gates(
+  start: Point,
+  buoys: [Buoy],
+  bends: [Bend],
+  finish: Segment,
+  shore: [Segment],
+) -> List<Gate> {
+  require bends.size == buoys.size
+
+  claim are_gates_of(result, start, buoys, bends, finish, shore)
 
   var all = List<Gate>(), previous = start
   for i, buoy in buoys {
     invariant all.size == i and previous == (buoys[..i].last()?.at else start)
-    invariant every j in 0..i { is_gate_at(j, all[j], start, buoys, finish, shore) }
+    invariant every j in 0..i { is_gate_at(buoys[j], bends[j], all[j], shore) }
 
-    line = buoy.gate(previous, buoys.get(i + 1)?.at else finish.middle()).line
+    line = buoy.gate(bends[i].previous, bends[i].next).line
     all.push(Gate { line, sight: Sight.along(line, buoy.at, shore) })
     previous = buoy.at
   }

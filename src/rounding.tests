@@ -1,14 +1,21 @@
 import random
 import ./course { Course }
 import ./referee { catches }
-import ./samples { drawn_piers }
+import ./samples { Sample, bay, buoy_at, cove, drawn_piers, rectangle }
 
 fn point(place: (Int, Int)) -> Point { Point { x: place.0, y: place.1 } }
 
 // The course starts at (0, 0), and has one buoy at (0, 100).
-fn gates_to(side: Side, finish_from: (Int, Int), finish_to: (Int, Int)) -> List<Gate> {
+fn gates_to(
+  side: Side,
+  finish_from: (Int, Int),
+  finish_to: (Int, Int),
+  shore: [Segment] = [],
+) -> List<Gate> {
   buoy = Buoy { name: "A", at: point((0, 100)), side }
-  gates(point((0, 0)), [buoy], Segment { from: point(finish_from), to: point(finish_to) }, [])
+  finish = Segment { from: point(finish_from), to: point(finish_to) }
+  bend = Bend { previous: point((0, 0)), next: finish.middle() }
+  gates(bend.previous, [buoy], [bend], finish, shore)
 }
 
 fn out_and_back(side: Side) -> List<Gate> { gates_to(side, (-50, -10), (50, -10)) }
@@ -75,13 +82,103 @@ test "a gate ends at the first shore, however thin, and whichever way its edges 
     [(0, 120), (0, 121), (0, 120)],
   ).map(point)
 
-  side = each(Side.all)
-  buoy = Buoy { name: "A", at: point((0, 100)), side }
-  finish = Segment { from: point((-50, -10)), to: point((50, -10)) }
   shore = geometry.outline(each(corners, corners.reversed()))
-  gate = gates(point((0, 0)), [buoy], finish, shore)[0]
+  gate = gates_to(each(Side.all), (-50, -10), (50, -10), shore)[0]
   expect gate.crossing(Segment { from: point((-10, 119)), to: point((10, 120)) }) is not :missed
   expect gate.crossing(Segment { from: point((-10, 122)), to: point((10, 122)) }) is :missed
+}
+
+// Returns the places that the course comes to its first buoy from and leaves for, in meters.
+fn bend_in(sample: Sample) -> List<(Int, Int)> {
+  bend = sample.course().bends[0]
+  [bend.previous, bend.next].map(place => (place.x / 100, place.y / 100))
+}
+
+test "the course bends as the shortest way by water does" {
+  expect bend_in(cove(each(Side.all))) == [(300, 200), (700, 500)]
+  expect bend_in(bay(each(999, 1001))) == [(500, 700), (500, 1300)]
+}
+
+// The start, the buoy and the finish are in line, at x = 1000.
+fn straight_past(land: Str, side: Side) -> Sample {
+  Sample { land: "[{land}]", buoys: "[{buoy_at(1000, 1000, side)}]" }
+}
+
+test "it takes the shorter way around an island, or of two that tie, the one with less turn" {
+  expect bend_in(straight_past(rectangle(949, 600, 1050, 700), each(Side.all)))[0] == (1050, 700)
+  expect bend_in(straight_past(rectangle(950, 600, 1050, 700), :port))[0] == (950, 700)
+  expect bend_in(straight_past(rectangle(950, 600, 1050, 700), :starboard))[0] == (1050, 700)
+}
+
+test "a shore that only grazes a straight course doesn't bend it" {
+  wall = each(rectangle(1000, 600, 1050, 700), rectangle(950, 600, 1000, 700))
+  expect bend_in(straight_past(wall, each(Side.all)))[0].0 == 1000
+}
+
+test "there's no way between lands that meet, or between land and the chart's edge that it's on" {
+  walls = "{rectangle(0, 600, 1000, 700)}, {rectangle(1000, each(600, 700), 1900, 800)}"
+  expect bend_in(straight_past(walls, :port))[0] == (1900, 800)
+}
+
+test "the way is straight where no water leads" {
+  expect bend_in(straight_past(rectangle(0, 600, 2000, 700), :port)) == [(1000, 200), (1000, 1700)]
+}
+
+test "if the finish line's middle is ashore, the way leads to the water that's nearest to it" {
+  expect bend_in(Sample { ..cove(:port), finish: "[[1100, 200], [1400, 100]]" })[1] == (700, 500)
+}
+
+// Tries every line between the corners, each of which is moved a centimeter off its rectangle.
+fn length_by_water(from: Point, to: Point, harbor: Course) -> F64 {
+  var places: List<Point> = [from, to]
+  for corners in harbor.land {
+    for i, corner in corners {
+      (east, north) = [(-1, -1), (1, -1), (1, 1), (-1, 1)][i]
+      places.push(point((corner.x + east, corner.y + north)))
+    }
+  }
+
+  var lengths = places.map(place => if place == from { 0.0 } else { F64.infinity() })
+  for _ in places {
+    for i, a in places {
+      for j, b in places {
+        if harbor.chart.has(b) and not harbor.shore.blocks(Segment { from: a, to: b }) {
+          lengths[j] = min(lengths[j], lengths[i] + a.distance_to(b))
+        }
+      }
+    }
+  }
+
+  lengths[1]
+}
+
+test "among drawn walls and islands, no way is shorter than the one that the course takes" {
+  var rng = random.new(1), bent = 0
+  for _ in 0..200 {
+    walls = List.filled_by(5, _ => {
+      (west, south, length) = (rng.below(1800), 250 + rng.below(700), 20 + rng.below(900))
+      rectangle(west - length, south, west + length, south + 1 + rng.below(40))
+    })
+
+    harbor = straight_past(walls.join(", "), :port).course()
+    (buoy, corner) = (harbor.buoys[0].at, harbor.bends[0].previous)
+    shortest = length_by_water(harbor.start, buoy, harbor)
+    if corner == harbor.start {
+      expect shortest == F64.infinity() or shortest == corner.distance_to(buoy)
+      continue
+    }
+
+    bent += 1
+    through = [(-1, -1), (1, -1), (1, 1), (-1, 1)].filter_map(((east, north)) => {
+      beside = point((corner.x + east, corner.y + north))
+      if harbor.shore.blocks(Segment { from: beside, to: buoy }) { return none }
+      length_by_water(harbor.start, beside, harbor) + beside.distance_to(buoy)
+    })
+
+    expect through.any(length => length.is_near(shortest, 1e-3))
+  }
+
+  expect bent > 150
 }
 
 // Wanders over the water from one place until it's in sight of the other, and then goes there.

@@ -1,0 +1,101 @@
+// Finds the directions from which the shortest ways by water come to a buoy.
+//
+// Such a way is straight from one corner of land to the next. It may not touch the shore, so the
+// search goes by the four places that are a centimeter diagonally off each corner.
+import ./geometry { Bounds, Point, Segment }
+import ./land { is_ashore }
+import ./shore { Shore }
+
+// In centimeters. Ways whose lengths differ by less are equally short.
+const tie = 1e-3
+
+// A place where a way may turn. It's `at` a corner of land, which lies between two others.
+data Turning { at: Point, before: Point, corner: Point, after: Point }
+
+// A tight string only turns at a corner that it skirts, with the shore all on one side.
+fn Turning.is_skirted_by(self, line: Segment) -> Bool {
+  side = line.side_of(@corner).sign()
+  line.side_of(@before).sign() == side and line.side_of(@after).sign() == side
+}
+
+pub type Waters { chart: Bounds, land: [List<Point>], shore: read Shore, turnings: List<Turning> }
+
+pub fn Waters.new(chart: Bounds, land: [List<Point>], shore: Shore) -> Waters {
+  var turnings = List<Turning>()
+  for corners in land {
+    var distinct = copy corners
+    distinct.dedup()
+    if distinct.size > 1 and distinct.first() == distinct.last() { _ = distinct.pop() }
+    for i, corner in distinct {
+      before = distinct[(i - 1).floor_mod(distinct.size)]
+      after = distinct[(i + 1) % distinct.size]
+      for (east, north) in [(-1, -1), (-1, 1), (1, -1), (1, 1)] {
+        at = Point { x: corner.x + east, y: corner.y + north }
+        if chart.has(at) { turnings.push(Turning { at, before, corner, after }) }
+      }
+    }
+  }
+
+  Waters { chart, land, shore, turnings }
+}
+
+// Returns the line's middle, or if that's ashore, about the nearest place on it that isn't.
+pub fn Waters.middle_of(self, line: Segment) -> Point {
+  hundredth = line.from.vector_to(line.to).scale(0.01)
+  for steps in 0..50 {
+    for way in [1, -1] {
+      place = line.middle().moved(hundredth.scale(F64(way * steps)))
+      if not is_ashore(place, @land) { return place }
+    }
+  }
+
+  line.middle()
+}
+
+// A turning that's been reached, and the least that a way through it could measure.
+data Candidate { index: Size, length: F64, estimate: F64 }
+
+fn is_more_promising(a: Candidate, b: Candidate) -> Bool { a.estimate < b.estimate }
+
+// Returns the last corner of each shortest way from the mark to the buoy. It's the mark itself if
+// the straight line is clear, or if no water joins the two.
+pub fn Waters.last_corners(self, mark: Point, buoy: Point) -> List<Point> {
+  if not @shore.blocks(Segment { from: mark, to: buoy }) { return [mark] }
+  corners = @search(mark, buoy)
+  if corners.is_empty() { [mark] } else { corners }
+}
+
+// It's an A* search, which goes on until it has found every way that ties.
+fn Waters.search(self, mark: Point, buoy: Point) -> List<Point> {
+  var lengths = List.filled(@turnings.size, F64.infinity()), queue = Heap<Candidate>()
+  var corners = List<Point>(), shortest = F64.infinity()
+  var here: Turning? = none, length = 0.0
+  loop {
+    from = here?.at else mark
+    for index, next in @turnings {
+      line = Segment { from, to: next.at }
+      if here is some(turning) and not turning.is_skirted_by(line) { continue }
+      total = length + from.distance_to(next.at)
+      if not next.is_skirted_by(line) or total >= lengths[index] or @shore.blocks(line) { continue }
+      lengths[index] = total
+      estimate = total + next.at.distance_to(buoy)
+      queue.push(Candidate { index, length: total, estimate }, is_more_promising)
+    }
+
+    // A shorter way to a turning may have been found since it was queued.
+    while queue.peek() is some(first) and first.length > lengths[first.index] {
+      _ = queue.pop(is_more_promising)
+    }
+
+    best = queue.pop(is_more_promising) else return corners
+    if best.estimate > shortest + tie { return corners }
+    reached = @turnings[best.index]
+    if not @shore.blocks(Segment { from: reached.at, to: buoy }) {
+      shortest = min(shortest, best.estimate)
+      corners.push(reached.corner)
+    }
+
+    here = reached
+    length = best.length
+  }
+}
