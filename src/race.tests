@@ -1,8 +1,8 @@
 import random
 import ./referee { degrees_around, expect_fair }
 import ./samples {
-  Harbor, Sample, Squall, bay, breakwater, club_course, cove, drawn_piers, harbor, late_plan,
-  plan_of, point_on, steady_current, steady_wind, swinging_wind,
+  Harbor, Sample, Squall, bay, breakwater, buoy_at, dinghy, club_course, cove, drawn_piers, harbor,
+  late_plan, plan_of, point_on, steady_current, steady_wind, swinging_wind,
 }
 
 // A coarser grid than the program's keeps these tests quick, and can only make the routes worse.
@@ -384,5 +384,28 @@ test "among drawn piers, both boats finish, and go around each buoy once and onl
     for index in 0..course.buoys.size {
       expect degrees_around(track, index) is some(degrees) and degrees <= 360.0
     }
+  }
+}
+
+test "both boats go into a lagoon, though there's a gap in the reef straight behind its buoy" {
+  set_time_limit(120s)
+  reef = [
+    "[[300, 300], [300, 500], [399, 500], [399, 480], [320, 480], [320, 300]]",
+    "[[500, 300], [500, 500], [401, 500], [401, 480], [480, 480], [480, 300]]",
+  ]
+
+  course = Sample {
+    ..dinghy(),
+    meters_square: 800,
+    land: "[{reef.join(", ")}]",
+    start: "[50, 420]",
+    buoys: "[{buoy_at(400, 360, :starboard)}]",
+    finish: "[[750, 370], [750, 470]]",
+  }.course()
+
+  race = run(course, cells) else panic("no route")
+  for track in [race.routed, race.direct] {
+    expect_fair(track)
+    expect track.at_gates()[0].at.y < 48_000 and track.finish_second() is not none
   }
 }

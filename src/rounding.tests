@@ -181,6 +181,28 @@ test "among drawn walls and islands, no way is shorter than the one that the cou
   expect bent > 150
 }
 
+// The course goes north to the buoy and back. Each path goes west, past the buoy's north side.
+test "among drawn rocks, no rounding counts from farther off than a rock behind the buoy" (
+  seed: u64,
+) {
+  var rng = random.new(seed)
+  corners = List.filled_by(3, _ => (600 + rng.below(790), 1050 + rng.below(900)))
+  harbor = Sample {
+    land: "[{corners.map(((x, y)) => rectangle(x, y, x + 10, y + 10)).join(", ")}]",
+    buoys: "[{buoy_at(1000, 1000, :port)}]",
+    finish: "[[900, 100], [1100, 100]]",
+  }.course()
+
+  buoy = harbor.buoys[0].at
+  behind = harbor.land.flat_map(rock => rock).filter(it => (it.x - buoy.x).abs() < it.y - buoy.y)
+  for north in 102_000..200_000 by 1_000 {
+    path = Segment { from: point((200_000, north)), to: point((0, north)) }
+    if harbor.gates[0].crossing(path) is :right_way {
+      expect behind.all(corner => F64(north - buoy.y) <= buoy.distance_to(corner))
+    }
+  }
+}
+
 // Wanders over the water from one place until it's in sight of the other, and then goes there.
 fn drawn_string(from: Point, to: Point, harbor: Course, edit rng: random.Rng) -> List<Point> {
   var places: List<Point> = [from]
