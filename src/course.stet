@@ -8,8 +8,8 @@ import ./polar { Knots, Polar }
 import ./room { Room, is_too_near }
 import ./rounding { Bend, Buoy, Gate, Side }
 import ./shore { Shore }
-import ./shortest_way { Waters }
 import ./taut_string { largest_chart }
+import ./waters { Waters }
 
 // A thousand kilometers leaves room in a coordinate for the gates, which reach past the chart.
 type Meters = F64 where -1e6 <= it <= 1e6, "must be within a million meters of 0"

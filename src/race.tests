@@ -81,7 +81,7 @@ fn against_the_direct_boat(buoy_count: Int) -> (Int, Int) {
 test "on club courses with no buoy or one, it keeps up with the direct boat" {
   set_time_limit(480s)
   expect against_the_direct_boat(0) is (0..=100, 0..=97)
-  expect against_the_direct_boat(1) is (0..=104, 0..=97)
+  expect against_the_direct_boat(1) is (0..=104, 0..=98)
 }
 
 test "on club courses with two buoys or three, it keeps up with the direct boat" {

@@ -5,10 +5,10 @@
 // often than the wrong way. So it's no use to poke past the buoy and come back, or to circle it
 // backward.
 import json { Json }
-import ./geometry { Point, Segment, bearing_of, toward }
-import ./shortest_way { Waters }
+import ./geometry { Point, Segment, Vector, bearing_of, toward }
 import ./sight { Sight, lies_between }
 import ./taut_string { decides_the_string_test, is_well_placed }
+import ./waters { Waters }
 
 // A gate has to reach from any buoy to beyond the corner of the largest chart.
 const gate_length = 200_000_000.0
@@ -54,23 +54,30 @@ pub spec fn is_gate_of(buoy: Buoy, gate: Gate) -> Bool {
   }
 }
 
-// Returns the gate of a buoy that the course reaches from `previous`, and leaves for `next`.
-pub fn Buoy.gate(self, previous: Point, next: Point) -> Gate {
+// Returns the gate of a buoy that the course reaches from `previous`, and leaves for `next`. It
+// runs straight out from the turn, or else through a `corner` that's within 45 degrees of that.
+pub fn Buoy.gate(self, previous: Point, next: Point, corner: Point? = none) -> Gate {
   claim is_gate_of(self, result)
   claim decides_the_string_test(result, previous, self, next)
 
-  approach = bearing_of(previous.vector_to(@at))
-  half_turn = @turn(previous, next) / 2.0
-  outward = match @side {
-    :port => approach + 90.0 - half_turn
-    :starboard => approach - 90.0 + half_turn
-  }
-
-  far = @at.moved(toward(outward).scale(gate_length))
+  // A whole number of steps goes exactly through the corner.
+  far = @at.moved(match corner {
+    some(through) => @at.vector_to(through).scale((gate_length / @at.distance_to(through)).ceil())
+    none => @outward(previous, next).scale(gate_length)
+  })
 
   // No proof can follow the bearings, so whole numbers check where they led.
   if not is_well_placed(far, previous, self, next) { panic("a gate is in the wrong place") }
   @gate_to(far)
+}
+
+fn Buoy.outward(self, previous: Point, next: Point) -> Vector {
+  approach = bearing_of(previous.vector_to(@at))
+  half_turn = @turn(previous, next) / 2.0
+  match @side {
+    :port => toward(approach + 90.0 - half_turn)
+    :starboard => toward(approach - 90.0 + half_turn)
+  }
 }
 
 pub fn Buoy.gate_to(self, far: Point) -> Gate {
@@ -93,8 +100,9 @@ fn Buoy.turn(self, previous: Point, next: Point) -> F64 {
 }
 
 // The course comes straight to a buoy from `previous`, and leaves straight for `next`. Each is a
-// mark, or a corner of land that's on the shortest way by water to one.
-pub data Bend { previous: Point, next: Point }
+// mark, or a corner of land that's on the shortest way by water to one. A boat has to
+// pass between the buoy and any corner that's `behind` it.
+pub data Bend { previous: Point, next: Point, behind: Point? = none }
 
 // Returns how the course bends at each buoy. Of ways that are equally short, it takes those that
 // ask for the least turn.
@@ -103,10 +111,11 @@ pub fn bends(start: Point, buoys: [Buoy], finish: Segment, waters: Waters) -> Li
     buoy = buoys[i]
     ways_in = waters.last_corners(if i == 0 { start } else { buoys[i - 1].at }, buoy.at)
     ways_out = waters.last_corners(buoys.get(i + 1)?.at else waters.middle_of(finish), buoy.at)
-    ways_in
+    bend = ways_in
         .flat_map(previous => ways_out.map(next => Bend { previous, next }))
-        .min_by(bend => buoy.turn(bend.previous, bend.next))
+        .min_by(it => buoy.turn(it.previous, it.next))
       else panic("there's always a way")
+    Bend { ..bend, behind: waters.corner_behind(buoy.at, buoy.outward(bend.previous, bend.next)) }
   })
 }
 
@@ -166,7 +175,7 @@ pub fn gates(
     invariant all.size == i and previous == (buoys[..i].last()?.at else start)
     invariant every j in 0..i { is_gate_at(buoys[j], bends[j], all[j], shore) }
 
-    line = buoy.gate(bends[i].previous, bends[i].next).line
+    line = buoy.gate(bends[i].previous, bends[i].next, bends[i].behind).line
     all.push(Gate { line, sight: Sight.along(line, buoy.at, shore) })
     previous = buoy.at
   }

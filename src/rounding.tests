@@ -181,6 +181,21 @@ test "among drawn walls and islands, no way is shorter than the one that the cou
   expect bent > 150
 }
 
+// `gate` panics if its own check fails, so this only has to call it.
+test "a gate passes its check through any corner behind its buoy, however the course bends" {
+  places = List.filled_by(49, i => point((i % 7 - 3, i / 7 - 3))).filter(it => it != point((0, 0)))
+  buoy = Buoy { name: "A", at: point((0, 0)), side: each(Side.all) }
+  for previous in places {
+    for next in places {
+      outward = buoy.outward(previous, next)
+      for corner in places {
+        if buoy.at.vector_to(corner).normalize_or_zero().dot(outward) < 0.7 { continue }
+        expect buoy.gate(previous, next, corner).line.side_of(corner) == 0
+      }
+    }
+  }
+}
+
 // The course goes north to the buoy and back. Each path goes west, past the buoy's north side.
 test "among drawn rocks, no rounding counts from farther off than a rock behind the buoy" (
   seed: u64,

@@ -1,8 +1,9 @@
-// Finds the directions from which the shortest ways by water come to a buoy.
+// How the land lies around a buoy: where the shortest ways by water come from, and what's behind
+// it.
 //
-// Such a way is straight from one corner of land to the next. It may not touch the shore, so the
-// search goes by the four places that are a centimeter diagonally off each corner.
-import ./geometry { Bounds, Point, Segment }
+// A shortest way is straight from one corner of land to the next. It may not touch the shore, so
+// the search goes by the four places that are a centimeter diagonally off each corner.
+import ./geometry { Bounds, Point, Segment, Vector, outline }
 import ./land { is_ashore }
 import ./shore { Shore }
 
@@ -50,6 +51,31 @@ pub fn Waters.middle_of(self, line: Segment) -> Point {
   }
 
   line.middle()
+}
+
+// Returns the nearest corner of land within 45 degrees of `outward`, if that's nearer to the buoy
+// than the first shore or edge of the chart straight that way. A gate that ran straight could slip
+// past such a corner, and let a boat go around the land in place of the buoy.
+pub fn Waters.corner_behind(self, buoy: Point, outward: Vector) -> Point? {
+  (low, high) = (@chart.low, @chart.high)
+  frame = outline([low, Point { ..low, x: high.x }, high, Point { ..low, y: high.y }])
+  reach =
+    (@shore.edges + frame).filter_map(edge => distance_along(buoy, outward, edge)).min() else 0.0
+  @shore.edges
+    .map(edge => edge.from)
+    .filter(corner => {
+      gap = buoy.vector_to(corner)
+      gap.cross(outward).abs() < gap.dot(outward) and gap.length() < reach
+    })
+    .min_by(corner => buoy.distance_to(corner))
+}
+
+// Returns how far it is to the edge in this direction, or none if that misses it.
+fn distance_along(from: Point, direction: Vector, edge: Segment) -> F64? {
+  (gap, along) = (from.vector_to(edge.from), edge.from.vector_to(edge.to))
+  slant = direction.cross(along)
+  (distance, share) = (gap.cross(along) / slant, gap.cross(direction) / slant)
+  if distance > 0.0 and 0.0 <= share <= 1.0 { distance } else { none }
 }
 
 // A turning that's been reached, and the least that a way through it could measure.
