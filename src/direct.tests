@@ -2,7 +2,9 @@ import random
 import ./race as contest
 import ./report
 import ./referee { expect_fair }
-import ./samples { Harbor, Sample, drawn_harbor, harbor, steady_current, steady_wind }
+import ./samples {
+  Harbor, Sample, drawn_harbor, harbor, steady_current, steady_wind, tide, triangle,
+}
 
 // Races, and returns the finishing time and the number of turns.
 fn result_of(sample: Sample) -> (Int, Int)? {
@@ -167,4 +169,26 @@ test "on a reach, it finishes however tight the way in" (approach: Approach) {
 test "it doesn't miss a short finish line by aiming at its end" {
   approach = Approach { size: 1, mouth: 0, mouth_west: 0, line: 3, line_west: 0, behind: 0 }
   expect result_of(approach.sample()) is some((486..=520, 0))
+}
+
+// Returns the most seconds that it takes a finisher to round a buoy, from first being within 50 m.
+fn slowest_rounding(sample: Sample, late_seconds: Lateness) -> Int? {
+  course = sample.course()
+  track = sail(course, [], late_seconds).track
+  expect_fair(track)
+  if track.finish_second() is none { return none }
+  List
+    .filled_by(course.buoys.size, i => {
+      near = track.moves.first_where(move => move.to.at.distance_to(course.buoys[i].at) <= 5_000.0)
+      track.at_gates()[i].second - (near?.from.second else panic("it never came near"))
+    })
+    .max()
+}
+
+test "in a tide, it rounds within four minutes of coming near the buoy, however late it starts" {
+  set_time_limit(120s)
+  sample =
+    each(triangle(200, tide(270, 1.5)), triangle(250, tide(75, 1.5)), triangle(0, tide(165, 1.0)))
+
+  expect slowest_rounding(sample, each(0, 5, 30, 40, 45, 50)) is some(0..=240)
 }

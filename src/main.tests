@@ -1,6 +1,8 @@
 // These tests run the real main on a simulated machine.
 import server/scenarios { CommandResult, read_file, run_command }
-import ./samples { Sample, bay, breakwater, cove, late_plan, plan_of, point_on, steady_wind }
+import ./samples {
+  Sample, bay, breakwater, cove, late_plan, plan_of, point_on, steady_wind, tide, triangle,
+}
 
 // Runs a test's commands on a machine that has this course in course.json.
 fn with_course(sample: Sample, scene: fn()) {
@@ -395,5 +397,13 @@ test "land is no shortcut past a buoy, so these can't be finished in time" with 
       exit_code: 1,
       stderr: "windshift: no route was found that finishes within the time limit of {minutes} minutes\n",
     }
+  })
+}
+
+test "a rounding in a tide is no shortcut either" with scenarios {
+  set_time_limit(120s)
+  plans = [late_plan("L5", "5"), late_plan("L30", "30")]
+  with_course(Sample { ..triangle(200, tide(270, 1.5)), plans, time_limit_minutes: 10 }, () => {
+    expect run_command("course.json race.svg").exit_code == 1
   })
 }

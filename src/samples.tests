@@ -49,7 +49,9 @@ pub fn swinging_wind(first: Int, second: Int) -> Text {
   "[\{\"readings\": [{readings.join(", ")}]}]"
 }
 
-pub fn steady_current(toward: Int, knots: Int) -> Text {
+pub fn steady_current(toward: Int, knots: Int) -> Text { tide(toward, F64(knots)) }
+
+pub fn tide(toward: Int, knots: F64) -> Text {
   "[\{\"readings\": [\{\"minute\": 0, \"toward\": {toward}, \"knots\": {knots}}]}]"
 }
 
@@ -132,6 +134,20 @@ pub fn bay(buoy_x: Int) -> Sample {
     finish: "[[900, 1800], [1100, 1800]]",
     wind: steady_wind(270, 10),
     land: "[{rectangle(500, 550, 1510, 700)}, {rectangle(500, 1300, 1510, 1450)}]",
+  }
+}
+
+// Two buoys in open water, in 8 knots of wind.
+pub fn triangle(wind_from: Int, take current: Text) -> Sample {
+  Sample {
+    ..keelboat(),
+    meters_square: 1500,
+    height: 1200,
+    start: "[750, 300]",
+    buoys: "[{buoy_at(750, 900, :port)}, {buoy_at(1150, 600, :port)}]",
+    finish: "[[650, 300], [850, 300]]",
+    wind: steady_wind(wind_from, 8),
+    current,
   }
 }
 
