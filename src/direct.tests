@@ -192,3 +192,14 @@ test "in a tide, it rounds within four minutes of coming near the buoy, however 
 
   expect slowest_rounding(sample, each(0, 5, 30, 40, 45, 50)) is some(0..=240)
 }
+
+test "in each of 150 drawn tides, it rounds within four minutes of coming near the buoy" {
+  set_time_limit(240s)
+  var rng = random.new(1), fumbles = List<Int>()
+  for index in 0..150 {
+    sample = triangle(rng.below(360), tide(rng.below(360), 1.5))
+    if slowest_rounding(sample, rng.below(60)) is not some(0..=240) { fumbles.push(index) }
+  }
+
+  expect fumbles == []
+}
