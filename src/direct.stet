@@ -4,6 +4,7 @@
 import ./boat { Boat, MoveSeconds, Order, Tack, Weather, seconds_per_move }
 import ./course { Course }
 import ./geometry { Segment, bearing_of, turn_between }
+import ./maneuver { Rounding }
 import ./plan { Lateness, PlanPoint }
 import ./polar { Angle }
 import ./track { Track }
@@ -16,6 +17,11 @@ const nearby = 2_000.0  // Centimeters.
 // misses by less than the second will get there without another.
 const tolerable_error = 10.0
 const fetching_error = 2.0
+
+// In seconds. A rounding is a fumble if it takes longer than the first and two turns, and longer
+// than it need by more than the second.
+const patience = 90
+const tolerable_loss = 30
 
 // An order, and by how many degrees it misses the aim. A boat is pinned when something is in the
 // way of an order that would miss by less.
@@ -70,21 +76,54 @@ pub fn sail(course: Course, points: [PlanPoint], late_seconds: Lateness = 0) -> 
   claim result.points == points and result.late_seconds == late_seconds
 
   var voyage = stall(course, points, :starboard, late_seconds), stage = Stage(voyage)
-  var is_setting_off = true
-  while not voyage.track.boat.has_finished(course) {
-    if voyage.points_left().size != stage.points_left { stage = Stage(voyage) }
-    aim = stage.next_aim(voyage) else break
 
-    // A boat drifts alike on either tack, so it can lie on the one that it will set off on.
-    if is_setting_off {
-      voyage = stall(course, points, starting_tack(voyage, aim), late_seconds)
-      is_setting_off = false
-    }
-
-    if not voyage.follow(next_order(voyage, aim, stage.old_turns)) { break }
+  // A boat drifts alike on either tack, so it can lie on the one that it will set off on.
+  if not voyage.track.boat.has_finished(course) and stage.next_aim(voyage) is some(aim) {
+    voyage = stall(course, points, starting_tack(voyage, aim), late_seconds)
   }
 
-  voyage
+  loop {
+    if Rounding.ahead_of(voyage) is some(rounding) { go_around(rounding, edit voyage, edit stage) }
+    if not steer(edit voyage, edit stage) { return voyage }
+  }
+}
+
+// Makes one move. Returns false if the boat has finished, is out of time or sees no way on.
+fn steer(edit voyage: Voyage, edit stage: Stage) -> Bool {
+  if voyage.track.boat.has_finished(voyage.track.course) { return false }
+  if voyage.points_left().size != stage.points_left { stage = Stage(voyage) }
+  aim = stage.next_aim(voyage) else return false
+  voyage.follow(next_order(voyage, aim, stage.old_turns))
+}
+
+// In a tide, a boat that only heads for its aim can be swept back past the buoy again and again. If
+// that makes it much slower than it need be, it takes a way that's worked out from where it
+// arrived.
+fn go_around(rounding: Rounding, edit voyage: Voyage, edit stage: Stage) {
+  arrival = copy voyage
+  deadline = arrival.track.boat.second + patience + 2 * arrival.track.course.turn_seconds
+  if steers_around(rounding, deadline, edit voyage, edit stage) { return }
+  better = rounding.worked_out(arrival) else return
+  if steers_around(rounding, better.end + tolerable_loss, edit voyage, edit stage) { return }
+  voyage = arrival
+  for order in better.orders {
+    if not voyage.follow(order) { panic("a maneuver has a move that can't be sailed") }
+  }
+
+  stage = Stage(voyage)
+}
+
+fn steers_around(
+  rounding: Rounding,
+  deadline: Int,
+  edit voyage: Voyage,
+  edit stage: Stage,
+) -> Bool {
+  while not rounding.is_over(voyage) {
+    if voyage.track.boat.second >= deadline or not steer(edit voyage, edit stage) { return false }
+  }
+
+  true
 }
 
 // Returns the voyage once its late seconds are up, or its race is over.
@@ -230,7 +269,7 @@ fn best_choice(boat: Boat, aim: Waypoint, voyage: Voyage) -> Choice? {
 
 // Sails for `seconds`, but stops at a gate or at the first whole second after it reaches a point.
 // It's none if the boat can't, or its plan forbids it.
-fn sail_on(
+pub fn sail_on(
   boat: Boat,
   angle: Angle,
   seconds: MoveSeconds,
