@@ -3,7 +3,7 @@ import ./race as contest
 import ./report
 import ./referee { expect_fair }
 import ./samples {
-  Harbor, Sample, drawn_harbor, harbor, steady_current, steady_wind, tide, triangle,
+  Harbor, Sample, along_the_edge, drawn_harbor, harbor, steady_current, steady_wind, tide, triangle,
 }
 
 // Races, and returns the finishing time and the number of turns.
@@ -202,4 +202,21 @@ test "in each of 150 drawn tides, it rounds within four minutes of coming near t
   }
 
   expect fumbles == []
+}
+
+// Returns how far apart boats finish that are 10, 20 and 30 seconds late.
+fn spread_of_late_boats(sample: Sample) -> Int? {
+  course = sample.course()
+  var seconds = List<Int>()
+  for late_seconds in [10, 20, 30] {
+    track = sail(course, [], late_seconds).track
+    expect_fair(track)
+    seconds.push(try track.finish_second())
+  }
+
+  (try seconds.max()) - (try seconds.min())
+}
+
+test "it beats away from the chart's edge, though it loses sight of the finish" {
+  expect spread_of_late_boats(along_the_edge()) is some(0..=120)
 }

@@ -1,7 +1,8 @@
 // These tests run the real main on a simulated machine.
 import server/scenarios { CommandResult, read_file, run_command }
 import ./samples {
-  Sample, bay, breakwater, cove, late_plan, plan_of, point_on, steady_wind, tide, triangle,
+  Sample, along_the_edge, bay, breakwater, cove, late_plan, plan_of, point_on, steady_wind, tide,
+  triangle,
 }
 
 // Runs a test's commands on a machine that has this course in course.json.
@@ -400,10 +401,12 @@ test "land is no shortcut past a buoy, so these can't be finished in time" with 
   })
 }
 
-test "a rounding in a tide is no shortcut either" with scenarios {
+test "a tide can't be cheated, around a buoy or along the chart's edge" with scenarios {
   set_time_limit(120s)
-  plans = [late_plan("L5", "5"), late_plan("L30", "30")]
-  with_course(Sample { ..triangle(200, tide(270, 1.5)), plans, time_limit_minutes: 10 }, () => {
-    expect run_command("course.json race.svg").exit_code == 1
+  (sample, minutes) = each((triangle(200, tide(270, 1.5)), 10), (along_the_edge(), 20))
+  plans = ["5", "10", "20", "30"].map(seconds => late_plan("L{seconds}", seconds))
+  with_course(Sample { ..sample, plans, time_limit_minutes: minutes }, () => {
+    result = run_command("course.json race.svg")
+    expect result.exit_code == 1 and result.stderr.contains("no route")
   })
 }

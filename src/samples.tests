@@ -151,6 +151,19 @@ pub fn triangle(wind_from: Int, take current: Text) -> Sample {
   }
 }
 
+// A beat against the tide, from near the chart's north edge. A rock hides the finish at first.
+pub fn along_the_edge() -> Sample {
+  Sample {
+    ..keelboat(),
+    height: 800,
+    land: "[{rectangle(660, 600, 720, 660)}]",
+    start: "[350, 750]",
+    finish: "[[1750, 250], [1750, 350]]",
+    wind: steady_wind(90, 6),
+    current: steady_current(250, 1),
+  }
+}
+
 pub type Spot = Int where 0 <= it < 16
 
 // A harbor to generate, on a lattice of 4 by 4 spots. The islands lie between the spots.
