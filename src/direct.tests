@@ -3,7 +3,8 @@ import ./race as contest
 import ./report
 import ./referee { expect_fair }
 import ./samples {
-  Harbor, Sample, along_the_edge, drawn_harbor, harbor, steady_current, steady_wind, tide, triangle,
+  Harbor, Sample, along_the_edge, drawn_harbor, harbor, rectangle, steady_current, steady_wind,
+  tide, triangle,
 }
 
 // Races, and returns the finishing time and the number of turns.
@@ -219,4 +220,36 @@ fn spread_of_late_boats(sample: Sample) -> Int? {
 
 test "it beats away from the chart's edge, though it loses sight of the finish" {
   expect spread_of_late_boats(along_the_edge()) is some(0..=120)
+}
+
+test "on each of 100 drawn beats past a rock, a few seconds' lateness costs no minutes" {
+  set_time_limit(240s)
+  var rng = random.new(1), failures = List<Int>()
+  for index in 0..100 {
+    (west, south) = (500 + rng.below(400), 550 + rng.below(130))
+    sample = Sample {
+      ..along_the_edge(),
+      land: "[{rectangle(west, south, west + 60, south + 60)}]",
+      wind: steady_wind(75 + rng.below(30), 6),
+      current: steady_current(220 + rng.below(100), 1),
+    }
+
+    if spread_of_late_boats(sample) is not some(0..=180) { failures.push(index) }
+  }
+
+  expect failures == []
+}
+
+test "wherever a rock hides the finish, it aims at least as far as the rock" {
+  var rng = random.new(1), short_aims = 0
+  for _ in 0..100 {
+    (x, y) = (100 + rng.below(400), 400 + rng.below(390))
+    course = Sample { ..along_the_edge(), start: "[{x}, {y}]" }.course()
+    voyage = Voyage(course, [], :port)
+    var stage = Stage(voyage)
+    aim = stage.next_aim(voyage) else panic("no way")
+    if aim.at.x < 64_000 { short_aims += 1 }
+  }
+
+  expect short_aims == 0
 }
