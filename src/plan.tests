@@ -3,7 +3,8 @@ import ./course { Course }
 import ./direct
 import ./referee { expect_fair, expect_late, points_reached }
 import ./samples {
-  Harbor, Sample, Squall, drawn_harbor, harbor, plan_of, point_on, steady_current, steady_wind,
+  Harbor, Sample, Squall, buoy_at, drawn_harbor, harbor, plan_of, point_on, steady_current,
+  steady_wind, tide,
 }
 import ./track { Track }
 
@@ -190,6 +191,30 @@ test "it finishes where it once went back for a point forever, or was trapped ag
   )
 
   expect result_of(tricky.sample(), points) is not none
+}
+
+test "it doesn't circle by a buoy when the finish line hides its next point" {
+  sample = Sample {
+    meters_square: 1000,
+    height: 800,
+    start: "[670, 140]",
+    buoys: "[{buoy_at(840, 170, :starboard)}]",
+    finish: "[[677, 174], [663, 106]]",
+    wind: steady_wind(275, 14),
+    current: tide(130, 1.5),
+    turn_seconds: 15,
+    polar: """
+      "wind_knots": [12, 18], "speeds": [
+        \{"angle": 35, "knots": [3.8, 4.1]}, \{"angle": 45, "knots": [5.1, 5.5]},
+        \{"angle": 60, "knots": [5.8, 6.3]}, \{"angle": 90, "knots": [6.7, 7.8]},
+        \{"angle": 120, "knots": [6.9, 8.8]}, \{"angle": 145, "knots": [6.1, 8.2]},
+        \{"angle": 180, "knots": [4.3, 6.0]}
+      ]
+      """,
+  }
+
+  course = course_with(sample, [point_on(2, 270, 230)])
+  expect sailed(course, each(9..=11)).finish_second() is some(780..=840)
 }
 
 // Returns where a late boat is when its seconds are up, in whole meters.

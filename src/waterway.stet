@@ -139,7 +139,7 @@ pub fn find(
     here = candidate.waypoint
     if reached_from.has(here) { continue }
     reached_from[here] = candidate.previous
-    if here.is_at(goal) { return trace_back(reached_from, here) }
+    if here.is_at(goal) { return filled_in(trace_back(reached_from, here), course) }
 
     for (next, cost) in here.steps(goal, mark, course) {
       if not is_allowed(next.progress) or reached_from.has(next) { continue }
@@ -156,4 +156,24 @@ fn trace_back(reached_from: Map<Waypoint, Waypoint?>, end: Waypoint) -> List<Way
   var way: List<Waypoint> = [end]
   while reached_from[way[way.size - 1]] is some(previous) { way.push(previous) }
   way.reversed()
+}
+
+// Adds a waypoint in each cell along the way's long steps. Otherwise a boat that's off to one side
+// of such a step, and can't see its end, would head back to where it begins.
+fn filled_in(way: [Waypoint], course: Course) -> List<Waypoint> {
+  side = Grid.over(course.chart).side
+  var filled: List<Waypoint> = [way[0]]
+  for i in 1..way.size {
+    (from, to) = (way[i - 1], way[i])
+    path = from.at.vector_to(to.at)
+    pieces = max((to.at.x - from.at.x).abs(), (to.at.y - from.at.y).abs()) / side
+    for piece in 1..pieces {
+      place = from.at.moved(path.scale(F64(piece) / F64(pieces)))
+      filled.push(from.straight_to(place, course) else continue)
+    }
+
+    filled.push(to)
+  }
+
+  filled
 }
