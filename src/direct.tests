@@ -253,3 +253,17 @@ test "wherever a rock hides the finish, it aims at least as far as the rock" {
 
   expect short_aims == 0
 }
+
+test "in a tide, it doesn't zigzag just short of the finish line" {
+  sample = Sample {
+    ..along_the_edge(),
+    height: 300,
+    land: "[[[534, 175], [594, 175], [594, 235], [534, 235]]]",
+    start: "[350, 250]",
+    finish: "[[1750, 95], [1750, 195]]",
+    wind: steady_wind(137, 6),
+    current: steady_current(64, 1),
+  }
+
+  expect spread_of_late_boats(sample) is some(0..=120)
+}
