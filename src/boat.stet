@@ -2,7 +2,7 @@
 import vectors { Vec2 }
 import ./course { Course }
 import ./geometry { Point, Segment, Vector, bearing_of, is_offset, offsets_add, toward }
-import ./headway { first_foul, is_fair_headway }
+import ./headway { first_foul, flat_calm, is_fair_headway }
 import ./polar { Angle, Polar }
 import ./room { gives_room }
 import ./rounding { Progress, is_earned }
@@ -36,6 +36,8 @@ pub data Boat { at: Point, second: Size, tack: Tack, progress: Progress }
 
 // The wind's speed and the current are in knots.
 pub data Weather { wind_from: F64, wind_speed: F64, current: Vector }
+
+pub fn Weather.is_calm(self) -> Bool { @wind_speed < flat_calm }
 
 pub fn Weather.heading(self, tack: Tack, angle: Angle) -> F64 {
   @wind_from + tack.sign * F64(angle)

@@ -5,7 +5,7 @@ import ./geometry { Point, Vector }
 import ./polar { Angle }
 
 // In knots. Readings that cancel each other leave a rounding error, and not exactly 0.
-const flat_calm = 1e-12
+pub const flat_calm = 1e-12
 
 // In degrees. It's a little less than the rule's 2, to leave room for rounding in the picture.
 const allowance = 1.9

@@ -1,5 +1,5 @@
-// Works out a way around a buoy move by move, for a boat that can't get around by heading for it.
-// It spreads over the water near the buoy, and keeps the first boat to reach each cell.
+// Works out a way around a buoy or over the finish, for a boat that fumbles it by heading for it.
+// It spreads over the water near the mark, and keeps the first boat to reach each cell.
 import ./boat { Boat, Order, Tack, knot, seconds_per_move }
 import ./direct { sail_on }
 import ./geometry { Point, bearing_of, turn_between }
@@ -8,7 +8,7 @@ import ./polar { Angle }
 import ./rounding { Progress }
 import ./voyage { Voyage }
 
-// In centimeters. A boat is at a buoy while it's this near to the buoy's room.
+// In centimeters. A boat is at a mark while it's within this and `buoy_room` of it.
 const margin = 3_500
 
 const degrees_between_headings = 15
@@ -19,27 +19,28 @@ const cells_on_a_beat = 20
 // nothing.
 const reluctance = 5
 
-// The water around the buoy with this index. The boat is to leave it toward `onward`.
-pub data Rounding { index: Size, buoy: Point, radius: F64, onward: Point, points_left: Size }
+// The water around the mark whose gate has this index. If it's a buoy, the boat is to leave it
+// toward `onward`. If it's the middle of the finish, any part of the line will do.
+pub data Rounding { index: Size, mark: Point, radius: F64, onward: Point?, points_left: Size }
 
-// Returns none unless the boat is at its next buoy, with no point to reach first.
+// Returns none unless the boat is at its next mark, with no point to reach first.
 pub fn Rounding.ahead_of(voyage: Voyage) -> Rounding? {
   (boat, course) = (voyage.track.boat, voyage.track.course)
   index = boat.progress.passed
-  buoy = try course.buoys.get(index)
+  mark = course.buoys.get(index)?.at else course.finish.middle()
   radius = F64(course.buoy_room + margin)
-  if boat.at.distance_to(buoy.at) > radius { return none }
+  if boat.has_finished(course) or boat.at.distance_to(mark) > radius { return none }
 
-  var onward = course.bends[index].next
+  var onward = course.bends.get(index)?.next
   if voyage.points_left().first() is some(point) {
     if point.buoys_before <= index { return none }
     if point.buoys_before == index + 1 { onward = point.at }
   }
 
-  Rounding { index, buoy: buoy.at, radius, onward, points_left: voyage.points_left().size }
+  Rounding { index, mark, radius, onward, points_left: voyage.points_left().size }
 }
 
-// Whether the boat has rounded the buoy and left it behind, or has got to what comes next.
+// Whether the boat has rounded the mark and left it behind, or has got to what comes next.
 pub fn Rounding.is_over(self, voyage: Voyage) -> Bool {
   voyage.points_left().size < @points_left or @has_left(voyage.track.boat, 90.0)
 }
@@ -47,9 +48,9 @@ pub fn Rounding.is_over(self, voyage: Voyage) -> Bool {
 // A boat that leaves more than some degrees off its way might yet be swept back across the gate.
 fn Rounding.has_left(self, boat: Boat, degrees: F64) -> Bool {
   if boat.progress.passed != @index + 1 { return boat.progress.passed > @index }
-  away = @buoy.vector_to(boat.at)
-  away.length() > @radius
-    and turn_between(bearing_of(@buoy.vector_to(@onward)), bearing_of(away)).abs() <= degrees
+  onward = @mark.vector_to(@onward else return true)
+  away = @mark.vector_to(boat.at)
+  away.length() > @radius and turn_between(bearing_of(onward), bearing_of(away)).abs() <= degrees
 }
 
 // A boat that has followed `orders` since the step with the index `from`.
@@ -63,7 +64,7 @@ fn berth_of(boat: Boat, grid: Grid) -> Berth {
   Berth { cell: grid.cell_at(boat.at), tack: boat.tack, progress: boat.progress }
 }
 
-// These orders take a boat around the buoy, and have it on its way by the second `end`.
+// These orders take a boat past the mark, and have it on its way by the second `end`.
 pub data Maneuver { orders: List<Order>, end: Int }
 
 pub fn Rounding.worked_out(self, voyage: Voyage) -> Maneuver? {
@@ -80,7 +81,7 @@ pub fn Rounding.worked_out(self, voyage: Voyage) -> Maneuver? {
   while queue.pop(is_cheaper) is some(step) {
     boat = step.boat
     if step.is_at_a_point or @has_left(boat, 45.0) { return traced_back(step, steps) }
-    is_astray = boat.at.distance_to(@buoy) > rim
+    is_astray = boat.at.distance_to(@mark) > rim
       or boat.progress.passed < @index
       or not boat.progress.is_worth_exploring(first.progress.to_unwind)
     if is_astray or taken.has(berth_of(boat, grid)) { continue }
@@ -93,10 +94,11 @@ pub fn Rounding.worked_out(self, voyage: Voyage) -> Maneuver? {
   none
 }
 
-// Returns a turn, and a step into another cell on each heading.
+// Returns a turn, and a step into another cell on each heading. There's nothing to steer in a calm.
 fn Step.onward(self, index: Size, voyage: Voyage, grid: Grid) -> List<Step> {
   course = voyage.track.course
   weather = @boat.weather(course)
+  if weather.is_calm() { return [] }
   here = Step { ..self, orders: [], from: index }
   var steps = List<Step>()
   if @boat.after(:turn, course, weather) is some(turned) and voyage.allows(@boat, turned) {
