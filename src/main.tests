@@ -410,3 +410,22 @@ test "a tide can't be cheated, around a buoy or along the chart's edge" with sce
     expect result.exit_code == 1 and result.stderr.contains("no route")
   })
 }
+
+test "a boat that only drifts makes no turn" with scenarios {
+  fields = """
+    "start": [300, 100], "finish": [[200, 229.7], [400, 229.7]], "current": {tide(30, 0.972)}
+    """
+
+  run_plans_in(steady_wind(0, 0), fields, [], CommandResult {
+    stdout: """
+                              Routed  Direct
+      Finish                    5:00       -
+      Turns through the wind       0       0
+      Time spent turning        0:00    0:00
+      Meters sailed              150     115
+
+      Only the routed boat finishes.
+
+      """,
+  })
+}
