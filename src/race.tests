@@ -1,8 +1,8 @@
 import random
-import ./referee { degrees_around, expect_fair }
+import ./referee { degrees_around, expect_fair, most_turns_in_a_calm }
 import ./samples {
   Harbor, Sample, Squall, bay, breakwater, buoy_at, dinghy, club_course, cove, drawn_piers, harbor,
-  late_plan, plan_of, point_on, steady_current, steady_wind, swinging_wind,
+  late_plan, plan_of, point_on, steady_current, steady_wind, swinging_wind, tide,
 }
 
 // A coarser grid than the program's keeps these tests quick, and can only make the routes worse.
@@ -409,4 +409,34 @@ test "both boats go into a lagoon, though there's a gap in the reef straight beh
     expect_fair(track)
     expect track.at_gates()[0].at.y < 48_000 and track.finish_second() is not none
   }
+}
+
+// Draws a race of 500 m in a tide. The wind is a flat calm for most of the first ten minutes.
+fn drawn_lulls(edit rng: random.Rng) -> Sample {
+  var readings = List<Text>()
+  for minute in 0..=10 {
+    knots = if minute == 10 or rng.below(5) == 0 { 10 } else { 0 }
+    readings.push("\{\"minute\": {minute}, \"from\": {rng.below(360)}, \"knots\": {knots}}")
+  }
+
+  Sample {
+    start: "[1000, 1200]",
+    wind: "[\{\"readings\": [{readings.join(", ")}]}]",
+    current: tide(rng.below(360), 0.972),
+    turn_seconds: rng.below(40),
+  }
+}
+
+test "in 30 drawn races, no boat turns more than once in any spell of flat calm" {
+  set_time_limit(120s)
+  var rng = random.new(1), failures = List<Int>()
+  for index in 0..30 {
+    course = drawn_lulls(edit rng).course()
+    for track in [searched_route(course, 3_000) else panic("no route"), direct.race(course)] {
+      expect_fair(track)
+      if most_turns_in_a_calm(track) > 1 { failures.push(index) }
+    }
+  }
+
+  expect failures == []
 }

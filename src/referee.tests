@@ -26,6 +26,24 @@ pub fn expect_fair(track: Track) {
   if track.finish_second() is not none { expect_buoys_rounded(track) }
 }
 
+// Returns the most turns that it begins in any one spell of flat calm.
+pub fn most_turns_in_a_calm(track: Track) -> Int {
+  var most = 0, turns = 0
+  for move in track.moves {
+    for second in move.from.second..=move.to.second {
+      if track.course.wind.velocity(move.from.at, second).length() > 1e-12 {
+        turns = 0
+      } else if second == move.from.second and move.to.tack != move.from.tack {
+        turns += 1
+      }
+
+      most = max(most, turns)
+    }
+  }
+
+  most
+}
+
 // Until its seconds are up, it keeps its tack and goes only with the current, if at all.
 pub fn expect_late(track: Track, late_seconds: Int) {
   for move in track.moves {
