@@ -211,6 +211,9 @@ fn is_time_to_turn(voyage: Voyage, holding: Choice?, aim: Waypoint, old_turns: S
   may_drift = voyage.may_drift()
   if not may_drift and holding is not none { return false }
   turned = boat.after(:turn, course, boat.weather(course), may_drift) else return false
+
+  // In a flat calm, the only reason to turn is a wind that's about to blow.
+  if boat.weather(course).is_calm() and turned.weather(course).is_calm() { return false }
   other = best_choice(turned, aim, voyage) else return false
   held = holding else return true
   if held.error < tolerable_error { return false }

@@ -1,7 +1,7 @@
 import random
 import ./race as contest
 import ./report
-import ./referee { expect_fair }
+import ./referee { expect_fair, most_turns_in_a_calm }
 import ./samples {
   Harbor, Sample, along_the_edge, drawn_harbor, harbor, rectangle, steady_current, steady_wind,
   tide, triangle,
@@ -266,4 +266,20 @@ test "in a tide, it doesn't zigzag just short of the finish line" {
   }
 
   expect spread_of_late_boats(sample) is some(0..=120)
+}
+
+// The routed boat may be given its track.
+test "it makes no turn in a flat calm, however the tide swings" {
+  var rng = random.new(each(0..20))
+  readings = List.filled_by(6, i => {
+    "\{\"minute\": {3 * i}, \"toward\": {rng.below(360)}, \"knots\": 1}"
+  })
+
+  course = Sample {
+    wind: steady_wind(0, 0),
+    current: "[\{\"readings\": [{readings.join(", ")}]}]",
+    time_limit_minutes: 15,
+  }.course()
+
+  expect most_turns_in_a_calm(race(course)) == 0
 }

@@ -35,8 +35,9 @@ const most_gates_behind = 2
 
 type Helm = steer(Angle) | anchor
 
-// A boat that has held one helm, or else turned, since the fork with the index `from`.
-data Run { boat: Boat, from: Size?, helm: Helm }
+// A boat that has held one helm, or else turned, since the fork with the index `from`. A turn in a
+// flat calm costs nothing and gains nothing, so it gets just one in each, to be ready for the wind.
+data Run { boat: Boat, from: Size?, helm: Helm, may_turn_in_a_calm: Bool }
 
 // Boats only compete with others in the same berth.
 data Berth { cell: Cell, tack: Tack, progress: Progress }
@@ -79,7 +80,11 @@ pub fn Search.new(course: Course, grid: Grid, boats: [Boat]) -> Search {
     second: boats[0].second,
   }
 
-  for boat in boats { search.fork(Run { boat, from: none, helm: :anchor }) }
+  // At the gun, there's a boat on each tack already.
+  for boat in boats {
+    search.fork(Run { boat, from: none, helm: :anchor, may_turn_in_a_calm: boat.second > 0 })
+  }
+
   search
 }
 
@@ -128,7 +133,7 @@ fn Search.sail_from_forks(edit self, watch: fn(Boat, Boat)) {
 
     weather = boat.weather(@course)
     for i in 0..@helms.size {
-      @sail(Run { boat, from: index, helm: @helms[i] }, weather, watch)
+      @sail(Run { ..@forks[index], from: index, helm: @helms[i] }, weather, watch)
     }
   }
 }
@@ -323,14 +328,26 @@ fn Search.settle_cells(edit self, until: Int) {
 // Makes two forks: one here, and one where a turn would end.
 fn Search.fork(edit self, run: Run) {
   index = @forks.size
-  @forks.push(run)
+  weather = run.boat.weather(@course)
+  @forks.push(Run { ..run, may_turn_in_a_calm: run.may_turn_in_a_calm or not weather.is_calm() })
   @due.push(index)
 
-  boat = run.boat.after(:turn, @course, run.boat.weather(@course)) else return
-  turned = Run { ..run, boat, from: index }
+  if weather.is_calm() and not (run.may_turn_in_a_calm and @is_wind_coming(run.boat)) { return }
+  boat = run.boat.after(:turn, @course, weather) else return
+  turned = Run { ..run, boat, from: index, may_turn_in_a_calm: not boat.weather(@course).is_calm() }
   if boat.has_finished(@course) { return @finish(turned) }
   @due.push(@forks.size)
   @forks.push(turned)
+}
+
+// Whether there may be wind before a boat could finish a turn from its next fork.
+fn Search.is_wind_coming(self, boat: Boat) -> Bool {
+  horizon = boat.second + @longest_hold + @course.turn_seconds + 120
+  for second in next_multiple(boat.second, 60)..horizon by 60 {
+    if not Boat { ..boat, second }.weather(@course).is_calm() { return true }
+  }
+
+  false
 }
 
 fn Search.drop_stragglers(edit self) {
