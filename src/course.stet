@@ -73,6 +73,7 @@ pub type Course {
   claim @chart.low.x <= @start.x <= @chart.high.x and @chart.low.y <= @start.y <= @chart.high.y
   claim is_afloat(@start, @land)
   claim @gates.size == @buoys.size + 1
+  claim rounding.are_bends_of(@bends, @start, @buoys, @finish, @shore.edges)
   claim rounding.are_gates_of(@gates, @start, @buoys, @bends, @finish, @shore.edges)
   claim @chart.low.x == 0
     and @chart.high.x <= largest_chart

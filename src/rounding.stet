@@ -107,16 +107,44 @@ pub data Bend { previous: Point, next: Point, behind: Point? = none }
 // Returns how the course bends at each buoy. Of ways that are equally short, it takes those that
 // ask for the least turn.
 pub fn bends(start: Point, buoys: [Buoy], finish: Segment, waters: Waters) -> List<Bend> {
+  claim are_bends_of(result, start, buoys, finish, waters.shore.edges)
+
   List.filled_by(buoys.size, i => {
-    buoy = buoys[i]
-    ways_in = waters.last_corners(if i == 0 { start } else { buoys[i - 1].at }, buoy.at)
-    ways_out = waters.last_corners(buoys.get(i + 1)?.at else waters.middle_of(finish), buoy.at)
-    bend = ways_in
-        .flat_map(previous => ways_out.map(next => Bend { previous, next }))
-        .min_by(it => buoy.turn(it.previous, it.next))
-      else panic("there's always a way")
-    Bend { ..bend, behind: waters.corner_behind(buoy.at, buoy.outward(bend.previous, bend.next)) }
+    at = buoys[i].at
+    ways_in = waters.last_corners(if i == 0 { start } else { buoys[i - 1].at }, at)
+    next = buoys.get(i + 1)?.at else waters.end_of_way(at, finish)
+    buoys[i].least_bend(ways_in, waters.last_corners(next, at), waters)
   })
+}
+
+fn Buoy.least_bend(self, ways_in: [Point], ways_out: [Point], waters: Waters) -> Bend {
+  claim ways_in.has(result.previous) and ways_out.has(result.next)
+
+  bend = ways_in
+      .flat_map(previous => ways_out.map(next => Bend { previous, next }))
+      .min_by(it => @turn(it.previous, it.next))
+    else panic("there's always a way")
+  Bend { ..bend, behind: waters.corner_behind(@at, @outward(bend.previous, bend.next)) }
+}
+
+// Land only changes the bend at a buoy if it lies across a leg.
+pub spec fn are_bends_of(
+  bends: [Bend],
+  start: Point,
+  buoys: [Buoy],
+  finish: Segment,
+  shore: [Segment],
+) -> Bool {
+  bends.size == buoys.size and every i, bend in bends {
+    previous = if i == 0 { start } else { buoys[i - 1].at }
+    next = if i == buoys.size - 1 { finish.middle() } else { buoys[i + 1].at }
+    (bend.previous == previous or is_land_between(previous, buoys[i].at, shore))
+      and (bend.next == next or is_land_between(next, buoys[i].at, shore))
+  }
+}
+
+spec fn is_land_between(from: Point, to: Point, shore: [Segment]) -> Bool {
+  any edge in shore { edge.touches(Segment { from, to }) }
 }
 
 pub spec fn are_gates_of(
@@ -158,6 +186,13 @@ spec fn is_finish_gate(gate: Gate, last_mark: Point, finish: Segment) -> Bool {
   (gate.line == finish or is_reversed) and gate.line.side_of(last_mark) <= 0
 }
 
+fn Buoy.gate_in_the_water(self, bend: Bend, shore: [Segment]) -> Gate {
+  claim is_gate_at(self, bend, result, shore)
+
+  line = @gate(bend.previous, bend.next, bend.behind).line
+  Gate { line, sight: Sight.along(line, @at, shore) }
+}
+
 // Returns each buoy's gate, and then the finish, which is crossed coming from the last buoy.
 pub fn gates(
   start: Point,
@@ -175,8 +210,7 @@ pub fn gates(
     invariant all.size == i and previous == (buoys[..i].last()?.at else start)
     invariant every j in 0..i { is_gate_at(buoys[j], bends[j], all[j], shore) }
 
-    line = buoy.gate(bends[i].previous, bends[i].next, bends[i].behind).line
-    all.push(Gate { line, sight: Sight.along(line, buoy.at, shore) })
+    all.push(buoy.gate_in_the_water(bends[i], shore))
     previous = buoy.at
   }
 

@@ -2,10 +2,16 @@
 // between two whole centimeters, so this keeps the shore's edges and not a shorter line.
 import ./geometry { Point, Segment, Share }
 
+part proofs/sight
+
 // `edges` are those that touch the line.
 pub data Sight { buoy: Point, edges: List<Segment> }
 
 pub fn Sight.along(line: Segment, buoy: Point, shore: [Segment]) -> Sight {
+  claim every path: Segment {
+    result.is_hidden(line, path) == any edge in shore { lies_between(edge, buoy, line, path) }
+  }
+
   Sight { buoy, edges: shore.filter(edge => line.touches(edge)) }
 }
 
@@ -28,8 +34,15 @@ spec fn side_at(share: Share, edge: Segment, line: Segment) -> Int {
 }
 
 fn hides(edge: Segment, buoy: Point, line: Segment, path: Segment) -> Bool {
-  near_side = path.side_of(buoy).sign()
-  (from, to) = (path.side_of(edge.from) * near_side, path.side_of(edge.to) * near_side)
+  claim if line.touches(edge) { result == lies_between(edge, buoy, line, path) }
+
+  proof where_they_meet(edge, buoy, line, path)
+
+  // These are above 0 on the buoy's side of the path.
+  near = path.side_of(buoy)
+  if near == 0 { return false }
+  (p, q) = (path.side_of(edge.from), path.side_of(edge.to))
+  (from, to) = if near > 0 { (p, q) } else { (-p, -q) }
 
   // The farther one end is from the line, the nearer to the other end they meet.
   (from_off, to_off) = (line.side_of(edge.from).abs(), line.side_of(edge.to).abs())

@@ -19,9 +19,16 @@ fn Turning.is_skirted_by(self, line: Segment) -> Bool {
   line.side_of(@before).sign() == side and line.side_of(@after).sign() == side
 }
 
-pub type Waters { chart: Bounds, land: [List<Point>], shore: read Shore, turnings: List<Turning> }
+pub type Waters {
+  chart: Bounds,
+  land: [List<Point>],
+  pub readonly shore: read Shore,
+  turnings: List<Turning>,
+}
 
 pub fn Waters.new(chart: Bounds, land: [List<Point>], shore: Shore) -> Waters {
+  claim result.shore.edges == shore.edges
+
   var turnings = List<Turning>()
   for corners in land {
     var distinct = copy corners
@@ -40,8 +47,12 @@ pub fn Waters.new(chart: Bounds, land: [List<Point>], shore: Shore) -> Waters {
   Waters { chart, land, shore, turnings }
 }
 
-// Returns the line's middle, or if that's ashore, about the nearest place on it that isn't.
-pub fn Waters.middle_of(self, line: Segment) -> Point {
+// Returns where a way from the buoy to the line ends. That's its middle, or if that's ashore, about
+// the nearest place on it that isn't.
+pub fn Waters.end_of_way(self, buoy: Point, line: Segment) -> Point {
+  claim result == line.middle() or @shore.blocks(Segment { from: line.middle(), to: buoy })
+
+  if not @shore.blocks(Segment { from: line.middle(), to: buoy }) { return line.middle() }
   hundredth = line.from.vector_to(line.to).scale(0.01)
   for steps in 0..50 {
     for way in [1, -1] {
@@ -86,6 +97,8 @@ fn is_more_promising(a: Candidate, b: Candidate) -> Bool { a.estimate < b.estima
 // Returns the last corner of each shortest way from the mark to the buoy. It's the mark itself if
 // the straight line is clear, or if no water joins the two.
 pub fn Waters.last_corners(self, mark: Point, buoy: Point) -> List<Point> {
+  claim result == [mark] or @shore.blocks(Segment { from: mark, to: buoy })
+
   if not @shore.blocks(Segment { from: mark, to: buoy }) { return [mark] }
   corners = @search(mark, buoy)
   if corners.is_empty() { [mark] } else { corners }
