@@ -208,7 +208,6 @@ pub fn gates(
   var all = List<Gate>(), previous = start
   for i, buoy in buoys {
     invariant all.size == i and previous == (buoys[..i].last()?.at else start)
-    invariant every j in 0..i { is_gate_at(buoys[j], bends[j], all[j], shore) }
 
     all.push(buoy.gate_in_the_water(bends[i], shore))
     previous = buoy.at

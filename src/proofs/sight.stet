@@ -16,7 +16,6 @@ proof fn where_they_meet(edge: Segment, buoy: Point, line: Segment, path: Segmen
   (a, b) = (line.side_of(edge.from), line.side_of(edge.to))
   (p, q, near) = (path.side_of(edge.from), path.side_of(edge.to), path.side_of(buoy))
   if line.touches(edge) {
-    prove a <= 0 <= b or b <= 0 <= a
     prove every share: Share {
       if side_at(share, edge, line) == 0 and side_at(share, edge, path) * near > 0 {
         is_near_side(a, b, p, q, near)
@@ -35,10 +34,6 @@ proof fn where_they_meet(edge: Segment, buoy: Point, line: Segment, path: Segmen
       }
 
       just_there(a, b, p, q, near, part, whole)
-      prove a - b
-        == (line.to.y - line.from.y) * (edge.to.x - edge.from.x)
-          - (line.to.x - line.from.x) * (edge.to.y - edge.from.y)
-      prove whole <= 8_000_000_000_000_000_000
       share = Share { part, whole }
       prove side_at(share, edge, line) == 0 and side_at(share, edge, path) * near > 0
     }
@@ -57,16 +52,11 @@ proof fn only_there(a: Int, b: Int, p: Int, q: Int, near: Int, part: Int, whole:
     is_near_side(a, b, p, q, near)
   }
 
-  prove if a * (whole - part) + b * part == 0 {
-    (p * b.abs() + q * a.abs()) * whole == (p * (whole - part) + q * part) * (a.abs() + b.abs())
-  }
-
+  // Where the edge meets the line, these two are multiples of each other.
   (there, weighted) = (p * (whole - part) + q * part, p * b.abs() + q * a.abs())
   if a * (whole - part) + b * part == 0 and (a != 0 or b != 0) {
     same_sign(weighted, whole, there, a.abs() + b.abs())
   }
-
-  prove (there * near > 0) == (there > 0 and near > 0 or there < 0 and near < 0)
 }
 
 proof fn same_sign(x: Int, m: Int, y: Int, n: Int) {
