@@ -10,8 +10,11 @@ import ./shore { Shore }
 // In centimeters. Ways whose lengths differ by less are equally short.
 const tie = 1e-3
 
-// A place where a way may turn. It's `at` a corner of land, which lies between two others.
-data Turning { at: Point, before: Point, corner: Point, after: Point }
+const near_edges = 16
+
+// A place where a way may turn. It's `at` a corner of land, which lies between two others, and is
+// about as far along the shore as the edge with the index `edge`.
+data Turning { at: Point, before: Point, corner: Point, after: Point, edge: Size }
 
 // A tight string only turns at a corner that it skirts, with the shore all on one side.
 fn Turning.is_skirted_by(self, line: Segment) -> Bool {
@@ -29,7 +32,7 @@ pub type Waters {
 pub fn Waters.new(chart: Bounds, land: [List<Point>], shore: Shore) -> Waters {
   claim result.shore.edges == shore.edges
 
-  var turnings = List<Turning>()
+  var turnings = List<Turning>(), first_edge = 0
   for corners in land {
     var distinct = copy corners
     distinct.dedup()
@@ -39,9 +42,13 @@ pub fn Waters.new(chart: Bounds, land: [List<Point>], shore: Shore) -> Waters {
       after = distinct[(i + 1) % distinct.size]
       for (east, north) in [(-1, -1), (-1, 1), (1, -1), (1, 1)] {
         at = Point { x: corner.x + east, y: corner.y + north }
-        if chart.has(at) { turnings.push(Turning { at, before, corner, after }) }
+        if chart.has(at) {
+          turnings.push(Turning { at, before, corner, after, edge: first_edge + i })
+        }
       }
     }
+
+    first_edge += corners.size
   }
 
   Waters { chart, land, shore, turnings }
@@ -115,7 +122,9 @@ fn Waters.search(self, mark: Point, buoy: Point) -> List<Point> {
       line = Segment { from, to: next.at }
       if here is some(turning) and not turning.is_skirted_by(line) { continue }
       total = length + from.distance_to(next.at)
-      if not next.is_skirted_by(line) or total >= lengths[index] or @shore.blocks(line) { continue }
+      if not next.is_skirted_by(line) or total >= lengths[index] { continue }
+      if here is some(turning) and @is_blocked_near(turning, line) { continue }
+      if @is_blocked_near(next, line) or @shore.blocks(line) { continue }
       lengths[index] = total
       estimate = total + next.at.distance_to(buoy)
       queue.push(Candidate { index, length: total, estimate }, is_more_promising)
@@ -137,4 +146,11 @@ fn Waters.search(self, mark: Point, buoy: Point) -> List<Point> {
     here = reached
     length = best.length
   }
+}
+
+// On a long, rough shore, most lines are blocked close to one end, which is much quicker to find.
+fn Waters.is_blocked_near(self, turning: Turning, line: Segment) -> Bool {
+  (first, last) =
+    (max(turning.edge - near_edges, 0), min(turning.edge + near_edges, @shore.edges.size))
+  @shore.edges[first..last].any(edge => edge.touches(line))
 }
