@@ -2,7 +2,7 @@ import random
 import ./referee { degrees_around, expect_fair, most_turns_in_a_calm }
 import ./samples {
   Harbor, Sample, Squall, bay, breakwater, buoy_at, dinghy, club_course, cove, drawn_piers, harbor,
-  late_plan, plan_of, point_on, steady_current, steady_wind, swinging_wind, tide,
+  late_plan, plan_of, point_on, rectangle, steady_current, steady_wind, swinging_wind, tide,
 }
 
 // A coarser grid than the program's keeps these tests quick, and can only make the routes worse.
@@ -409,6 +409,21 @@ test "both boats go into a lagoon, though there's a gap in the reef straight beh
     expect_fair(track)
     expect track.at_gates()[0].at.y < 48_000 and track.finish_second() is not none
   }
+}
+
+test "there's no race if a shore or a rock leaves no water behind a buoy" {
+  land = each(rectangle(-10, 310, 410, 410), rectangle(203, 308, 207, 312))
+  sample = Sample {
+    meters_square: 400,
+    land: "[{land}]",
+    start: "[200, 100]",
+    finish: "[[150, 50], [250, 50]]",
+    time_limit_minutes: 10,
+  }
+
+  blocked = Sample { ..sample, buoys: "[{buoy_at(200, 300, :port)}]" }.course()
+  roomy = Sample { ..sample, buoys: "[{buoy_at(200, 280, :port)}]" }.course()
+  expect run(blocked, 900) is none and run(roomy, 900) is not none
 }
 
 // Draws a race of 500 m in a tide. The wind is a flat calm for most of the first ten minutes.
