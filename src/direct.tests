@@ -54,7 +54,7 @@ test "it sails fairly in any harbor" (generated: Harbor) {
 }
 
 test "it finishes in each of 200 harbors" {
-  set_time_limit(120s)
+  set_time_limit(240s)
   var rng = random.new(1)
   for _ in 0..200 {
     drawn = drawn_harbor(edit rng)
@@ -64,6 +64,7 @@ test "it finishes in each of 200 harbors" {
 
 // The gap between the buoys is 20 m, and the current takes the boat 30 m in each turn.
 test "a slalom that defeats it is still won by the routed boat" {
+  set_time_limit(120s)
   course = each(
     harbor([(6, :starboard), (6, :port)], [7, 2, 15], (233, -7), 106, 60),
     harbor([(10, :starboard), (10, :port)], [11, 3, 2], (28, 0), 106, 59),

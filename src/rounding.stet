@@ -100,8 +100,8 @@ fn Buoy.turn(self, previous: Point, next: Point) -> F64 {
 }
 
 // The course comes straight to a buoy from `previous`, and leaves straight for `next`. Each is a
-// mark, or a corner of land that's on the shortest way by water to one. A boat has to
-// pass between the buoy and any corner that's `behind` it.
+// mark, or a corner of land that's on the shortest way by water to one. If there's a corner
+// `behind` the buoy, its gate runs through that.
 pub data Bend { previous: Point, next: Point, behind: Point? = none }
 
 // Returns how the course bends at each buoy. Of ways that are equally short, it takes those that
