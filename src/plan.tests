@@ -159,6 +159,11 @@ test "it sails fairly to any points in any harbor" (
   _ = sailed(course)
 }
 
+test "a move may end exactly in line with the start, the buoy and a corner behind it" {
+  in_line = harbor([(2, :starboard), (0, :port)], [0, 0, 2], (2, 1), 2, 2)
+  expect result_of(in_line.sample(), [point_on(2, 10, 0, 1)]) is not none
+}
+
 test "it finishes each of 100 drawn plans" {
   set_time_limit(240s)
   var rng = random.new(1), failures = List<Int>()

@@ -263,14 +263,11 @@ fn strings_around(track: Track, index: Int) -> List<List<Bend>> {
   strings
 }
 
-// Returns the buoy, and then the land's corners. They're nudged, so that no three are in line.
+// Returns the buoy, and then the land's corners. Each is moved a little in its own direction, so that
+// it's in line with no two other places.
 fn pegs_around(buoy: Point, nudge: Vector, course: Course) -> List<Vector> {
-  var pegs: List<Vector> = [nudge]
-  for corner in course.land.flat_map(corners => corners) {
-    pegs.push(buoy.vector_to(corner) + toward(F64(pegs.size) * 137.5).scale(1e-4))
-  }
-
-  pegs
+  pegs = [nudge] + course.land.flat_map(corners => corners.map(corner => buoy.vector_to(corner)))
+  List.filled_by(pegs.size, i => pegs[i] + toward(F64(i + 1) * 137.508).scale(1e-4))
 }
 
 // A string comes to a peg in one direction, and leaves it in another. Both are in radians, and

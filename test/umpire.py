@@ -206,9 +206,9 @@ def check_roundings(race, boat):
         assert way * cross(move.b - move.a, at - move.a) < 0, f"{boat.name} has buoy {index + 1} on the wrong side"
         assert any(is_all_water(at, move.a + (move.b - move.a) * i / 10) for i in range(11)), f"{boat.name} is behind land"
 
-        # The buoy has a hair's width, so that a straight string touches it. No two corners are in line.
-        buoy = at + cmath.rect(0.01, cmath.phase(move.b - at))
-        pegs = [buoy] + [corner + cmath.rect(1e-4, 2.4 * i) for i, (corner, _) in enumerate(edges)]
+        # The buoy has a hair's width, so that a straight string touches it. No peg is in line with two other places.
+        buoy = at + cmath.rect(0.01, cmath.phase(move.b - at)) + cmath.rect(1e-4, 1)
+        pegs = [buoy] + [corner + cmath.rect(1e-4, 2.4 * i + 2) for i, (corner, _) in enumerate(edges)]
         strings = [pulled_tight([marks[index], *places_on_legs(boat, index), end], pegs) for end in ends[index + 2]]
 
         # Islands can leave several ways, of which only the shortest decides the bend.
