@@ -263,8 +263,8 @@ fn strings_around(track: Track, index: Int) -> List<List<Bend>> {
   strings
 }
 
-// Returns the buoy, and then the land's corners. Each is moved a little in its own direction, so that
-// it's in line with no two other places.
+// Returns the buoy, and then the land's corners. Each is moved a little in its own direction, so
+// that it's in line with no two other places.
 fn pegs_around(buoy: Point, nudge: Vector, course: Course) -> List<Vector> {
   pegs = [nudge] + course.land.flat_map(corners => corners.map(corner => buoy.vector_to(corner)))
   List.filled_by(pegs.size, i => pegs[i] + toward(F64(i + 1) * 137.508).scale(1e-4))
