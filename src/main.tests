@@ -1,8 +1,8 @@
 // These tests run the real main on a simulated machine.
 import server/scenarios { CommandResult, read_file, run_command }
 import ./samples {
-  Sample, along_the_edge, bay, breakwater, cove, late_plan, plan_of, point_on, steady_wind, tide,
-  triangle,
+  Sample, along_the_edge, bay, breakwater, cove, late_plan, plan_of, point_on, rock_behind_the_top,
+  rock_in_the_breeze, steady_wind, tide, triangle, wide_loops,
 }
 
 // Runs a test's commands on a machine that has this course in course.json.
@@ -398,6 +398,41 @@ test "land is no shortcut past a buoy, so these can't be finished in time" with 
       exit_code: 1,
       stderr: "windshift: no route was found that finishes within the time limit of {minutes} minutes\n",
     }
+  })
+}
+
+test "a rock is no substitute for a buoy, so these can't be finished in time" with scenarios {
+  set_time_limit(120s)
+  (sample, minutes) =
+    each((rock_in_the_breeze(), 16), (rock_behind_the_top(), 10), (each(wide_loops()), 6))
+  with_course(Sample { ..sample, time_limit_minutes: minutes }, () => {
+    expect run_command("course.json race.svg") == CommandResult {
+      exit_code: 1,
+      stderr: "windshift: no route was found that finishes within the time limit of {minutes} minutes\n",
+    }
+  })
+}
+
+test "it's enough to pass between a buoy and the rock behind it" with scenarios {
+  set_time_limit(120s)
+  fields = """
+    "start": [300, 100], "finish": [[100, 500], [400, 500]],
+    "buoys": [\{"name": "Mid", "at": [280, 300], "side": "port"}],
+    "land": [[[350, 290], [370, 290], [370, 310], [350, 310]]]
+    """
+
+  run_plans(90, fields, [], CommandResult {
+    stdout: """
+                              Routed  Direct
+      Mid                       1:07    1:06
+      Finish                    2:10    2:12
+      Turns through the wind       0       0
+      Time spent turning        0:00    0:00
+      Meters sailed              401     407
+
+      The routed boat wins by 0:02.
+
+      """,
   })
 }
 

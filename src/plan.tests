@@ -3,8 +3,8 @@ import ./course { Course }
 import ./direct
 import ./referee { expect_fair, expect_late, points_reached }
 import ./samples {
-  Harbor, Sample, Squall, buoy_at, drawn_harbor, harbor, plan_of, point_on, steady_current,
-  steady_wind, tide,
+  Harbor, Sample, Squall, buoy_at, drawn_harbor, harbor, plan_of, point_on, rock_behind_the_top,
+  steady_current, steady_wind, tide,
 }
 import ./track { Track }
 
@@ -93,6 +93,13 @@ test "it unwinds each time that its points led it around a buoy the wrong way" {
   track = sailed(course)
   expect track.finish_second() is not none
   expect track.moves.map(move => move.to.progress.to_unwind).max() == laps
+}
+
+test "it still has to round the buoy when its point leads it around a rock behind it" {
+  course = rock_behind_the_top().course()
+  track = sailed(course)
+  expect track.moves.any(move => move.to.at.y > 80_000 and move.to.at.x > 60_000)
+  expect track.finish_second() is some(1080..=1140)
 }
 
 test "it rounds a buoy again if its points led it back around" {

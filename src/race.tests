@@ -2,7 +2,8 @@ import random
 import ./referee { degrees_around, expect_fair, most_turns_in_a_calm }
 import ./samples {
   Harbor, Sample, Squall, bay, breakwater, buoy_at, dinghy, club_course, cove, drawn_piers, harbor,
-  late_plan, plan_of, point_on, rectangle, steady_current, steady_wind, swinging_wind, tide,
+  late_plan, plan_of, point_on, rectangle, rock_in_the_breeze, steady_current, steady_wind,
+  swinging_wind, tide, wide_loops,
 }
 
 // A coarser grid than the program's keeps these tests quick, and can only make the routes worse.
@@ -408,6 +409,21 @@ test "both boats go into a lagoon, though there's a gap in the reef straight beh
   for track in [race.routed, race.direct] {
     expect_fair(track)
     expect track.at_gates()[0].at.y < 48_000 and track.finish_second() is not none
+  }
+}
+
+test "the routed boat goes around the buoy in nearly 20 minutes, and not around a rock in 16" {
+  set_time_limit(120s)
+  expect searched(rock_in_the_breeze()) is some((1140..=1230, _))
+}
+
+test "both boats take over 6 minutes to loop around a buoy, with rocks behind it or without" {
+  set_time_limit(120s)
+  course = each(wide_loops()).course()
+  race = run(course, cells) else panic("no route")
+  for track in [race.routed, race.direct] {
+    expect_fair(track)
+    expect track.finish_second() is some(361..=450)
   }
 }
 

@@ -18,6 +18,7 @@ pub data Sample {
   turn_seconds: Int = 20,
   polar: Text =
     `"wind_knots": [10], "speeds": [{"angle": 45, "knots": [5]}, {"angle": 90, "knots": [6]}]`,
+  buoy_room: Int = 15,
   time_limit_minutes: Int = 90,
   plans: List<Text> = [],
 }
@@ -59,7 +60,7 @@ pub fn Sample.json(self) -> Text {
   """
     \{
       "width": {@meters_square}, "height": {@height else @meters_square}, "land": {@land},
-      "start": {@start}, "buoys": {@buoys}, "finish": {@finish},
+      "start": {@start}, "buoys": {@buoys}, "finish": {@finish}, "buoy_room": {@buoy_room},
       "wind": {@wind}, "current": {@current}, "time_limit_minutes": {@time_limit_minutes},
       "plans": [{@plans.join(", ")}],
       "boat": \{"turn_seconds": {@turn_seconds}, {@polar}}
@@ -135,6 +136,61 @@ pub fn bay(buoy_x: Int) -> Sample {
     wind: steady_wind(270, 10),
     land: "[{rectangle(500, 550, 1510, 700)}, {rectangle(500, 1300, 1510, 1450)}]",
   }
+}
+
+// The buoy takes a loop. A rock lies 300 m west of it, where there's more wind.
+pub fn rock_in_the_breeze() -> Sample {
+  Sample {
+    ..keelboat(),
+    meters_square: 1200,
+    height: 1600,
+    start: "[600, 100]",
+    buoys: "[{buoy_at(600, 800, :port)}]",
+    finish: "[[620, 1500], [820, 1500]]",
+    land: "[{rectangle(290, 790, 310, 810)}]",
+    wind: """
+      [\{"at": [200, 800], "readings": [\{"minute": 0, "from": 0, "knots": 12}]},
+       \{"at": [700, 800], "readings": [\{"minute": 0, "from": 0, "knots": 5}]}]
+      """,
+  }
+}
+
+// A beat and a run. The plan's point is beyond a rock that lies behind the buoy.
+pub fn rock_behind_the_top() -> Sample {
+  Sample {
+    ..keelboat(),
+    meters_square: 1200,
+    start: "[600, 100]",
+    buoys: "[{buoy_at(600, 800, :port)}]",
+    finish: "[[500, 100], [700, 100]]",
+    land: "[{rectangle(500, 880, 540, 920)}]",
+    plans: [plan_of("Left", [point_on(1, 420, 960)])],
+  }
+}
+
+// A reach past a buoy that takes a wide loop. The rocks behind it are much quicker to circle.
+pub fn wide_loop(side: Side, land: [Text]) -> Sample {
+  Sample {
+    ..dinghy(),
+    meters_square: 600,
+    height: 1000,
+    start: "[300, 100]",
+    buoys: "[{buoy_at(300, 500, side)}]",
+    finish: if side is :port { "[[320, 900], [420, 900]]" } else { "[[180, 900], [280, 900]]" },
+    land: "[{land.join(", ")}]",
+    wind: steady_wind(90, 10),
+    turn_seconds: 0,
+    buoy_room: 60,
+  }
+}
+
+// They have one rock, two rocks, and a rock with a pier across the first leg.
+pub fn wide_loops() -> List<Sample> {
+  [
+    wide_loop(:port, [rectangle(198, 498, 202, 502)]),
+    wide_loop(:starboard, [rectangle(398, 498, 402, 502), rectangle(500, 480, 540, 520)]),
+    wide_loop(:port, [rectangle(198, 498, 202, 502), rectangle(-10, 250, 320, 260)]),
+  ]
 }
 
 // Two buoys in open water, in 8 knots of wind.
