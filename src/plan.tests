@@ -3,8 +3,8 @@ import ./course { Course }
 import ./direct
 import ./referee { expect_fair, expect_late, points_reached }
 import ./samples {
-  Harbor, Sample, Squall, buoy_at, drawn_harbor, harbor, plan_of, point_on, rock_behind_the_top,
-  steady_current, steady_wind, tide,
+  Harbor, Sample, Squall, buoy_at, drawn_harbor, drawn_rocks, harbor, plan_of, point_on,
+  rock_behind_the_top, steady_current, steady_wind, tide,
 }
 import ./track { Track }
 
@@ -181,6 +181,20 @@ test "it finishes each of 100 drawn plans" {
       _ => (u8(rng.below(256)), u8(rng.below(256)), u8(rng.below(256)), u8(rng.below(256))),
     )
     if result_of(drawn.sample(), points_in_harbor(points)) is none { failures.push(index) }
+  }
+
+  expect failures == []
+}
+
+test "among drawn rocks, it finishes fairly in each of 100 plans that stray all over the chart" {
+  set_time_limit(240s)
+  var rng = random.new(1), failures = List<Int>()
+  for index in 0..100 {
+    sample = drawn_rocks(edit rng)
+
+    // These places are between the squares that the land is in.
+    points = [1, 1, 2, 3].map(leg => point_on(leg, 100 + 200 * rng.below(6), 50 + rng.below(1100)))
+    if result_of(sample, points) is none { failures.push(index) }
   }
 
   expect failures == []

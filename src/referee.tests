@@ -4,6 +4,7 @@ import math { pi, tau }
 import vectors { vec2 }
 import ./course { Course }
 import ./geometry { Point, Vector, bearing_of, toward }
+import ./laps { goes_around }
 import ./plan { PlanPoint }
 import ./polar { Polar }
 import ./rounding { Buoy, Side }
@@ -60,7 +61,7 @@ fn only_drifts(move: Move, course: Course) -> Bool {
 }
 
 // Solves for where the path's line meets the line of each edge of land.
-fn is_all_water(from: Point, path: Vector, course: Course) -> Bool {
+pub fn is_all_water(from: Point, path: Vector, course: Course) -> Bool {
   for corners in course.land {
     for i, corner in corners {
       edge = corner.vector_to(corners[(i + 1) % corners.size])
@@ -177,9 +178,8 @@ fn expect_sailable_at_each_second(move: Move, course: Course) {
   }
 }
 
-// The string test. A boat passes each buoy with only water between them, and its track catches on
-// the buoy when it's pulled tight. Islands can leave several ways, of which only the shortest
-// decides the bend. So where one may have a say, it's enough to pass on the required side.
+// A boat passes each buoy with only water between them, and goes around it. Its track also catches
+// on the buoy when it's pulled tight, unless an island may be holding it off.
 fn expect_buoys_rounded(track: Track) {
   course = track.course
   seconds = track.at_gates().map(boat => Int(boat.second))
@@ -192,11 +192,15 @@ fn expect_buoys_rounded(track: Track) {
     expect move.from.at.vector_to(move.to.at).cross(move.from.at.vector_to(buoy.at))
         * sign_of(buoy.side)
       > 0.0
+    expect slack_strings(track, index).any(string => {
+      goes_around(string.map(offset => buoy.at.moved(offset)), buoy, course)
+    })
+
     expect degrees_around(track, index) is not none or (has_island and land_has_a_say(track, index))
   }
 }
 
-fn sign_of(side: Side) -> F64 {
+pub fn sign_of(side: Side) -> F64 {
   if side is :port { 1.0 } else { -1.0 }
 }
 
@@ -239,7 +243,7 @@ fn marks_of(course: Course) -> List<Point> {
 
 // A string goes from the mark before a buoy, along the two legs, and on to the mark after. At the
 // finish, it may end at the line's middle or where the boat crosses. Places are from the buoy.
-fn strings_around(track: Track, index: Int) -> List<List<Bend>> {
+fn slack_strings(track: Track, index: Int) -> List<List<Vector>> {
   course = track.course
   (at, marks, after) = (course.buoys[index].at, marks_of(course), track.at_gates())
   at_gate = List.filled_by(after.size, gate => {
@@ -255,12 +259,19 @@ fn strings_around(track: Track, index: Int) -> List<List<Bend>> {
   }
 
   places.push(at_gate[index + 1])
+  var strings: List<List<Vector>> = [places + [at.vector_to(marks[index + 2])]]
+  if index == course.buoys.size - 1 { strings.push(places) }
+  strings
+}
+
+fn strings_around(track: Track, index: Int) -> List<List<Bend>> {
+  at = track.course.buoys[index].at
+  (move, place) = passing(track, index)
 
   // The buoy has a hair's width, so that a straight string touches it.
-  pegs = pegs_around(at, at_gate[index].normalize_or_zero().scale(0.01), course)
-  var strings: List<List<Bend>> = [pulled_tight(places + [at.vector_to(marks[index + 2])], pegs)]
-  if index == course.buoys.size - 1 { strings.push(pulled_tight(places, pegs)) }
-  strings
+  nudge = (at.vector_to(move.from.at) + place).normalize_or_zero().scale(0.01)
+  pegs = pegs_around(at, nudge, track.course)
+  slack_strings(track, index).map(places => pulled_tight(places, pegs))
 }
 
 // Returns the buoy, and then the land's corners. Each is moved a little in its own direction, so

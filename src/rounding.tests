@@ -1,7 +1,8 @@
 import random
 import ./course { Course }
+import ./laps { goes_around }
 import ./referee { catches }
-import ./samples { Sample, bay, buoy_at, cove, drawn_piers, rectangle }
+import ./samples { Sample, bay, buoy_at, cove, drawn_piers, drawn_rocks, rectangle }
 
 fn point(place: (Int, Int)) -> Point { Point { x: place.0, y: place.1 } }
 
@@ -250,4 +251,38 @@ test "among drawn piers, a buoy's gate passes just those strings that catch on t
   }
 
   expect "{wrongly_passed} passed, {wrongly_refused} refused" == "0 passed, 0 refused"
+}
+
+// Wanders over the water from the start until both buoys are passed. Returns the string for the
+// first, which goes on to the second.
+fn wander_past_both(harbor: Course, edit rng: random.Rng) -> List<Point>? {
+  var places: List<Point> = [harbor.start], progress = Progress {}
+  for _ in 0..200 {
+    here = places[places.size - 1]
+    path = Segment { from: here, to: point((rng.below(120_000), rng.below(120_000))) }
+    if not harbor.is_clear(path) { continue }
+    next = progress.after(path, harbor.gates) else continue
+    if not next.is_worth_exploring() { continue }
+    places.push(path.to)
+    progress = next
+    if progress.passed == 2 { return places + [harbor.buoys[1].at] }
+  }
+
+  none
+}
+
+test "among drawn rocks, a buoy is only passed by a string that goes around it" {
+  set_time_limit(120s)
+  var rng = random.new(1), passed_strings = 0, wrongly_passed = 0
+  for _ in 0..500 {
+    harbor = drawn_rocks(edit rng).course()
+    for _ in 0..6 {
+      string = wander_past_both(harbor, edit rng) else continue
+      passed_strings += 1
+      if not goes_around(string, harbor.buoys[0], harbor) { wrongly_passed += 1 }
+    }
+  }
+
+  expect wrongly_passed == 0
+  expect passed_strings > 2000
 }

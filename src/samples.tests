@@ -307,6 +307,10 @@ pub fn drawn_piers(edit rng: random.Rng) -> Sample {
   rng.shuffle(edit squares)
   marks =
     squares[..4].map(i => (i % 4 * 300 + 80 + rng.below(141), i / 4 * 300 + 80 + rng.below(141)))
+  two_buoys_among(piers, marks, edit rng)
+}
+
+fn two_buoys_among(land: [Text], marks: [(Int, Int)], edit rng: random.Rng) -> Sample {
   buoys = marks[1..3].map(((x, y)) => buoy_at(x, y, Side.all[rng.below(2)]))
 
   // The finish is square to the straight line from the last buoy.
@@ -315,12 +319,26 @@ pub fn drawn_piers(edit rng: random.Rng) -> Sample {
   Sample {
     ..dinghy(),
     meters_square: 1200,
-    land: "[{piers.join(", ")}]",
+    land: "[{land.join(", ")}]",
     start: "[{marks[0].0}, {marks[0].1}]",
     buoys: "[{buoys.join(", ")}]",
     finish: "[[{F64(end_x) - across.x}, {F64(end_y) - across.y}], [{F64(end_x) + across.x}, {F64(end_y) + across.y}]]",
     wind: steady_wind(rng.below(360), 10),
   }
+}
+
+// Draws two buoys among rocks and walls. Each mark and each piece of land has one of 25 squares.
+pub fn drawn_rocks(edit rng: random.Rng) -> Sample {
+  var squares = List.filled_by(25, i => (i % 5 * 200 + 100, i / 5 * 200 + 100))
+  rng.shuffle(edit squares)
+  marks = squares[..4].map(((x, y)) => (x + 20 + rng.below(161), y + 20 + rng.below(161)))
+  land = squares[4..9].map(((x, y)) => {
+    (width, height) = [(5, 5), (5, 5), (30, 30), (170, 10), (10, 170)][rng.below(5)]
+    (west, south) = (x + 10 + rng.below(181 - width), y + 10 + rng.below(181 - height))
+    rectangle(west, south, west + width, south + height)
+  })
+
+  two_buoys_among(land, marks, edit rng)
 }
 
 // Weather to generate, which changes each minute and between two stations that are 150 m apart. It

@@ -175,8 +175,67 @@ def pulled_tight(places, pegs):
     return [(peg, way) for peg, way, _ in held[1:]]
 
 
+def sides_of(corners):
+    return list(zip(corners, corners[1:] + corners[:1]))
+
+
+def shortest_ways(race, mark, buoy):
+    """Returns each way by water that ties for shortest, short of the buoy. It has each place, and the land that it touches there."""
+    land = [[place(corner) for corner in corners] for corners in race.course.get("land", [])]
+    edges = [edge for corners in land for edge in sides_of(corners)]
+
+    def is_all_water(a, b):
+        return not any(touches(a, b, *edge) for edge in edges)
+
+    if is_all_water(mark, buoy):
+        return [[(mark, None)]]
+
+    # A way turns 3 cm off the tip of a corner.
+    stops = {}
+    for corners in land:
+        for (before, corner), (_, after) in sides_of(sides_of(corners)):
+            tip = sum(cmath.rect(1, cmath.phase(corner - other)) for other in (before, after))
+            tip = corner + cmath.rect(3, cmath.phase(tip))
+            if 0 <= tip.imag <= race.course["width"] * 100 and 0 <= tip.real <= race.course["height"] * 100:
+                stops[complex(round(tip.real), round(tip.imag))] = corners
+
+    reached, found = {mark: (0, [(mark, None)])}, []
+    while reached:
+        here = min(reached, key=lambda stop: reached[stop][0])
+        length, way = reached.pop(here)
+        stops.pop(here, None)
+        if is_all_water(here, buoy):
+            found.append((length + abs(buoy - here), way))
+        for stop, corners in stops.items():
+            if length + abs(stop - here) < reached.get(stop, [math.inf])[0] and is_all_water(here, stop):
+                reached[stop] = (length + abs(stop - here), way + [(stop, corners)])
+    return [way for length, way in found if length < min(length for length, _ in found) + 10] or [[(mark, None)]]
+
+
+def goes_around(race, string, buoy):
+    """Whether a string from mark to mark goes as far around the buoy as the shortest way that rounds it does."""
+    at, sign = place(buoy["at"]), 1 if buoy["side"] == "port" else -1
+    for way_in, way_out in itertools.product(shortest_ways(race, string[0], at), shortest_ways(race, string[-1], at)):
+        coming, going = [stop for stop, _ in way_in], [stop for stop, _ in reversed(way_out)]
+
+        # At the buoy, the way goes half a circle or more around it. A shore that it grazes can take a hair off that.
+        degrees = (sign * swept(at, [coming[-1], going[0]]) - 179.9) % 360 + 179.9
+        behind = cmath.rect(1e9, cmath.phase(coming[-1] - at) - sign * math.radians(degrees / 2))
+        extra = sign * (swept(at, string) - swept(at, coming) - swept(at, going)) - degrees
+
+        # The one excuse is that it went the other side of land that the way touches, and that reaches behind the buoy.
+        excused = [
+            sign * (swept(corners[0], string) - swept(corners[0], [*coming, at, *going]))
+            for _, corners in way_in[1:] + way_out[1:]
+            if any(abs(swept(at, [at + behind, a])) < 45 or touches(at, at + behind, a, b) for a, b in sides_of(corners))
+        ]
+        if extra > min([0, *excused]) - 180:
+            return True
+    return False
+
+
 def check_roundings(race, boat):
-    """It passes each buoy with only water between them, and its track catches on the buoy when it's pulled tight."""
+    """It passes each buoy with only water between them and goes around it. Pulled tight, its track catches on the buoy."""
     course = race.course
     splits = [split for split in boat.splits if split is not None]
     assert splits == sorted(splits) == boat.splits[: len(splits)]
@@ -194,7 +253,7 @@ def check_roundings(race, boat):
         ends[-1].append(last.a + (last.b - last.a) * share)
 
     land = [[place(corner) for corner in corners] for corners in course.get("land", [])]
-    edges = [edge for corners in land for edge in zip(corners, corners[1:] + corners[:1])]
+    edges = [edge for corners in land for edge in sides_of(corners)]
     has_island = any(all(0 <= x <= course["width"] and 0 <= y <= course["height"] for x, y in corners) for corners in course.get("land", []))
 
     def is_all_water(a, b):
@@ -209,9 +268,11 @@ def check_roundings(race, boat):
         # The buoy has a hair's width, so that a straight string touches it. No peg is in line with two other places.
         buoy = at + cmath.rect(0.01, cmath.phase(move.b - at)) + cmath.rect(1e-4, 1)
         pegs = [buoy] + [corner + cmath.rect(1e-4, 2.4 * i + 2) for i, (corner, _) in enumerate(edges)]
-        strings = [pulled_tight([marks[index], *places_on_legs(boat, index), end], pegs) for end in ends[index + 2]]
+        slack = [[marks[index], *places_on_legs(boat, index), end] for end in ends[index + 2]]
+        assert any(goes_around(race, string, course["buoys"][index]) for string in slack), f"{boat.name} didn't go around buoy {index + 1}"
 
-        # Islands can leave several ways, of which only the shortest decides the bend.
+        # An island can hold the string off a buoy that the boat did go around.
+        strings = [pulled_tight(string, pegs) for string in slack]
         is_held = any(peg != buoy for string in strings for peg, _ in string)
         land_has_a_say = is_held or not (is_all_water(marks[index], at) and is_all_water(at, marks[index + 2]))
         assert any((buoy, way) in string for string in strings) or has_island and land_has_a_say, f"{boat.name} missed buoy {index + 1}"
