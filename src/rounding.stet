@@ -8,7 +8,7 @@ import json { Json }
 import ./geometry { Point, Segment, Vector, bearing_of, toward }
 import ./sight { Sight, lies_between }
 import ./taut_string { decides_the_string_test, is_well_placed }
-import ./waters { Waters }
+import ./waters { Waters, Way }
 
 // A gate has to reach from any buoy to beyond the corner of the largest chart.
 const gate_length = 200_000_000.0
@@ -101,8 +101,9 @@ fn Buoy.turn(self, previous: Point, next: Point) -> F64 {
 
 // The course comes straight to a buoy from `previous`, and leaves straight for `next`. Each is a
 // mark, or a corner of land that's on the shortest way by water to one. If there's a corner
-// `behind` the buoy, its gate runs through that.
-pub data Bend { previous: Point, next: Point, behind: Point? = none }
+// `behind` the buoy, its gate runs through that. `land` has the indexes of the polygons that have a
+// say in how a boat goes around it.
+pub data Bend { previous: Point, next: Point, behind: Point? = none, land: List<Size> = [] }
 
 // Returns how the course bends at each buoy. Of ways that are equally short, it takes those that
 // ask for the least turn.
@@ -111,20 +112,27 @@ pub fn bends(start: Point, buoys: [Buoy], finish: Segment, waters: Waters) -> Li
 
   List.filled_by(buoys.size, i => {
     at = buoys[i].at
-    ways_in = waters.last_corners(if i == 0 { start } else { buoys[i - 1].at }, at)
+    ways_in = waters.shortest_ways(if i == 0 { start } else { buoys[i - 1].at }, at)
     next = buoys.get(i + 1)?.at else waters.end_of_way(at, finish)
-    buoys[i].least_bend(ways_in, waters.last_corners(next, at), waters)
+    buoys[i].least_bend(ways_in, waters.shortest_ways(next, at), waters)
   })
 }
 
-fn Buoy.least_bend(self, ways_in: [Point], ways_out: [Point], waters: Waters) -> Bend {
-  claim ways_in.has(result.previous) and ways_out.has(result.next)
+fn Buoy.least_bend(self, ways_in: [Way], ways_out: [Way], waters: Waters) -> Bend {
+  claim any way in ways_in { way.last == result.previous }
+  claim any way in ways_out { way.last == result.next }
 
-  bend = ways_in
-      .flat_map(previous => ways_out.map(next => Bend { previous, next }))
-      .min_by(it => @turn(it.previous, it.next))
+  (way_in, way_out) = ways_in
+      .flat_map(first => ways_out.map(second => (first, second)))
+      .min_by(((first, second)) => @turn(first.last, second.last))
     else panic("there's always a way")
-  Bend { ..bend, behind: waters.corner_behind(@at, @outward(bend.previous, bend.next)) }
+  outward = @outward(way_in.last, way_out.last)
+  Bend {
+    previous: way_in.last,
+    next: way_out.last,
+    behind: waters.corner_behind(@at, outward),
+    land: waters.land_that_counts(@at, outward, [way_in, way_out]),
+  }
 }
 
 // Land only changes the bend at a buoy if it lies across a leg.

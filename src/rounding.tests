@@ -2,7 +2,7 @@ import random
 import ./course { Course }
 import ./laps { goes_around }
 import ./referee { catches }
-import ./samples { Sample, bay, buoy_at, cove, drawn_piers, drawn_rocks, rectangle }
+import ./samples { Sample, bay, behind_a_wall, buoy_at, cove, drawn_piers, drawn_rocks, rectangle }
 
 fn point(place: (Int, Int)) -> Point { Point { x: place.0, y: place.1 } }
 
@@ -127,6 +127,39 @@ test "the way is straight where no water leads" {
 
 test "if the finish line's middle is ashore, the way leads to the water that's nearest to it" {
   expect bend_in(Sample { ..cove(:port), finish: "[[1100, 200], [1400, 100]]" })[1] == (700, 500)
+}
+
+// Returns the indexes of the polygons that have a say at the buoy. Its gate runs about east.
+fn land_that_counts(land: [Text]) -> List<Size> {
+  straight_past(land.join(", "), :port).course().bends[0].land
+}
+
+test "the mainland counts at a buoy, and so does an island that the way touches, but no other" {
+  (rock, pier) = (rectangle(1100, 990, 1110, 1010), rectangle(1500, 100, 2000, 110))
+  (on_the_way_in, on_the_way_out) =
+    (rectangle(900, 600, 1010, 610), rectangle(990, 1300, 1100, 1310))
+  expect land_that_counts([rock]) == []
+  expect land_that_counts([rock, pier]) == [1]
+  expect land_that_counts([on_the_way_in, rock, on_the_way_out]) == [0, 2]
+
+  // The way turns at this one before it comes in sight of the buoy.
+  expect land_that_counts([
+    rectangle(500, 400, 1200, 410),
+    on_the_way_in,
+    rectangle(800, 800, 1150, 810),
+  ]) == [0, 2]
+}
+
+test "polygons that meet are one piece of land, in whatever order they're listed" {
+  (first, middle) = (rectangle(900, 600, 1010, 610), rectangle(800, 610, 900, 700))
+  (last, apart) = (rectangle(700, 690, 810, 750), rectangle(600, 690, 699, 750))
+  expect land_that_counts([first, last, apart, middle]) == [0, 1, 3]
+  expect land_that_counts([last, middle, first, apart]) == [0, 1, 2]
+  expect land_that_counts([last, apart, rectangle(0, 700, 600, 710)]) == [1, 2]
+}
+
+test "an island counts if the way passes behind it, but a rock in front of that island doesn't" {
+  expect behind_a_wall().course().bends[0].land == [1, 2]
 }
 
 // Tries every line between the corners, each of which is moved a centimeter off its rectangle.

@@ -193,6 +193,20 @@ pub fn wide_loops() -> List<Sample> {
   ]
 }
 
+// The way from the buoy to the finish goes behind a long island. It only touches a second one,
+// which is a centimeter off the first one's end. There's a rock between the buoy and the long one.
+pub fn behind_a_wall() -> Sample {
+  cap = "[[1000, 1100.01], [1110, 1100.01], [1110, 1200], [1000, 1200]]"
+  Sample {
+    ..dinghy(),
+    start: "[1000, 700]",
+    buoys: "[{buoy_at(1000, 1000, :port)}]",
+    finish: "[[1250, 900], [1350, 900]]",
+    land: "[{rectangle(1050, 995, 1055, 1005)}, {rectangle(1100, 50, 1110, 1100)}, {cap}]",
+    wind: steady_wind(270, 10),
+  }
+}
+
 // Two buoys in open water, in 8 knots of wind.
 pub fn triangle(wind_from: Int, take current: Text) -> Sample {
   Sample {

@@ -5,6 +5,7 @@
 // the search goes by the four places that are a centimeter diagonally off each corner.
 import ./geometry { Bounds, Point, Segment, Vector, outline }
 import ./land { is_ashore }
+import ./landmass { Landmasses }
 import ./shore { Shore }
 
 // In centimeters. Ways whose lengths differ by less are equally short.
@@ -13,8 +14,8 @@ const tie = 1e-3
 const near_edges = 16
 
 // A place where a way may turn. It's `at` a corner of land, which lies between two others, and is
-// about as far along the shore as the edge with the index `edge`.
-data Turning { at: Point, before: Point, corner: Point, after: Point, edge: Size }
+// about as far along the shore as the edge with the index `edge`. `polygon` is the land's index.
+data Turning { at: Point, before: Point, corner: Point, after: Point, edge: Size, polygon: Size }
 
 // A tight string only turns at a corner that it skirts, with the shore all on one side.
 fn Turning.is_skirted_by(self, line: Segment) -> Bool {
@@ -27,13 +28,14 @@ pub type Waters {
   land: [List<Point>],
   pub readonly shore: read Shore,
   turnings: List<Turning>,
+  masses: Landmasses,
 }
 
 pub fn Waters.new(chart: Bounds, land: [List<Point>], shore: Shore) -> Waters {
   claim result.shore.edges == shore.edges
 
   var turnings = List<Turning>(), first_edge = 0
-  for corners in land {
+  for polygon, corners in land {
     var distinct = copy corners
     distinct.dedup()
     if distinct.size > 1 and distinct.first() == distinct.last() { _ = distinct.pop() }
@@ -43,7 +45,7 @@ pub fn Waters.new(chart: Bounds, land: [List<Point>], shore: Shore) -> Waters {
       for (east, north) in [(-1, -1), (-1, 1), (1, -1), (1, 1)] {
         at = Point { x: corner.x + east, y: corner.y + north }
         if chart.has(at) {
-          turnings.push(Turning { at, before, corner, after, edge: first_edge + i })
+          turnings.push(Turning { at, before, corner, after, edge: first_edge + i, polygon })
         }
       }
     }
@@ -51,7 +53,7 @@ pub fn Waters.new(chart: Bounds, land: [List<Point>], shore: Shore) -> Waters {
     first_edge += corners.size
   }
 
-  Waters { chart, land, shore, turnings }
+  Waters { chart, land, shore, turnings, masses: Landmasses(chart, land) }
 }
 
 // Returns where a way from the buoy to the line ends. That's its middle, or if that's ashore, about
@@ -71,14 +73,44 @@ pub fn Waters.end_of_way(self, buoy: Point, line: Segment) -> Point {
   line.middle()
 }
 
+// Returns the indexes of the polygons that have a say in how a boat goes around the buoy: the
+// mainland, and the islands that the course's ways to and from it touch.
+pub fn Waters.land_that_counts(self, buoy: Point, outward: Vector, ways: [Way]) -> List<Size> {
+  touched = ways.flat_map(way => way.touched)
+  counted = @masses.mainland_and(touched)
+
+  // A way can pass behind an island without touching it, where other land overlaps its end. A gate
+  // has to stop short of the way, so the last such island counts too.
+  to_the_way =
+    distance_to_first(buoy, outward, ways.flat_map(way => way.detour)) else return counted
+  if distance_to_first(buoy, outward, @edges_of(counted)) is some(distance)
+      and distance < to_the_way {
+    return counted
+  }
+
+  var last: Size? = none, farthest = 0.0
+  for polygon, corners in @land {
+    distance = distance_to_first(buoy, outward, outline(corners)) else continue
+    if farthest < distance < to_the_way {
+      last = polygon
+      farthest = distance
+    }
+  }
+
+  @masses.mainland_and(touched + [last else return counted])
+}
+
+pub fn Waters.edges_of(self, polygons: [Size]) -> List<Segment> {
+  polygons.flat_map(polygon => outline(@land[polygon]))
+}
+
 // Returns the nearest corner of land within 45 degrees of `outward`, if that's nearer to the buoy
 // than the first shore or edge of the chart straight that way. A gate that ran straight could slip
 // past such a corner, and let a boat go around the land in place of the buoy.
 pub fn Waters.corner_behind(self, buoy: Point, outward: Vector) -> Point? {
   (low, high) = (@chart.low, @chart.high)
   frame = outline([low, Point { ..low, x: high.x }, high, Point { ..low, y: high.y }])
-  reach =
-    (@shore.edges + frame).filter_map(edge => distance_along(buoy, outward, edge)).min() else 0.0
+  reach = distance_to_first(buoy, outward, @shore.edges + frame) else 0.0
   @shore.edges
     .map(edge => edge.from)
     .filter(corner => {
@@ -86,6 +118,10 @@ pub fn Waters.corner_behind(self, buoy: Point, outward: Vector) -> Point? {
       gap.cross(outward).abs() < gap.dot(outward) and gap.length() < reach
     })
     .min_by(corner => buoy.distance_to(corner))
+}
+
+fn distance_to_first(from: Point, direction: Vector, edges: [Segment]) -> F64? {
+  edges.filter_map(edge => distance_along(from, direction, edge)).min()
 }
 
 // Returns how far it is to the edge in this direction, or none if that misses it.
@@ -101,22 +137,28 @@ data Candidate { index: Size, length: F64, estimate: F64 }
 
 fn is_more_promising(a: Candidate, b: Candidate) -> Bool { a.estimate < b.estimate }
 
-// Returns the last corner of each shortest way from the mark to the buoy. It's the mark itself if
-// the straight line is clear, or if no water joins the two.
-pub fn Waters.last_corners(self, mark: Point, buoy: Point) -> List<Point> {
-  claim result == [mark] or @shore.blocks(Segment { from: mark, to: buoy })
+// A way from a mark comes straight to the buoy from `last`, which is the mark or a corner of land.
+// It takes the `detour` to get to that corner, and touches the polygons with these indexes.
+pub data Way { last: Point, detour: List<Segment> = [], touched: List<Size> = [] }
 
-  if not @shore.blocks(Segment { from: mark, to: buoy }) { return [mark] }
-  corners = @search(mark, buoy)
-  if corners.is_empty() { [mark] } else { corners }
+// Returns the shortest ways from the mark to the buoy. The way is straight if that line is clear,
+// or if no water joins the two.
+pub fn Waters.shortest_ways(self, mark: Point, buoy: Point) -> List<Way> {
+  claim result == [Way { last: mark }] or @shore.blocks(Segment { from: mark, to: buoy })
+
+  if not @shore.blocks(Segment { from: mark, to: buoy }) { return [Way { last: mark }] }
+  ways = @search(mark, buoy)
+  if ways.is_empty() { [Way { last: mark }] } else { ways }
 }
 
-// It's an A* search, which goes on until it has found every way that ties.
-fn Waters.search(self, mark: Point, buoy: Point) -> List<Point> {
+// It's an A* search, which goes on until it has found the last corner of every way that ties.
+fn Waters.search(self, mark: Point, buoy: Point) -> List<Way> {
   var lengths = List.filled(@turnings.size, F64.infinity()), queue = Heap<Candidate>()
-  var corners = List<Point>(), shortest = F64.infinity()
-  var here: Turning? = none, length = 0.0
+  var reached_from: List<Size?> = List.filled(@turnings.size, none)
+  var ways = List<Way>(), shortest = F64.infinity()
+  var latest: Size? = none, length = 0.0
   loop {
+    here = latest.map(index => @turnings[index])
     from = here?.at else mark
     for index, next in @turnings {
       line = Segment { from, to: next.at }
@@ -126,6 +168,7 @@ fn Waters.search(self, mark: Point, buoy: Point) -> List<Point> {
       if here is some(turning) and @is_blocked_near(turning, line) { continue }
       if @is_blocked_near(next, line) or @shore.blocks(line) { continue }
       lengths[index] = total
+      reached_from[index] = latest
       estimate = total + next.at.distance_to(buoy)
       queue.push(Candidate { index, length: total, estimate }, is_more_promising)
     }
@@ -135,17 +178,29 @@ fn Waters.search(self, mark: Point, buoy: Point) -> List<Point> {
       _ = queue.pop(is_more_promising)
     }
 
-    best = queue.pop(is_more_promising) else return corners
-    if best.estimate > shortest + tie { return corners }
+    best = queue.pop(is_more_promising) else return ways
+    if best.estimate > shortest + tie { return ways }
     reached = @turnings[best.index]
     if not @shore.blocks(Segment { from: reached.at, to: buoy }) {
       shortest = min(shortest, best.estimate)
-      corners.push(reached.corner)
+      ways.push(@trace_back(best.index, reached_from, mark))
     }
 
-    here = reached
+    latest = best.index
     length = best.length
   }
+}
+
+fn Waters.trace_back(self, last: Size, reached_from: [Size?], mark: Point) -> Way {
+  var way = Way { last: @turnings[last].corner }, next: Size? = last
+  while next is some(index) {
+    next = reached_from[index]
+    from = next.map(earlier => @turnings[earlier].at) else mark
+    way.detour.push(Segment { from, to: @turnings[index].at })
+    way.touched.push(@turnings[index].polygon)
+  }
+
+  way
 }
 
 // On a long, rough shore, most lines are blocked close to one end, which is much quicker to find.
