@@ -162,7 +162,7 @@ pub spec fn is_fair(from: Boat, order: Order, to: Boat, course: Course, weather:
   earns_its_gates = passed < course.gates.size
     and is_earned(from.progress, path, to.progress, course.gates)
     and (to.progress.passed <= passed
-      or to.progress.passed == passed + 1 and course.gates[passed].crossing(path) is :right_way)
+      or to.progress.passed == passed + 1 and course.gates[passed].is_crossed(path, :right_way))
 
   heeds_the_wind = order is not :sail(_, _) or is_fair_headway(from, to, course)
   has_fresh_weather = order is :turn | :anchor(_) or to.second - from.second <= 10
@@ -228,9 +228,9 @@ pub fn Boat.reckoned_to_gate(
   course: Course,
   weather: Weather,
 ) -> Boat? {
-  gate = try course.gates.get(@progress.passed)
+  gateway = try course.gates.get(@progress.passed)
   to = @sailed(angle, seconds, course, weather)
-  if gate.crossing(Segment { from: @at, to }) is :right_way {
+  if gateway.is_crossed(Segment { from: @at, to }, :right_way) {
     for shorter in 1..seconds {
       sooner = @reckoned(angle, shorter, course, weather) else continue
       if sooner.progress.passed > @progress.passed { return sooner }

@@ -6,7 +6,7 @@ import ./land { is_afloat, is_ashore }
 import ./plan { Lateness, Plan, PlanPoint, most_plans }
 import ./polar { Knots, Polar }
 import ./room { Room, is_too_near }
-import ./rounding { Bend, Buoy, Gate, Side }
+import ./rounding { Bend, Buoy, Gateway, Side }
 import ./shore { Shore }
 import ./taut_string { largest_chart }
 import ./waters { Waters }
@@ -60,7 +60,7 @@ pub type Course {
   pub readonly buoys: List<Buoy>,
   pub readonly bends: List<Bend>,
   pub readonly finish: Segment,
-  pub readonly gates: List<Gate>,
+  pub readonly gates: List<Gateway>,
   pub readonly buoy_room: Room,
   pub readonly wind: Flow,
   pub readonly current: Flow,
@@ -93,7 +93,7 @@ pub fn Course.is_land(self, point: Point) -> Bool { is_ashore(point, @land) }
 // crosses it.
 pub fn Course.without_marks(self) -> Course {
   finish = Segment { from: @start, to: @start }
-  Course { ..self, buoys: [], bends: [], finish, gates: [Gate { line: finish }], plans: [] }
+  Course { ..self, buoys: [], bends: [], finish, gates: [Gateway.of_line(finish)], plans: [] }
 }
 
 pub fn parse(source: [u8]) -> Course {
@@ -116,7 +116,9 @@ pub fn parse(source: [u8]) -> Course {
   buoys = file.buoys.map(buoy => Buoy { name: buoy.name, at: point_at(buoy.at), side: buoy.side })
   finish = Segment { from: point_at(file.finish.0), to: point_at(file.finish.1) }
   shore = Shore(land.flat_map(corners => outline(corners)))
-  bends = rounding.bends(start, buoys, finish, Waters(chart, land, shore))
+  waters = Waters(chart, land, shore)
+  bends = rounding.bends(start, buoys, finish, waters)
+  gates = rounding.gates(start, buoys, bends, finish, waters)
   course = Course {
     title: file.title,
     chart,
@@ -126,7 +128,7 @@ pub fn parse(source: [u8]) -> Course {
     buoys,
     bends,
     finish,
-    gates: rounding.gates(start, buoys, bends, finish, shore.edges),
+    gates,
     buoy_room: centimeters(file.buoy_room),
     wind,
     current,

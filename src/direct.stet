@@ -7,6 +7,7 @@ import ./geometry { Segment, bearing_of, turn_between }
 import ./maneuver { Rounding }
 import ./plan { Lateness, PlanPoint }
 import ./polar { Angle }
+import ./rounding { Which }
 import ./track { Track }
 import ./voyage { Voyage }
 import ./waterway { Goal, Waypoint }
@@ -42,7 +43,7 @@ fn Stage.new(voyage: Voyage) -> Stage {
   Stage {
     points_left: voyage.points_left().size,
     old_turns: voyage.track.turns().size,
-    led_astray: voyage.track.boat.progress.to_unwind,
+    led_astray: voyage.track.boat.progress.to_unwind(),
     gate: voyage.track.boat.progress.passed,
   }
 }
@@ -303,10 +304,12 @@ fn is_a_setback(boat: Boat, next: Boat, aim: Waypoint, voyage: Voyage) -> Bool {
 // back without undoing the rounding, so it would have to circle the buoy once more.
 fn strays_from_its_point(boat: Boat, next: Boat, aim: Waypoint, voyage: Voyage) -> Bool {
   point = voyage.points_left().first() else return false
-  gate = voyage.track.course.gates.get(boat.progress.passed - 1) else return false
-  point.buoys_before <= boat.progress.passed
-    and gate.crossing(Segment { from: boat.at, to: next.at }) is :right_way
-    and gate.crossing(Segment { from: boat.at, to: aim.at }) is not :right_way
+  gateway = voyage.track.course.gates.get(boat.progress.passed - 1) else return false
+  point.buoys_before <= boat.progress.passed and Which.all.any(which => {
+    gate = gateway.gate(which)
+    gate.crossing(Segment { from: boat.at, to: next.at }) is :right_way
+      and gate.crossing(Segment { from: boat.at, to: aim.at }) is not :right_way
+  })
 }
 
 // It doesn't count if the way itself leads back past the buoy.

@@ -83,7 +83,7 @@ pub fn Rounding.worked_out(self, voyage: Voyage) -> Maneuver? {
     if step.is_at_a_point or @has_left(boat, 45.0) { return traced_back(step, steps) }
     is_astray = boat.at.distance_to(@mark) > rim
       or boat.progress.passed < @index
-      or not boat.progress.is_worth_exploring(first.progress.to_unwind)
+      or not boat.progress.is_worth_exploring(first.progress.to_unwind())
     if is_astray or taken.has(berth_of(boat, grid)) { continue }
     _ = taken.add(berth_of(boat, grid))
 

@@ -3,7 +3,7 @@
 import ./boat { Boat }
 import ./geometry { Point, Segment, dot }
 import ./room { Room }
-import ./rounding { Gate }
+import ./rounding { Gate, Gateway, Progress }
 
 pub const most_plans = 4
 
@@ -26,7 +26,7 @@ pub spec fn is_reached_at(
   point: PlanPoint,
   from: Boat,
   to: Boat,
-  gates: [Gate],
+  gates: [Gateway],
 ) -> Bool {
   opaque
   east = (from.at.x - point.at.x) * (whole - part) + (to.at.x - point.at.x) * part
@@ -35,9 +35,11 @@ pub spec fn is_reached_at(
 
   buoys = point.buoys_before
   is_past_its_buoys = from.progress.passed >= buoys
-    or (gates.get(buoys - 1) is some(gate) and beyond(gate, from.at, to.at, part) >= 0)
+    or (gates.get(buoys - 1) is some(last)
+      and (from.progress.inner == 1 or beyond(last.inner, from.at, to.at, part) >= 0)
+      and (from.progress.outer == 1 or beyond(last.outer, from.at, to.at, part) >= 0))
   is_still_racing = to.progress.passed < gates.size
-    or (gates.last() is some(finish) and beyond(finish, from.at, to.at, part) <= 0)
+    or (gates.last() is some(finish) and beyond(finish.inner, from.at, to.at, part) <= 0)
   is_near and is_past_its_buoys and to.progress.passed >= buoys and is_still_racing
 }
 
@@ -46,7 +48,7 @@ spec fn beyond(gate: Gate, from: Point, to: Point, part: Int) -> Int {
 }
 
 // Returns how far through the move each of the next points is reached, up to the first that isn't.
-pub fn reached_in(points: [PlanPoint], from: Boat, to: Boat, gates: [Gate]) -> List<Part> {
+pub fn reached_in(points: [PlanPoint], from: Boat, to: Boat, gates: [Gateway]) -> List<Part> {
   claim result.size <= points.size
   claim every i, part in result { is_reached_at(part, points[i], from, to, gates) }
   claim every i in 1..result.size { result[i - 1] <= result[i] }
@@ -59,7 +61,7 @@ pub fn reached_in(points: [PlanPoint], from: Boat, to: Boat, gates: [Gate]) -> L
   parts
 }
 
-fn PlanPoint.first_reached(self, earliest: Part, from: Boat, to: Boat, gates: [Gate]) -> Part? {
+fn PlanPoint.first_reached(self, earliest: Part, from: Boat, to: Boat, gates: [Gateway]) -> Part? {
   claim if result is some(part) {
     part >= earliest and is_reached_at(part, self, from, to, gates)
   }
@@ -67,22 +69,31 @@ fn PlanPoint.first_reached(self, earliest: Part, from: Boat, to: Boat, gates: [G
   if to.progress.passed < @buoys_before { return none }
   path = Segment { from: from.at, to: to.at }
 
-  // The gate that this move has to cross first, if any.
-  gate: Gate? = if from.progress.passed < @buoys_before { gates[@buoys_before - 1] } else { none }
+  // The gateway that this move has to pass first, if any.
+  ahead: read Gateway? = if from.progress.passed < @buoys_before {
+    gates[@buoys_before - 1]
+  } else {
+    none
+  }
 
   // Once the boat is moving away, it gets no nearer. So there's just one place to try.
   part = whole.partition_point(part => {
-    is_too_soon(part, earliest, path, gate)
+    part < earliest
+      or is_short_of(ahead, part, path, from.progress)
       or (not @is_near_at(part, path) and @is_ahead_at(part, path))
   })
 
-  if is_too_soon(part, earliest, path, gate) or not @is_near_at(part, path) { return none }
-  is_finished = to.progress.passed >= gates.size and side_at(part, path, gates[gates.size - 1]) > 0
-  if is_finished { none } else { part }
+  if part < earliest or is_short_of(ahead, part, path, from.progress) { return none }
+  if not @is_near_at(part, path) { return none }
+  finish = gates[gates.size - 1].inner
+  if to.progress.passed >= gates.size and side_at(part, path, finish) > 0 { none } else { part }
 }
 
-fn is_too_soon(part: Int, earliest: Part, path: Segment, first_gate: Gate?) -> Bool {
-  part < earliest or (first_gate is some(gate) and side_at(part, path, gate) < 0)
+// Whether a boat that began the move with this progress still has one of the gates to cross.
+fn is_short_of(gateway: read Gateway?, part: Int, path: Segment, progress: Progress) -> Bool {
+  gates = gateway else return false
+  (progress.inner < 1 and side_at(part, path, gates.inner) < 0)
+    or (progress.outer < 1 and side_at(part, path, gates.outer) < 0)
 }
 
 pub fn PlanPoint.is_near(self, place: Point) -> Bool {

@@ -1,9 +1,9 @@
 import random
 import ./course { Course }
 import ./direct
-import ./referee { expect_fair, expect_late, points_reached }
+import ./referee { degrees_around, expect_fair, expect_late, points_reached }
 import ./samples {
-  Harbor, Sample, Squall, buoy_at, drawn_harbor, drawn_rocks, harbor, plan_of, point_on,
+  Harbor, Sample, Squall, buoy_at, drawn_harbor, drawn_rocks, harbor, plan_of, point_on, rectangle,
   rock_behind_the_top, steady_current, steady_wind, tide,
 }
 import ./track { Track }
@@ -92,7 +92,7 @@ test "it unwinds each time that its points led it around a buoy the wrong way" {
   course = course_with(out_and_back(), List.filled(laps, circle).flat_map(points => points))
   track = sailed(course)
   expect track.finish_second() is not none
-  expect track.moves.map(move => move.to.progress.to_unwind).max() == laps
+  expect track.moves.map(move => move.to.progress.to_unwind()).max() == laps
 }
 
 test "it still has to round the buoy when its point leads it around a rock behind it" {
@@ -100,6 +100,22 @@ test "it still has to round the buoy when its point leads it around a rock behin
   track = sailed(course)
   expect track.moves.any(move => move.to.at.y > 80_000 and move.to.at.x > 60_000)
   expect track.finish_second() is some(1080..=1140)
+}
+
+test "a point that's hidden behind a rock takes no loop on the next leg" {
+  sample = rock_behind_the_top()
+  points = [point_on(2, 530, 1000)]
+  (open_water, _) = try result_of(Sample { ..sample, land: "[]" }, points)
+  expect result_of(sample, points) is some((seconds, _)) and seconds < open_water + 90
+  expect degrees_around(sailed(course_with(sample, points)), 0) is some(degrees) and degrees < 180.0
+}
+
+test "it rounds a buoy again from behind a rock, if its points led it back around out there" {
+  sample = Sample { ..rock_behind_the_top(), land: "[{rectangle(560, 880, 640, 920)}]" }
+  places = [(650, 850), (500, 850), (500, 1000), (700, 1000), (500, 1000)]
+  course = course_with(sample, places.map(((x, y)) => point_on(1, x, y)))
+  track = sailed(course)
+  expect track.finish_second() is not none and track.at_gates()[0].at.y > 92_000
 }
 
 test "it rounds a buoy again if its points led it back around" {
@@ -353,7 +369,7 @@ test "a late boat that drifts the wrong way around a buoy unwinds it" {
 
   course = course_with(sample, [])
   track = sailed(course, 150)
-  expect track.moves.any(move => move.order is :drift(_) and move.to.progress.to_unwind == 1)
+  expect track.moves.any(move => move.order is :drift(_) and move.to.progress.to_unwind() == 1)
   expect track.finish_second() is not none
 }
 

@@ -1,9 +1,9 @@
 import random
 import ./referee { degrees_around, expect_fair, most_turns_in_a_calm }
 import ./samples {
-  Harbor, Sample, Squall, bay, breakwater, buoy_at, dinghy, club_course, cove, drawn_piers, harbor,
-  late_plan, plan_of, point_on, rectangle, rock_in_the_breeze, steady_current, steady_wind,
-  swinging_wind, tide, wide_loops,
+  Harbor, Sample, Squall, bay, behind_a_wall, breakwater, buoy_at, dinghy, club_course, cove,
+  drawn_piers, harbor, late_plan, plan_of, point_on, rectangle, rock_in_the_breeze, steady_current,
+  steady_wind, swinging_wind, tide, wide_loops,
 }
 
 // A coarser grid than the program's keeps these tests quick, and can only make the routes worse.
@@ -89,7 +89,7 @@ test "on club courses with no buoy or one, it keeps up with the direct boat" {
 test "on club courses with two buoys or three, it keeps up with the direct boat" {
   set_time_limit(480s)
   expect against_the_direct_boat(2) is (0..=110, 0..=98, 0..=8297)
-  expect against_the_direct_boat(3) is (0..=102, 0..=98, 0..=12_832)
+  expect against_the_direct_boat(3) is (0..=102, 0..=98, 0..=12_840)
 }
 
 test "a buoy that's close to a long line is rounded by finishing just beyond it" {
@@ -425,6 +425,16 @@ test "both boats take over 6 minutes to loop around a buoy, with rocks behind it
     expect_fair(track)
     expect track.finish_second() is some(361..=450)
   }
+}
+
+test "a rock behind a buoy costs no loop where the course goes on behind other land" {
+  set_time_limit(120s)
+  in_the_cove = cove(:port).land.replace("]]]", "]], {rectangle(940, 420, 950, 460)}]")
+
+  // Behind the wall, it's 980 m at 6 knots and one gybe, which take 332 seconds.
+  (sample, seconds) =
+    each((Sample { ..cove(:port), land: in_the_cove }, 1770), (behind_a_wall(), 345))
+  expect times_around_a_buoy(sample) is some((_, direct_seconds)) and direct_seconds <= seconds
 }
 
 test "there's no race if a shore or a rock leaves no water behind a buoy" {

@@ -3,11 +3,11 @@
 import math { pi, tau }
 import vectors { vec2 }
 import ./course { Course }
-import ./geometry { Point, Vector, bearing_of, toward }
+import ./geometry { Point, Vector, bearing_of, toward, turn_between }
 import ./laps { goes_around }
 import ./plan { PlanPoint }
 import ./polar { Polar }
-import ./rounding { Buoy, Side }
+import ./rounding { Buoy, Side, Which }
 import ./track { Move, Track }
 
 pub fn expect_fair(track: Track) {
@@ -188,16 +188,40 @@ fn expect_buoys_rounded(track: Track) {
   has_island = course.land.any(corners => corners.all(corner => course.chart.has(corner)))
   for index, buoy in course.buoys {
     (move, place) = passing(track, index)
-    expect is_all_water(buoy.at, buoy.at.vector_to(move.from.at) + place, course)
-    expect move.from.at.vector_to(move.to.at).cross(move.from.at.vector_to(buoy.at))
-        * sign_of(buoy.side)
-      > 0.0
+    behind = buoy.at.vector_to(move.from.at) + place
+    expect has_on_its_side(move, buoy)
+    expect is_all_water(buoy.at, behind, course) or has_passed_inside(track, index, behind)
     expect slack_strings(track, index).any(string => {
       goes_around(string.map(offset => buoy.at.moved(offset)), buoy, course)
     })
 
     expect degrees_around(track, index) is not none or (has_island and land_has_a_say(track, index))
   }
+}
+
+fn has_on_its_side(move: Move, buoy: Buoy) -> Bool {
+  move.from.at.vector_to(move.to.at).cross(move.from.at.vector_to(buoy.at)) * sign_of(buoy.side)
+    > 0.0
+}
+
+// A boat may complete its rounding behind a rock, if it has passed between the two on that leg.
+fn has_passed_inside(track: Track, index: Int, behind: Vector) -> Bool {
+  (buoy, after) = (track.course.buoys[index], track.at_gates())
+  first = if index == 0 { 0 } else { Int(after[index - 1].second) }
+  for move in track.moves {
+    if not (first < move.to.second <= after[index].second and has_on_its_side(move, buoy)) {
+      continue
+    }
+
+    for tenths in 0..=10 {
+      offset = buoy.at.vector_to(move.from.at)
+        + move.from.at.vector_to(move.to.at).scale(F64(tenths) / 10.0)
+      is_behind = turn_between(bearing_of(behind), bearing_of(offset)).abs() < 60.0
+      if is_behind and is_all_water(buoy.at, offset, track.course) { return true }
+    }
+  }
+
+  false
 }
 
 pub fn sign_of(side: Side) -> F64 {
@@ -357,11 +381,14 @@ pub fn points_reached(track: Track, points: [PlanPoint], slack: F64 = 1e-6) -> I
 fn time_of_gate(track: Track, gate: Int) -> F64? {
   after = try track.at_gates().get(gate)
   index = try track.moves.find_where(move => move.to == after)
-  (move, line) = (track.moves[index], track.course.gates[gate].line)
-  along = line.from.vector_to(line.to)
-  F64(index)
-    + move.from.at.vector_to(line.from).cross(along) / move.from.at.vector_to(move.to.at)
-      .cross(along)
+  move = track.moves[index]
+  shares = Which.all.filter(which => move.from.progress.count(which) < 1).map(which => {
+    line = track.course.gates[gate].gate(which).line
+    along = line.from.vector_to(line.to)
+    move.from.at.vector_to(line.from).cross(along) / move.from.at.vector_to(move.to.at).cross(along)
+  })
+
+  F64(index) + (try shares.max())
 }
 
 // Solves for where each move's line enters and leaves the circle.

@@ -1,9 +1,8 @@
 // Decides when a boat has rounded a buoy, or finished.
 //
-// Each buoy has a gate: a line from the buoy, away from the inside of the turn, to the first shore
-// or off the chart. The buoy is rounded once the boat has crossed that line the right way more
-// often than the wrong way. So it's no use to poke past the buoy and come back, or to circle it
-// backward.
+// A gate is a line from a buoy, away from the inside of the turn, to the first shore or off the
+// chart. A boat has to cross it the right way more often than the wrong way. So it's no use to poke
+// past the buoy and come back, or to circle it backward.
 import json { Json }
 import ./geometry { Point, Segment, Vector, bearing_of, toward }
 import ./sight { Sight, lies_between }
@@ -24,13 +23,33 @@ pub data Gate { line: Segment, sight: Sight? = none }
 
 pub type Crossing = missed | right_way | wrong_way
 
-// A boat that's exactly on the line has crossed it.
-pub fn Gate.crossing(self, path: Segment) -> Crossing {
+// A boat that's exactly on the line has crossed it. It's inlined, since each move tries four gates.
+pub inline fn Gate.crossing(self, path: Segment) -> Crossing {
   starts_over = @line.side_of(path.from) >= 0
   ends_over = @line.side_of(path.to) >= 0
   if starts_over == ends_over or not @line.touches(path) { return :missed }
   if @sight is some(sight) and sight.is_hidden(@line, path) { return :missed }
   if ends_over { :right_way } else { :wrong_way }
+}
+
+// A buoy has two gates, and is rounded once a boat has crossed both. The inner one ends at any
+// land, so the boat has to pass between that and the buoy. But it could cross that one by circling
+// a rock. So the outer one lies where it would without the islands that have no say in the course.
+pub data Gateway { inner: Gate, outer: Gate }
+
+pub type Which = inner | outer
+
+pub fn Gateway.of_line(line: Segment) -> Gateway {
+  Gateway { inner: Gate { line }, outer: Gate { line } }
+}
+
+pub fn Gateway.gate(self, which: Which) -> read Gate {
+  if which is :inner { @inner } else { @outer }
+}
+
+// Whether the path crosses either gate this way.
+pub fn Gateway.is_crossed(self, path: Segment, way: Crossing) -> Bool {
+  @inner.crossing(path) == way or @outer.crossing(path) == way
 }
 
 // A crossing the wrong way cancels one the right way.
@@ -100,10 +119,9 @@ fn Buoy.turn(self, previous: Point, next: Point) -> F64 {
 }
 
 // The course comes straight to a buoy from `previous`, and leaves straight for `next`. Each is a
-// mark, or a corner of land that's on the shortest way by water to one. If there's a corner
-// `behind` the buoy, its gate runs through that. `land` has the indexes of the polygons that have a
-// say in how a boat goes around it.
-pub data Bend { previous: Point, next: Point, behind: Point? = none, land: List<Size> = [] }
+// mark, or a corner of land that's on the shortest way by water to one. `land` has the indexes of
+// the polygons that have a say in how a boat goes around the buoy.
+pub data Bend { previous: Point, next: Point, land: List<Size> = [] }
 
 // Returns how the course bends at each buoy. Of ways that are equally short, it takes those that
 // ask for the least turn.
@@ -126,13 +144,8 @@ fn Buoy.least_bend(self, ways_in: [Way], ways_out: [Way], waters: Waters) -> Ben
       .flat_map(first => ways_out.map(second => (first, second)))
       .min_by(((first, second)) => @turn(first.last, second.last))
     else panic("there's always a way")
-  outward = @outward(way_in.last, way_out.last)
-  Bend {
-    previous: way_in.last,
-    next: way_out.last,
-    behind: waters.corner_behind(@at, outward),
-    land: waters.land_that_counts(@at, outward, [way_in, way_out]),
-  }
+  land = waters.land_that_counts(@at, @outward(way_in.last, way_out.last), [way_in, way_out])
+  Bend { previous: way_in.last, next: way_out.last, land }
 }
 
 // Land only changes the bend at a buoy if it lies across a leg.
@@ -156,7 +169,7 @@ spec fn is_land_between(from: Point, to: Point, shore: [Segment]) -> Bool {
 }
 
 pub spec fn are_gates_of(
-  gates: [Gate],
+  gates: [Gateway],
   start: Point,
   buoys: [Buoy],
   bends: [Bend],
@@ -165,14 +178,20 @@ pub spec fn are_gates_of(
 ) -> Bool {
   gates.size == buoys.size + 1
     and bends.size == buoys.size
-    and (every i in 0..buoys.size { is_gate_at(buoys[i], bends[i], gates[i], shore) })
-    and is_finish_gate(gates[buoys.size], buoys.last()?.at else start, finish)
+    and (every i in 0..buoys.size { is_gateway_at(buoys[i], bends[i], gates[i], shore) })
+    and is_finish_gate(gates[buoys.size].inner, buoys.last()?.at else start, finish)
+    and gates[buoys.size].outer == gates[buoys.size].inner
 }
 
-spec fn is_gate_at(buoy: Buoy, bend: Bend, gate: Gate, shore: [Segment]) -> Bool {
+spec fn is_gateway_at(buoy: Buoy, bend: Bend, gates: Gateway, shore: [Segment]) -> Bool {
+  is_gate_at(buoy, bend, gates.inner)
+    and is_gate_at(buoy, bend, gates.outer)
+    and ends_at_the_shore(gates.inner, buoy, shore)
+}
+
+spec fn is_gate_at(buoy: Buoy, bend: Bend, gate: Gate) -> Bool {
   is_gate_of(buoy, gate)
     and decides_the_string_test(Gate { line: gate.line }, bend.previous, buoy, bend.next)
-    and ends_at_the_shore(gate, buoy, shore)
 }
 
 // Whoever crosses the gate has only water between it and the buoy. And whoever crosses its line has
@@ -194,108 +213,153 @@ spec fn is_finish_gate(gate: Gate, last_mark: Point, finish: Segment) -> Bool {
   (gate.line == finish or is_reversed) and gate.line.side_of(last_mark) <= 0
 }
 
-fn Buoy.gate_in_the_water(self, bend: Bend, shore: [Segment]) -> Gate {
-  claim is_gate_at(self, bend, result, shore)
+fn Buoy.gate_in_the_water(self, bend: Bend, corner: Point?, shore: [Segment]) -> Gate {
+  claim is_gate_at(self, bend, result) and ends_at_the_shore(result, self, shore)
 
-  line = @gate(bend.previous, bend.next, bend.behind).line
+  line = @gate(bend.previous, bend.next, corner).line
   Gate { line, sight: Sight.along(line, @at, shore) }
 }
 
-// Returns each buoy's gate, and then the finish, which is crossed coming from the last buoy.
+fn Buoy.gateway(self, bend: Bend, waters: Waters) -> Gateway {
+  claim is_gateway_at(self, bend, result, waters.shore.edges)
+
+  outward = @outward(bend.previous, bend.next)
+  (all, counted) = (waters.shore.edges, waters.edges_of(bend.land))
+  Gateway {
+    inner: @gate_in_the_water(bend, waters.corner_behind(@at, outward, all), all),
+    outer: @gate_in_the_water(bend, waters.corner_behind(@at, outward, counted), counted),
+  }
+}
+
+// Returns each buoy's gates, and then the finish, which is crossed coming from the last buoy.
 pub fn gates(
   start: Point,
   buoys: [Buoy],
   bends: [Bend],
   finish: Segment,
-  shore: [Segment],
-) -> List<Gate> {
+  waters: Waters,
+) -> List<Gateway> {
   require bends.size == buoys.size
 
-  claim are_gates_of(result, start, buoys, bends, finish, shore)
+  claim are_gates_of(result, start, buoys, bends, finish, waters.shore.edges)
 
-  var all = List<Gate>(), previous = start
+  var all = List<Gateway>(), previous = start
   for i, buoy in buoys {
     invariant all.size == i and previous == (buoys[..i].last()?.at else start)
 
-    all.push(buoy.gate_in_the_water(bends[i], shore))
+    all.push(buoy.gateway(bends[i], waters))
     previous = buoy.at
   }
 
   reversed = Segment { from: finish.to, to: finish.from }
-  all.push(Gate { line: if finish.side_of(previous) < 0 { finish } else { reversed } })
+  all.push(Gateway.of_line(if finish.side_of(previous) < 0 { finish } else { reversed }))
   all
 }
 
-// `passed` counts the gates behind the boat. `to_unwind` counts the times that it went the wrong
-// way around the next buoy, which it has to undo first.
-pub data Progress { passed: Size = 0, to_unwind: Size = 0 }
+// How many more times a gate has been crossed the right way than the wrong way. Once is enough.
+pub type Count = i32 where it <= 1
+
+fn Gate.count_after(self, path: Segment, count: Count) -> Count {
+  match @crossing(path) {
+    :missed => count
+    :right_way => min(count + 1, 1)
+    :wrong_way => count - 1
+  }
+}
+
+// `passed` counts the gateways behind the boat. The other two are its counts at the next one.
+pub data Progress { passed: Size = 0, inner: Count = 0, outer: Count = 0 }
+  where inner < 1 or outer < 1
+
+pub fn Progress.count(self, which: Which) -> Count {
+  if which is :inner { @inner } else { @outer }
+}
+
+// Returns the times that it went the wrong way around the next buoy, which it has to undo first.
+pub fn Progress.to_unwind(self) -> Size { -Int(min(min(@inner, @outer), 0)) }
 
 // Land can force a boat to go behind a buoy the wrong way once. A search that let it go on circling
 // would never run out of places to try. A plan's points may have led it around some times already.
 pub fn Progress.is_worth_exploring(self, led_astray: Size = 0) -> Bool {
-  @to_unwind <= led_astray + 1
+  @to_unwind() <= led_astray + 1
 }
 
-// How many net crossings of a buoy's gate this much progress stands for.
-pub spec fn credit_for(gate: Int, progress: Progress) -> Int {
-  if progress.passed > gate { 1 } else if progress.passed == gate { -progress.to_unwind } else { 0 }
-}
-
-// The crossings that count for a buoy are those on the leg to it, and on the leg from it.
-pub spec fn earned_at(gate: Int, gates: [Gate], progress: Progress, path: Segment) -> Int {
-  if 0 <= gate < gates.size and gate <= progress.passed <= gate + 1 {
-    net_crossings(gates[gate], path)
+// How many net crossings of one of a buoy's gates this much progress stands for.
+pub spec fn credit_for(buoy: Int, which: Which, progress: Progress) -> Int {
+  if progress.passed > buoy {
+    1
+  } else if progress.passed == buoy {
+    progress.count(which)
   } else {
     0
   }
 }
 
-// No buoy is credited with more crossings than the move made.
-pub spec fn is_earned(before: Progress, path: Segment, after: Progress, gates: [Gate]) -> Bool {
-  every gate in 0..gates.size - 1 {
-    credit_for(gate, after) <= credit_for(gate, before) + earned_at(gate, gates, before, path)
+// The crossings that count for a buoy are those on the leg to it, and on the leg from it.
+pub spec fn earned_at(
+  buoy: Int,
+  which: Which,
+  gates: [Gateway],
+  progress: Progress,
+  path: Segment,
+) -> Int {
+  if 0 <= buoy < gates.size and buoy <= progress.passed <= buoy + 1 {
+    net_crossings(gates[buoy].gate(which), path)
+  } else {
+    0
   }
 }
 
-// Returns a boat's progress after a straight move. It's none if the move mixes up two gates, since
-// the answer would depend on which came first. Shorter moves can take them one at a time.
-pub fn Progress.after(self, path: Segment, gates: [Gate]) -> Progress? {
+// No gate is credited with more crossings than the move made.
+pub spec fn is_earned(before: Progress, path: Segment, after: Progress, gates: [Gateway]) -> Bool {
+  every buoy in 0..gates.size - 1 {
+    every which: Which {
+      credit_for(buoy, which, after)
+        <= credit_for(buoy, which, before) + earned_at(buoy, which, gates, before, path)
+    }
+  }
+}
+
+// Returns a boat's progress after a straight move. It's none if the move mixes up two gateways,
+// since the answer would depend on which came first. Shorter moves can take them one at a time.
+pub fn Progress.after(self, path: Segment, gates: [Gateway]) -> Progress? {
   require @passed < gates.size
 
-  // Gates are passed one at a time, and only by crossing the next one the right way.
+  // Gateways are passed one at a time, and only by crossing the next one the right way.
   claim if result is some(next) and next.passed > @passed {
-    next.passed == @passed + 1 and gates[@passed].crossing(path) is :right_way and @to_unwind == 0
+    next.passed == @passed + 1 and gates[@passed].is_crossed(path, :right_way) and @to_unwind() == 0
   }
 
-  // Going back across the last gate takes that rounding away.
+  // Going back across either of the last gates takes that rounding away.
   claim if result is some(next)
       and @passed > 0
-      and gates[@passed - 1].crossing(path) is :wrong_way {
+      and gates[@passed - 1].is_crossed(path, :wrong_way) {
     next.passed == @passed - 1
   }
 
   claim if result is some(next) { is_earned(self, path, next, gates) }
 
-  ahead = gates[@passed].crossing(path)
-  if @passed > 0 and gates[@passed - 1].crossing(path) is :wrong_way {
-    if ahead is not :missed or @to_unwind > 0 or is_crossed(gates, @passed - 2, path) {
+  if @passed > 0 and gates[@passed - 1].is_crossed(path, :wrong_way) {
+    if is_met(gates, @passed, path) or @to_unwind() > 0 or is_met(gates, @passed - 2, path) {
       return none
     }
 
-    return Progress { passed: @passed - 1 }
+    last = gates[@passed - 1]
+    (inner, outer) = (last.inner.count_after(path, 1), last.outer.count_after(path, 1))
+    return Progress { passed: @passed - 1, inner, outer }
+  }
+
+  ahead = gates[@passed]
+  (inner, outer) = (ahead.inner.count_after(path, @inner), ahead.outer.count_after(path, @outer))
+  if inner == 1 and outer == 1 {
+    return if is_met(gates, @passed + 1, path) { none } else { Progress { passed: @passed + 1 } }
   }
 
   is_finish = @passed == gates.size - 1
-  match ahead {
-    :missed => self
-    :wrong_way if is_finish => self
-    :wrong_way => Progress { ..self, to_unwind: @to_unwind + 1 }
-    :right_way if @to_unwind > 0 => Progress { ..self, to_unwind: @to_unwind - 1 }
-    :right_way if is_crossed(gates, @passed + 1, path) => none
-    :right_way => Progress { passed: @passed + 1 }
-  }
+  if is_finish { self } else { Progress { passed: @passed, inner, outer } }
 }
 
-fn is_crossed(gates: [Gate], index: Int, path: Segment) -> Bool {
-  gates.get(index) is some(gate) and gate.crossing(path) is not :missed
+fn is_met(gates: [Gateway], index: Int, path: Segment) -> Bool {
+  gateway = gates.get(index) else return false
+  gateway.inner.crossing(path) is not :missed or gateway.outer.crossing(path) is not :missed
 }

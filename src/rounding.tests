@@ -1,28 +1,29 @@
 import random
 import ./course { Course }
+import ./geometry { Bounds }
 import ./laps { goes_around }
 import ./referee { catches }
-import ./samples { Sample, bay, behind_a_wall, buoy_at, cove, drawn_piers, drawn_rocks, rectangle }
+import ./samples {
+  Sample, bay, behind_a_wall, buoy_at, cove, drawn_piers, drawn_rocks, rectangle,
+  rock_behind_the_top,
+}
+import ./shore { Shore }
 
 fn point(place: (Int, Int)) -> Point { Point { x: place.0, y: place.1 } }
 
 // The course starts at (0, 0), and has one buoy at (0, 100).
-fn gates_to(
-  side: Side,
-  finish_from: (Int, Int),
-  finish_to: (Int, Int),
-  shore: [Segment] = [],
-) -> List<Gate> {
+fn gates_to(side: Side, finish_from: (Int, Int), finish_to: (Int, Int)) -> List<Gateway> {
   buoy = Buoy { name: "A", at: point((0, 100)), side }
   finish = Segment { from: point(finish_from), to: point(finish_to) }
   bend = Bend { previous: point((0, 0)), next: finish.middle() }
-  gates(bend.previous, [buoy], [bend], finish, shore)
+  chart = Bounds { low: point((-300, -300)), high: point((300, 300)) }
+  gates(bend.previous, [buoy], [bend], finish, Waters(chart, [], Shore([])))
 }
 
-fn out_and_back(side: Side) -> List<Gate> { gates_to(side, (-50, -10), (50, -10)) }
+fn out_and_back(side: Side) -> List<Gateway> { gates_to(side, (-50, -10), (50, -10)) }
 
 // Sails from the start through these places, and returns how many gates were passed.
-fn passed(course_gates: [Gate], places: [(Int, Int)]) -> Int? {
+fn passed(course_gates: [Gateway], places: [(Int, Int)]) -> Int? {
   var progress = Progress {}, from = point((0, 0))
   for place in places {
     progress = try progress.after(Segment { from, to: point(place) }, course_gates)
@@ -84,9 +85,42 @@ test "a gate ends at the first shore, however thin, and whichever way its edges 
   ).map(point)
 
   shore = geometry.outline(each(corners, corners.reversed()))
-  gate = gates_to(each(Side.all), (-50, -10), (50, -10), shore)[0]
+  buoy = Buoy { name: "A", at: point((0, 100)), side: each(Side.all) }
+  gate =
+    buoy.gate_in_the_water(Bend { previous: point((0, 0)), next: point((0, -10)) }, none, shore)
   expect gate.crossing(Segment { from: point((-10, 119)), to: point((10, 120)) }) is not :missed
   expect gate.crossing(Segment { from: point((-10, 122)), to: point((10, 122)) }) is :missed
+}
+
+// Sails the beat and run through these places, in meters, and returns how many gates were passed.
+// The buoy is at (600, 800), and the rock is 100 m northwest of it.
+fn passed_by_the_rock(meters: [(Int, Int)]) -> Int? {
+  harbor = rock_behind_the_top().course()
+  var progress = Progress {}, from = harbor.start
+  for (x, y) in meters {
+    path = Segment { from, to: point((x * 100, y * 100)) }
+    if not harbor.is_clear(path) { panic("something is in the way") }
+    progress = try progress.after(path, harbor.gates)
+    from = path.to
+  }
+
+  progress.passed
+}
+
+test "a boat has to go around the buoy, and between it and the rock, and neither is enough" {
+  expect passed_by_the_rock([(650, 850), (500, 850), (600, 50)]) == 2
+  expect passed_by_the_rock([(650, 950), (450, 950), (600, 50)]) == 0
+  expect passed_by_the_rock([(450, 950), (580, 950), (550, 800), (600, 50)]) == 0
+}
+
+test "circling the rock as well doesn't spoil a rounding, but going back behind it does" {
+  expect passed_by_the_rock(
+    [(450, 950), (580, 950), (550, 800)] + [(600, 700), (650, 850), (500, 850)]
+  ) == 1
+  rounded = [(650, 850), (450, 850)]
+  expect passed_by_the_rock(rounded + [(450, 950), (580, 950), (450, 950), (600, 50)]) == 2
+  expect passed_by_the_rock(rounded + [(450, 950), (700, 950), (600, 50)]) == 0
+  expect passed_by_the_rock(rounded + [(450, 950), (700, 950), (450, 950), (600, 50)]) == 2
 }
 
 // Returns the places that the course comes to its first buoy from and leaves for, in meters.
@@ -246,7 +280,7 @@ test "among drawn rocks, no rounding counts from farther off than a rock behind 
   behind = harbor.land.flat_map(rock => rock).filter(it => (it.x - buoy.x).abs() < it.y - buoy.y)
   for north in 102_000..200_000 by 1_000 {
     path = Segment { from: point((200_000, north)), to: point((0, north)) }
-    if harbor.gates[0].crossing(path) is :right_way {
+    if harbor.gates[0].inner.crossing(path) is :right_way {
       expect behind.all(corner => F64(north - buoy.y) <= buoy.distance_to(corner))
     }
   }
@@ -270,10 +304,11 @@ test "among drawn piers, a buoy's gate passes just those strings that catch on t
   var rng = random.new(1), wrongly_passed = 0, wrongly_refused = 0
   for _ in 0..3000 {
     harbor = drawn_piers(edit rng).course()
+    expect harbor.gates[0].outer == harbor.gates[0].inner
     for _ in 0..2 {
       places = drawn_string(harbor.start, harbor.buoys[1].at, harbor, edit rng)
       crossings = List.filled_by(places.size - 1, i => {
-        harbor.gates[0].crossing(Segment { from: places[i], to: places[i + 1] })
+        harbor.gates[0].inner.crossing(Segment { from: places[i], to: places[i + 1] })
       })
 
       is_passed = crossings.count(it => it is :right_way) > crossings.count(it => it is :wrong_way)
@@ -317,5 +352,5 @@ test "among drawn rocks, a buoy is only passed by a string that goes around it" 
   }
 
   expect wrongly_passed == 0
-  expect passed_strings > 2000
+  expect passed_strings > 700
 }

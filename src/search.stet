@@ -245,6 +245,7 @@ fn Search.standing_of(self, run: Run) -> Standing? {
   if boat.second == @second and @is_near_its_fork(run) { return :near_its_fork }
 
   berth = @berth_of(boat)
+  if @is_outdone(berth) { return none }
   if not @first_arrivals.has(berth) {
     if @firsts.get(berth) is some(rival) and not @is_ahead(boat, rival.boat) { return none }
     return :first_in(berth)
@@ -257,6 +258,19 @@ fn Search.standing_of(self, run: Run) -> Standing? {
   }
 
   :latecomer_in(block)
+}
+
+// Each way past a rock behind the buoy has berths of its own, and would spread over the whole chart
+// again. So a boat that has crossed one gate more often than the other gives way to any that got to
+// its cell with more done.
+fn Search.is_outdone(self, berth: Berth) -> Bool {
+  Progress { passed, inner, outer } = berth.progress
+  if inner == outer { return false }
+  if @first_arrivals.has(Berth { ..berth, progress: Progress { passed: passed + 1 } }) {
+    return true
+  }
+
+  max(inner, outer) < 1 and @first_arrivals.has(Berth { ..berth, progress: Progress { passed } })
 }
 
 fn Search.arrive(edit self, run: Run, standing: Standing) {

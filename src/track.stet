@@ -3,7 +3,7 @@ import ./boat { Boat, Order, Tack, Weather, is_fair }
 import ./course { Course }
 import ./geometry { Segment }
 import ./land { is_afloat, stays_afloat }
-import ./rounding { credit_for, earned_at }
+import ./rounding { Which, credit_for, earned_at }
 
 pub data Move { from: Boat, order: Order, to: Boat, weather: Weather }
 
@@ -33,15 +33,17 @@ pub type Track {
   // Each gate that's behind the boat was crossed the right way, after the one before it.
   claim @roundings.size == @boat.progress.passed <= @course.gates.size
   claim every gate, index in @roundings {
-    index < @moves.size and @course.gates[gate].crossing(@moves[index].path()) is :right_way
+    index < @moves.size and @course.gates[gate].is_crossed(@moves[index].path(), :right_way)
   }
   claim every gate in 1..@roundings.size { @roundings[gate - 1] < @roundings[gate] }
-  // On the legs to and from a buoy that it has rounded, the boat crossed its gate the right way
-  // more often than the wrong way. So it didn't poke across and go back, or first circle it
-  // backward.
-  claim every gate in 0..@course.buoys.size {
-    @moves.sum(move => earned_at(gate, @course.gates, move.from.progress, move.path()))
-      >= credit_for(gate, @boat.progress)
+  // On the legs to and from a buoy that it has rounded, the boat crossed each of its gates the
+  // right way more often than the wrong way. So it didn't poke across and go back, or first circle
+  // the buoy backward, or circle a rock that only one of them ends at.
+  claim every buoy in 0..@course.buoys.size {
+    every which: Which {
+      @moves.sum(move => earned_at(buoy, which, @course.gates, move.from.progress, move.path()))
+        >= credit_for(buoy, which, @boat.progress)
+    }
   }
 
 pub fn Track.new(course: Course, tack: Tack) -> Track {

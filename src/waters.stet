@@ -104,14 +104,14 @@ pub fn Waters.edges_of(self, polygons: [Size]) -> List<Segment> {
   polygons.flat_map(polygon => outline(@land[polygon]))
 }
 
-// Returns the nearest corner of land within 45 degrees of `outward`, if that's nearer to the buoy
-// than the first shore or edge of the chart straight that way. A gate that ran straight could slip
-// past such a corner, and let a boat go around the land in place of the buoy.
-pub fn Waters.corner_behind(self, buoy: Point, outward: Vector) -> Point? {
+// Returns the nearest corner of this shore within 45 degrees of `outward`, if that's nearer to the
+// buoy than the first shore or edge of the chart straight that way. A gate that ran straight could
+// slip past such a corner, and let a boat go around the land in place of the buoy.
+pub fn Waters.corner_behind(self, buoy: Point, outward: Vector, shore: [Segment]) -> Point? {
   (low, high) = (@chart.low, @chart.high)
   frame = outline([low, Point { ..low, x: high.x }, high, Point { ..low, y: high.y }])
-  reach = distance_to_first(buoy, outward, @shore.edges + frame) else 0.0
-  @shore.edges
+  reach = distance_to_first(buoy, outward, shore + frame) else 0.0
+  shore
     .map(edge => edge.from)
     .filter(corner => {
       gap = buoy.vector_to(corner)

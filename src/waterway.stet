@@ -76,7 +76,7 @@ fn mark_of(goal: Goal, course: Course) -> Mark {
   }
 
   // It's a meter past the middle of the line, so that to get there is to finish.
-  line = course.gates[gate].line
+  line = course.gates[gate].inner.line
   along = line.from.vector_to(line.to)
   past = vec2(-along.y, along.x).scale(100.0 / along.length())
   Mark { at: line.middle().moved(past), width: along.length() }

@@ -25,12 +25,18 @@ race = judge({
 assert 19 * 60 < race.routed.finish < 20 * 60
 
 # The plan's point leads it around a rock behind the buoy.
-race = judge({
+beat = {
     "width": 1200, "height": 1200, "start": [600, 100], "finish": [[500, 100], [700, 100]],
     "buoys": [{"name": "Top", "at": [600, 800], "side": "port"}], "land": [rectangle(500, 880, 540, 920)],
-    "wind": [station(0, 10)], "boat": KEELBOAT, "plans": [{"name": "Left", "points": [{"leg": 1, "at": [420, 960]}]}],
-})
+    "wind": [station(0, 10)], "boat": KEELBOAT,
+}
+race = judge({**beat, "plans": [{"name": "Left", "points": [{"leg": 1, "at": [420, 960]}]}]})
 assert 18 * 60 < race.plans[0].finish < 19 * 60
+
+# This plan rounds inside the rock, goes back around outside it, and puts that right out there.
+points = [{"leg": 1, "at": at} for at in [[650, 850], [500, 850], [500, 1000], [700, 1000], [500, 1000]]]
+race = judge({**beat, "land": [rectangle(560, 880, 640, 920)], "plans": [{"name": "Back", "points": points}]})
+assert dict(race.plans[0].track)[race.plans[0].splits[0]].real > 92_000
 
 # The buoy takes a wide loop. There's one rock, two rocks, and a rock with a pier or an island across the first leg.
 for side, west, land in [

@@ -263,7 +263,12 @@ def check_roundings(race, boat):
         at, way = marks[index + 1], 1 if course["buoys"][index]["side"] == "starboard" else -1
         move = next(move for move in boat.moves if move.end == splits[index])
         assert way * cross(move.b - move.a, at - move.a) < 0, f"{boat.name} has buoy {index + 1} on the wrong side"
-        assert any(is_all_water(at, move.a + (move.b - move.a) * i / 10) for i in range(11)), f"{boat.name} is behind land"
+
+        # It may complete its rounding behind a rock, if it has passed between the two on that leg.
+        passes = [it for it in boat.moves if ([0] + splits)[index] < it.end <= move.end and way * cross(it.b - it.a, at - it.a) < 0]
+        spots = [(it, it.a + (it.b - it.a) * i / 10) for it in reversed(passes) for i in range(11)]
+        behind = (spot for it, spot in spots if it == move or abs(swept(at, [move.b, spot])) < 60)
+        assert any(is_all_water(at, spot) for spot in behind), f"{boat.name} is behind land"
 
         # The buoy has a hair's width, so that a straight string touches it. No peg is in line with two other places.
         buoy = at + cmath.rect(0.01, cmath.phase(move.b - at)) + cmath.rect(1e-4, 1)
