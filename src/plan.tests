@@ -2,6 +2,7 @@ import random
 import ./course { Course }
 import ./direct
 import ./referee { degrees_around, expect_fair, expect_late, points_reached }
+import ./rounding { Side }
 import ./samples {
   Harbor, Sample, Squall, buoy_at, drawn_harbor, drawn_rocks, harbor, plan_of, point_on, rectangle,
   rock_behind_the_top, steady_current, steady_wind, tide,
@@ -116,6 +117,18 @@ test "it rounds a buoy again from behind a rock, if its points led it back aroun
   course = course_with(sample, places.map(((x, y)) => point_on(1, x, y)))
   track = sailed(course)
   expect track.finish_second() is not none and track.at_gates()[0].at.y > 92_000
+}
+
+test "a rock that lies past the next buoy neither spares a loop around it nor adds one" {
+  sample = Sample {
+    ..reach(),
+    buoys: "[{buoy_at(1000, 900, :port)}, {buoy_at(1000, 950, each(Side.all))}]",
+    finish: "[[930, 1700], [1030, 1700]]",
+  }
+
+  points = [point_on(1, 1200, 1000), point_on(1, 1100, 1050)]
+  rocky = Sample { ..sample, land: "[{rectangle(1300, 1150, 1310, 1160)}]" }
+  expect result_of(rocky, points) == result_of(sample, points)
 }
 
 test "it rounds a buoy again if its points led it back around" {
