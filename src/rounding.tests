@@ -4,7 +4,7 @@ import ./geometry { Bounds }
 import ./laps { goes_around }
 import ./referee { catches }
 import ./samples {
-  Sample, bay, behind_a_wall, buoy_at, cove, drawn_piers, drawn_rocks, rectangle,
+  Sample, bay, behind_a_wall, buoy_at, cove, drawn_piers, drawn_rocks, drawn_slalom, rectangle,
   rock_behind_the_top,
 }
 import ./shore { Shore }
@@ -321,36 +321,64 @@ test "among drawn piers, a buoy's gate passes just those strings that catch on t
   expect "{wrongly_passed} passed, {wrongly_refused} refused" == "0 passed, 0 refused"
 }
 
-// Wanders over the water from the start until both buoys are passed. Returns the string for the
-// first, which goes on to the second.
-fn wander_past_both(harbor: Course, edit rng: random.Rng) -> List<Point>? {
-  var places: List<Point> = [harbor.start], progress = Progress {}
-  for _ in 0..200 {
-    here = places[places.size - 1]
-    path = Segment { from: here, to: point((rng.below(120_000), rng.below(120_000))) }
-    if not harbor.is_clear(path) { continue }
-    next = progress.after(path, harbor.gates) else continue
-    if not next.is_worth_exploring() { continue }
-    places.push(path.to)
+// Wanders over the water from the start, until it has passed both buoys and can go straight to the
+// finish. Returns each buoy's string.
+fn wander_past_both(harbor: Course, edit rng: random.Rng) -> List<List<Point>>? {
+  var places: List<Point> = [harbor.start], progress = Progress {}, passed_at = [0, 0]
+  for _ in 0..400 {
+    home = Segment { from: places[places.size - 1], to: harbor.finish.middle() }
+    if progress.passed == 2
+        and harbor.is_clear(home)
+        and progress.after(home, harbor.gates) is some(last)
+        and last.passed >= 2 {
+      return [
+        places[..=passed_at[1]] + [harbor.buoys[1].at],
+        [harbor.buoys[0].at] + places[passed_at[0]..] + [home.to],
+      ]
+    }
+
+    // Half of the places that it heads for are near a buoy.
+    reach = F64(rng.below([10_000, 60_000][rng.below(2)]))
+    aim = harbor.buoys[min(progress.passed, 1)].at.moved(toward(F64(rng.below(360))).scale(reach))
+    (to, next) = stopped_at_a_gate(Segment { ..home, to: aim }, progress, harbor) else continue
+    if next.passed > 2 or not next.is_worth_exploring() { continue }
+    if next.passed > progress.passed { passed_at[progress.passed] = places.size }
+    places.push(to)
     progress = next
-    if progress.passed == 2 { return places + [harbor.buoys[1].at] }
   }
 
   none
 }
 
+// Follows the path in short steps, as a boat does, to its end or just past the next buoy.
+fn stopped_at_a_gate(path: Segment, progress: Progress, harbor: Course) -> (Point, Progress)? {
+  var here = path.from, next = progress
+  for step in 1..=20 {
+    to = path.from.moved(path.from.vector_to(path.to).scale(F64(step) / 20.0))
+    if not harbor.is_clear(Segment { from: here, to }) { return none }
+    next = try next.after(Segment { from: here, to }, harbor.gates)
+    here = to
+    if next.passed != progress.passed { break }
+  }
+
+  (here, next)
+}
+
 test "among drawn rocks, a buoy is only passed by a string that goes around it" {
   set_time_limit(120s)
+  is_slalom = each(false, true)
   var rng = random.new(1), passed_strings = 0, wrongly_passed = 0
-  for _ in 0..500 {
-    harbor = drawn_rocks(edit rng).course()
+  for _ in 0..1000 {
+    harbor = (if is_slalom { drawn_slalom(edit rng) } else { drawn_rocks(edit rng) }).course()
     for _ in 0..6 {
-      string = wander_past_both(harbor, edit rng) else continue
-      passed_strings += 1
-      if not goes_around(string, harbor.buoys[0], harbor) { wrongly_passed += 1 }
+      strings = wander_past_both(harbor, edit rng) else continue
+      for index, string in strings {
+        passed_strings += 1
+        if not goes_around(string, harbor.buoys[index], harbor) { wrongly_passed += 1 }
+      }
     }
   }
 
   expect wrongly_passed == 0
-  expect passed_strings > 700
+  expect passed_strings > 7_000
 }

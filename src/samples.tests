@@ -355,6 +355,15 @@ pub fn drawn_rocks(edit rng: random.Rng) -> Sample {
   two_buoys_among(land, marks, edit rng)
 }
 
+// Draws a course that's nearly straight, past two buoys that are close together. One rock is just
+// east of them, and one is far to the east.
+pub fn drawn_slalom(edit rng: random.Rng) -> Sample {
+  (start_x, finish_x) = (450 + rng.below(200), 450 + rng.below(200))
+  marks = [(start_x, 100), (600, 550), (600, 590 + rng.below(40)), (finish_x, 1100)]
+  rocks = [(625 + rng.below(30), 510 + rng.below(160)), (800 + rng.below(300), 200 + rng.below(800))]
+  two_buoys_among(rocks.map(((x, y)) => rectangle(x, y, x + 5, y + 5)), marks, edit rng)
+}
+
 // Weather to generate, which changes each minute and between two stations that are 150 m apart. It
 // has calms, winds that reverse, and currents that are faster than the boat.
 pub data Squall { winds: [[(u8, u8); 5]; 2], currents: [[(u8, u8); 5]; 2], turn_seconds: u8 }
