@@ -119,9 +119,10 @@ fn Buoy.turn(self, previous: Point, next: Point) -> F64 {
 }
 
 // The course comes straight to a buoy from `previous`, and leaves straight for `next`. Each is a
-// mark, or a corner of land that's on the shortest way by water to one. `land` has the indexes of
-// the polygons that have a say in how a boat goes around the buoy.
-pub data Bend { previous: Point, next: Point, land: List<Size> = [] }
+// mark, or a corner of land that's on the shortest way by water to one. The rest of those two ways
+// is in `detours`. `land` has the indexes of the polygons that have a say in how a boat goes
+// around.
+pub data Bend { previous: Point, next: Point, detours: List<Segment> = [], land: List<Size> = [] }
 
 // Returns how the course bends at each buoy. Of ways that are equally short, it takes those that
 // ask for the least turn.
@@ -144,8 +145,10 @@ fn Buoy.least_bend(self, ways_in: [Way], ways_out: [Way], waters: Waters) -> Ben
       .flat_map(first => ways_out.map(second => (first, second)))
       .min_by(((first, second)) => @turn(first.last, second.last))
     else panic("there's always a way")
-  land = waters.land_that_counts(@at, @outward(way_in.last, way_out.last), [way_in, way_out])
-  Bend { previous: way_in.last, next: way_out.last, land }
+  (previous, next, detours) = (way_in.last, way_out.last, way_in.detour + way_out.detour)
+  touched = way_in.touched + way_out.touched
+  land = waters.land_that_counts(@at, @outward(previous, next), detours, touched)
+  Bend { previous, next, detours, land }
 }
 
 // Land only changes the bend at a buoy if it lies across a leg.
@@ -220,15 +223,31 @@ fn Buoy.gate_in_the_water(self, bend: Bend, corner: Point?, shore: [Segment]) ->
   Gate { line, sight: Sight.along(line, @at, shore) }
 }
 
-fn Buoy.gateway(self, bend: Bend, waters: Waters) -> Gateway {
+// A gate only turns toward a corner of land if that doesn't take it across the course itself, or
+// across one of its `neighbors`. A boat that rounded out there would be past the other buoy too.
+fn Buoy.gateway(self, bend: Bend, waters: Waters, neighbors: [Gate]) -> Gateway {
   claim is_gateway_at(self, bend, result, waters.shore.edges)
 
-  outward = @outward(bend.previous, bend.next)
+  fences = neighbors + bend.detours.map(line => Gate { line })
   (all, counted) = (waters.shore.edges, waters.edges_of(bend.land))
   Gateway {
-    inner: @gate_in_the_water(bend, waters.corner_behind(@at, outward, all), all),
-    outer: @gate_in_the_water(bend, waters.corner_behind(@at, outward, counted), counted),
+    inner: @gate_in_the_water(bend, @corner_behind(bend, waters, all, fences), all),
+    outer: @gate_in_the_water(bend, @corner_behind(bend, waters, counted, fences), counted),
   }
+}
+
+fn Buoy.corner_behind(
+  self,
+  bend: Bend,
+  waters: Waters,
+  shore: [Segment],
+  fences: [Gate],
+) -> Point? {
+  waters.corners_behind(@at, @outward(bend.previous, bend.next), shore)
+    .filter(
+      corner => fences.all(fence => fence.crossing(Segment { from: @at, to: corner }) is :missed)
+    )
+    .min_by(corner => @at.distance_to(corner))
 }
 
 // Returns each buoy's gates, and then the finish, which is crossed coming from the last buoy.
@@ -247,7 +266,14 @@ pub fn gates(
   for i, buoy in buoys {
     invariant all.size == i and previous == (buoys[..i].last()?.at else start)
 
-    all.push(buoy.gateway(bends[i], waters))
+    // The next buoy's gates may have to run straight out, so this one keeps clear of that line.
+    var neighbors = List<Gate>()
+    if all.last() is some(last) { neighbors.extend([last.inner, last.outer]) }
+    if buoys.get(i + 1) is some(next) {
+      neighbors.push(next.gate_in_the_water(bends[i + 1], none, waters.edges_of(bends[i + 1].land)))
+    }
+
+    all.push(buoy.gateway(bends[i], waters, neighbors))
     previous = buoy.at
   }
 

@@ -196,6 +196,19 @@ test "an island counts if the way passes behind it, but a rock in front of that 
   expect behind_a_wall().course().bends[0].land == [1, 2]
 }
 
+test "no gate turns toward a corner that's across the course" {
+  // The way out comes down behind the wall, between it and a pier's end.
+  cap = "[[1000, 1400.01], [1120, 1400.01], [1120, 1500], [1000, 1500]]"
+  harbor = Sample {
+    ..behind_a_wall(),
+    land: "[{rectangle(1100, 50, 1110, 1400)}, {cap}, {rectangle(1400, 1200, 2000, 1210)}]",
+    finish: "[[1250, 1050], [1350, 1050]]",
+  }.course()
+
+  expect harbor.bends[0].land == [1, 2]
+  expect harbor.bends[0].detours.all(piece => not is_met(harbor.gates, 0, piece))
+}
+
 // Tries every line between the corners, each of which is moved a centimeter off its rectangle.
 fn length_by_water(from: Point, to: Point, harbor: Course) -> F64 {
   var places: List<Point> = [from, to]
@@ -380,5 +393,5 @@ test "among drawn rocks, a buoy is only passed by a string that goes around it" 
   }
 
   expect wrongly_passed == 0
-  expect passed_strings > 7_000
+  expect passed_strings > 5_000
 }

@@ -196,7 +196,7 @@ pub fn wide_loops() -> List<Sample> {
 // The way from the buoy to the finish goes behind a long island. It only touches a second one,
 // which is a centimeter off the first one's end. There's a rock between the buoy and the long one.
 pub fn behind_a_wall() -> Sample {
-  cap = "[[1000, 1100.01], [1110, 1100.01], [1110, 1200], [1000, 1200]]"
+  cap = "[[1000, 1100.01], [1120, 1100.01], [1120, 1200], [1000, 1200]]"
   Sample {
     ..dinghy(),
     start: "[1000, 700]",
@@ -360,7 +360,10 @@ pub fn drawn_rocks(edit rng: random.Rng) -> Sample {
 pub fn drawn_slalom(edit rng: random.Rng) -> Sample {
   (start_x, finish_x) = (450 + rng.below(200), 450 + rng.below(200))
   marks = [(start_x, 100), (600, 550), (600, 590 + rng.below(40)), (finish_x, 1100)]
-  rocks = [(625 + rng.below(30), 510 + rng.below(160)), (800 + rng.below(300), 200 + rng.below(800))]
+  rocks = [
+    (625 + rng.below(30), 510 + rng.below(160)),
+    (800 + rng.below(300), 200 + rng.below(800)),
+  ]
   two_buoys_among(rocks.map(((x, y)) => rectangle(x, y, x + 5, y + 5)), marks, edit rng)
 }
 

@@ -74,15 +74,19 @@ pub fn Waters.end_of_way(self, buoy: Point, line: Segment) -> Point {
 }
 
 // Returns the indexes of the polygons that have a say in how a boat goes around the buoy: the
-// mainland, and the islands that the course's ways to and from it touch.
-pub fn Waters.land_that_counts(self, buoy: Point, outward: Vector, ways: [Way]) -> List<Size> {
-  touched = ways.flat_map(way => way.touched)
+// mainland, and the islands that are `touched` by the `detours` on the ways to it and from it.
+pub fn Waters.land_that_counts(
+  self,
+  buoy: Point,
+  outward: Vector,
+  detours: [Segment],
+  touched: [Size],
+) -> List<Size> {
   counted = @masses.mainland_and(touched)
 
   // A way can pass behind an island without touching it, where other land overlaps its end. A gate
   // has to stop short of the way, so the last such island counts too.
-  to_the_way =
-    distance_to_first(buoy, outward, ways.flat_map(way => way.detour)) else return counted
+  to_the_way = distance_to_first(buoy, outward, detours) else return counted
   if distance_to_first(buoy, outward, @edges_of(counted)) is some(distance)
       and distance < to_the_way {
     return counted
@@ -104,20 +108,17 @@ pub fn Waters.edges_of(self, polygons: [Size]) -> List<Segment> {
   polygons.flat_map(polygon => outline(@land[polygon]))
 }
 
-// Returns the nearest corner of this shore within 45 degrees of `outward`, if that's nearer to the
-// buoy than the first shore or edge of the chart straight that way. A gate that ran straight could
-// slip past such a corner, and let a boat go around the land in place of the buoy.
-pub fn Waters.corner_behind(self, buoy: Point, outward: Vector, shore: [Segment]) -> Point? {
+// Returns the corners of this shore that are within 45 degrees of `outward`, and nearer to the buoy
+// than the first shore or edge of the chart straight that way. A gate that ran straight could slip
+// past such a corner, and let a boat go around the land in place of the buoy.
+pub fn Waters.corners_behind(self, buoy: Point, outward: Vector, shore: [Segment]) -> List<Point> {
   (low, high) = (@chart.low, @chart.high)
   frame = outline([low, Point { ..low, x: high.x }, high, Point { ..low, y: high.y }])
   reach = distance_to_first(buoy, outward, shore + frame) else 0.0
-  shore
-    .map(edge => edge.from)
-    .filter(corner => {
-      gap = buoy.vector_to(corner)
-      gap.cross(outward).abs() < gap.dot(outward) and gap.length() < reach
-    })
-    .min_by(corner => buoy.distance_to(corner))
+  shore.map(edge => edge.from).filter(corner => {
+    gap = buoy.vector_to(corner)
+    gap.cross(outward).abs() < gap.dot(outward) and gap.length() < reach
+  })
 }
 
 fn distance_to_first(from: Point, direction: Vector, edges: [Segment]) -> F64? {
