@@ -3,6 +3,7 @@ import json { Json }
 import ./flow { Flow, Reading, Station }
 import ./geometry { Bounds, Point, Segment, outline, toward }
 import ./land { is_afloat, is_ashore }
+import ./landmass { reaches_the_edge }
 import ./plan { Lateness, Plan, PlanPoint, most_plans }
 import ./polar { Knots, Polar }
 import ./room { Room, is_too_near }
@@ -73,7 +74,14 @@ pub type Course {
   claim @chart.low.x <= @start.x <= @chart.high.x and @chart.low.y <= @start.y <= @chart.high.y
   claim is_afloat(@start, @land)
   claim @gates.size == @buoys.size + 1
-  claim rounding.are_bends_of(@bends, @start, @buoys, @finish, @shore.edges)
+  claim rounding.are_bends_of(
+    @bends,
+    @start,
+    @buoys,
+    @finish,
+    @shore.edges,
+    reaches_the_edge(@land, @chart),
+  )
   claim rounding.are_gates_of(@gates, @start, @buoys, @bends, @finish, @shore.edges)
   claim @chart.low.x == 0
     and @chart.high.x <= largest_chart

@@ -127,7 +127,7 @@ pub data Bend { previous: Point, next: Point, detours: List<Segment> = [], land:
 // Returns how the course bends at each buoy. Of ways that are equally short, it takes those that
 // ask for the least turn.
 pub fn bends(start: Point, buoys: [Buoy], finish: Segment, waters: Waters) -> List<Bend> {
-  claim are_bends_of(result, start, buoys, finish, waters.shore.edges)
+  claim are_bends_of(result, start, buoys, finish, waters.shore.edges, waters.masses.has_mainland())
 
   List.filled_by(buoys.size, i => {
     at = buoys[i].at
@@ -140,6 +140,10 @@ pub fn bends(start: Point, buoys: [Buoy], finish: Segment, waters: Waters) -> Li
 fn Buoy.least_bend(self, ways_in: [Way], ways_out: [Way], waters: Waters) -> Bend {
   claim any way in ways_in { way.last == result.previous }
   claim any way in ways_out { way.last == result.next }
+  claim result.land.is_empty()
+    or waters.masses.has_mainland()
+    or (any way in ways_in { way != Way { last: way.last } })
+    or (any way in ways_out { way != Way { last: way.last } })
 
   (way_in, way_out) = ways_in
       .flat_map(first => ways_out.map(second => (first, second)))
@@ -151,19 +155,23 @@ fn Buoy.least_bend(self, ways_in: [Way], ways_out: [Way], waters: Waters) -> Ben
   Bend { previous, next, detours, land }
 }
 
-// Land only changes the bend at a buoy if it lies across a leg.
+// Land only changes the bend at a buoy if it lies across a leg. If none does, no island has a say.
 pub spec fn are_bends_of(
   bends: [Bend],
   start: Point,
   buoys: [Buoy],
   finish: Segment,
   shore: [Segment],
+  has_mainland: Bool,
 ) -> Bool {
   bends.size == buoys.size and every i, bend in bends {
     previous = if i == 0 { start } else { buoys[i - 1].at }
     next = if i == buoys.size - 1 { finish.middle() } else { buoys[i + 1].at }
-    (bend.previous == previous or is_land_between(previous, buoys[i].at, shore))
-      and (bend.next == next or is_land_between(next, buoys[i].at, shore))
+    is_blocked_before = is_land_between(previous, buoys[i].at, shore)
+    is_blocked_after = is_land_between(next, buoys[i].at, shore)
+    (bend.previous == previous or is_blocked_before)
+      and (bend.next == next or is_blocked_after)
+      and (bend.land.is_empty() or has_mainland or is_blocked_before or is_blocked_after)
   }
 }
 
@@ -190,6 +198,7 @@ spec fn is_gateway_at(buoy: Buoy, bend: Bend, gates: Gateway, shore: [Segment]) 
   is_gate_at(buoy, bend, gates.inner)
     and is_gate_at(buoy, bend, gates.outer)
     and ends_at_the_shore(gates.inner, buoy, shore)
+    and (not bend.land.is_empty() or is_unbroken(gates.outer))
 }
 
 spec fn is_gate_at(buoy: Buoy, bend: Bend, gate: Gate) -> Bool {
@@ -207,6 +216,13 @@ spec fn ends_at_the_shore(gate: Gate, buoy: Buoy, shore: [Segment]) -> Bool {
     } else {
       every edge in shore { not lies_between(edge, buoy.at, gate.line, path) }
     }
+  }
+}
+
+// No rock hides any of the gate's line.
+spec fn is_unbroken(gate: Gate) -> Bool {
+  every path: Segment {
+    gate.crossing(path) == Gate { line: gate.line }.crossing(path)
   }
 }
 

@@ -5,7 +5,7 @@
 // the search goes by the four places that are a centimeter diagonally off each corner.
 import ./geometry { Bounds, Point, Segment, Vector, outline }
 import ./land { is_ashore }
-import ./landmass { Landmasses }
+import ./landmass { Landmasses, reaches_the_edge }
 import ./shore { Shore }
 
 // In centimeters. Ways whose lengths differ by less are equally short.
@@ -28,11 +28,12 @@ pub type Waters {
   land: [List<Point>],
   pub readonly shore: read Shore,
   turnings: List<Turning>,
-  masses: Landmasses,
+  pub readonly masses: Landmasses,
 }
 
 pub fn Waters.new(chart: Bounds, land: [List<Point>], shore: Shore) -> Waters {
   claim result.shore.edges == shore.edges
+  claim result.masses.has_mainland() == reaches_the_edge(land, chart)
 
   var turnings = List<Turning>(), first_edge = 0
   for polygon, corners in land {
@@ -82,6 +83,10 @@ pub fn Waters.land_that_counts(
   detours: [Segment],
   touched: [Size],
 ) -> List<Size> {
+  claim result.is_empty()
+    or @masses.has_mainland()
+    or not (touched.is_empty() and detours.is_empty())
+
   counted = @masses.mainland_and(touched)
 
   // A way can pass behind an island without touching it, where other land overlaps its end. A gate
@@ -105,6 +110,8 @@ pub fn Waters.land_that_counts(
 }
 
 pub fn Waters.edges_of(self, polygons: [Size]) -> List<Segment> {
+  claim if polygons.is_empty() { result.is_empty() }
+
   polygons.flat_map(polygon => outline(@land[polygon]))
 }
 
