@@ -6,7 +6,7 @@ None.
 ## Rules that must always hold
 1. No boat crosses land.
 2. At no whole second does a boat make headway under sail directly into the wind that's blowing where it is, or more than 2 degrees closer than its table allows.
-3. A finisher has gone around every buoy itself, in order and on its required side, whatever land is near.
+3. A finisher has gone around every buoy itself, in order and on its required side. Circling a rock is no substitute. README.md gives the limit for an island that the shortest way touches.
 4. Every turn through the wind pays the stated penalty. Without one, the wind never changes sides on a sailing boat, beyond 2 degrees past the stern.
 5. The reported number of turns is the number that the animation shows.
 6. The routed boat never loses to the boat that heads for the next buoy, or to a plan.
@@ -31,7 +31,8 @@ None.
 - The wind is taken as the wind that the boat feels. The current doesn't change it, and land doesn't shelter it unless a station says so.
 - Readings are blended as arrows, so a wind or a tide that reverses passes through a calm. Nearer stations count for much more. The first reading holds before its time, and the last one after.
 - Boat speeds are interpolated between angles and winds. They fade to 0 below the lightest wind, and stay the same past the strongest wind or the widest angle. A table with speed at 0 degrees is refused.
-- Going back around a buoy undoes its rounding, and a rounding on the wrong side has to be unwound first.
+- Going back around a buoy undoes its rounding, and a rounding on the wrong side has to be unwound first. Both hold beyond a rock that's behind the buoy, too.
+- A boat's time at a buoy is when it has crossed both gates. If it goes back around the buoy beyond a rock, it can put that right out there, and that's then its time.
 - The finish is crossed from the side of the last buoy, or of the start if there's none. Times are rounded up to a whole second.
 - The direct boat goes the shortest way around land, allows for the current that it's in, tacks to stay near the straight line, and anchors when neither tack gains ground. It aims for the middle of the finish line, and may take some turns to line up with a narrow gap. It doesn't see one that's under about 2 m, or a tenth of one of the search's cells. It has no foresight but at a mark, and a tight slalom in a cross current can defeat it. Then the race plays on to the time limit, and it's shown as not finishing.
 - A boat is at a buoy, or at the finish line's middle, from when it's within 35 m more than `buoy_room`. If the direct boat would take more than 90 seconds and two turns to get away from there, a way is worked out for it move by move, in the weather as it will be. It takes that way if it saves more than 30 seconds.
