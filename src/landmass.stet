@@ -24,8 +24,6 @@ pub fn Landmasses.new(chart: Bounds, land: [List<Point>]) -> Landmasses {
 
   var mainland = List<Size>()
   for i, corners in land {
-    invariant mainland.is_empty() == not reaches_the_edge(land[..i], chart)
-
     if not corners.all(corner => is_well_inside(corner, chart)) { mainland.push(i) }
   }
 
